@@ -1,0 +1,19 @@
+const at_the_gate = Habit {
+  doing: Want { motion: :waiting, longing: 4 },
+  missing: Want { motion: :dancing, longing: 3 },
+}
+
+test "shoes that favor the other want by more than the longing's lead tip the habit" {
+  expect at_the_gate.in_shoes(:satin_straps).doing.motion == :dancing
+  expect at_the_gate.in_shoes(:satin_straps).missing.motion == :waiting
+}
+
+test "a level balance leaves the habit alone, whichever way it stands" {
+  dancing = at_the_gate.in_shoes(:brogues)
+  expect at_the_gate.in_shoes(:loafers) == at_the_gate
+  expect dancing.in_shoes(:loafers) == dancing
+}
+
+test "a habit goes back when the shoes stop helping" {
+  expect at_the_gate.in_shoes(:brogues).in_shoes(:oxfords) == at_the_gate
+}
