@@ -1,0 +1,30 @@
+// Time is counted in weeks. Week 0 is in the autumn before the story opens, so that the first
+// customers come in with two seasons on their soles.
+
+pub const weeks_a_season = 13
+
+// How long a pair is worn between visits.
+pub const weeks_worn = 2 * weeks_a_season
+
+pub table Season | label: Str {
+  spring         | "Spring"
+  summer         | "Summer"
+  autumn         | "Autumn"
+  winter         | "Winter"
+}
+
+// The story's own seasons are numbered from 0, which is the first spring.
+pub const season_count = 8
+
+pub fn season_numbered(number: Int) -> Season { Season.all[number.floor_mod(4)] }
+
+pub fn first_week_of(number: Int) -> Int { weeks_worn + number * weeks_a_season }
+
+pub fn describe_week(week: Int) -> Text {
+  season = season_numbered((week - weeks_worn).floor_div(weeks_a_season))
+  "week {week.floor_mod(weeks_a_season) + 1} of {season.name}"
+}
+
+expect describe_week(0) == "week 1 of autumn"
+expect describe_week(25) == "week 13 of winter"
+expect describe_week(first_week_of(1)) == "week 1 of summer"

@@ -1,0 +1,44 @@
+import ./habit { Want }
+
+fn a_shy_dancer() -> Life {
+  at_the_gate = Habit {
+    doing: Want { motion: :waiting, longing: 4 },
+    missing: Want { motion: :dancing, longing: 3 },
+  }
+
+  Life(:bram, :oxfords, [at_the_gate], 0)
+}
+
+fn Life.live_weeks(edit self, count: Int) {
+  for _ in 0..count { @live_a_week() }
+}
+
+test "soles are marked by what their owner does, and not by what they'd like to do" {
+  var life = a_shy_dancer()
+  life.live_weeks(26)
+  expect life.wear().size > 0
+  expect life.wear().all(outing => outing.motion == :waiting and outing.pair == :oxfords)
+}
+
+test "new shoes start with clean soles, and the diary remembers the old ones" {
+  var life = a_shy_dancer()
+  life.live_weeks(26)
+  before = copy life.diary
+  life.put_on(:brogues)
+  expect life.wear().is_empty()
+  life.live_weeks(26)
+  expect life.wear().size > 0
+  expect life.wear().all(outing => outing.motion == :dancing and outing.pair == :brogues)
+  expect life.diary == before + life.wear()
+}
+
+test "any habit is kept most weeks of any two seasons, so it can be read from the soles" {
+  for owner in Regular.all {
+    for motion in Motion.all {
+      for first in 0..=104 by 13 {
+        missed = List.filled_by(26, i => first + i).count(week => stays_home(owner, week, motion))
+        expect missed <= 8
+      }
+    }
+  }
+}
