@@ -89,3 +89,16 @@ pub fn Life.put_on(edit self, pair: Pair) {
   @pair = pair
   @soled_in = @week
 }
+
+pub fn Life.weeks_later(self, count: Size) -> Life {
+  claim identical(result, Life { ..self, diary: result.diary, week: @week + count })
+
+  var later = copy self
+  for weeks in 0..count {
+    invariant identical(later, Life { ..self, diary: later.diary, week: @week + weeks })
+
+    later.live_a_week()
+  }
+
+  later
+}

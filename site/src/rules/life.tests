@@ -9,24 +9,18 @@ fn a_shy_dancer() -> Life {
   Life(:bram, :oxfords, [at_the_gate], 0)
 }
 
-fn Life.live_weeks(edit self, count: Int) {
-  for _ in 0..count { @live_a_week() }
-}
-
 test "soles are marked by what their owner does, and not by what they'd like to do" {
-  var life = a_shy_dancer()
-  life.live_weeks(26)
+  life = a_shy_dancer().weeks_later(26)
   expect life.wear().size > 0
   expect life.wear().all(outing => outing.motion == :waiting and outing.pair == :oxfords)
 }
 
 test "new shoes start with clean soles, and the diary remembers the old ones" {
-  var life = a_shy_dancer()
-  life.live_weeks(26)
+  var life = a_shy_dancer().weeks_later(26)
   before = copy life.diary
   life.put_on(:brogues)
   expect life.wear().is_empty()
-  life.live_weeks(26)
+  life = life.weeks_later(26)
   expect life.wear().size > 0
   expect life.wear().all(outing => outing.motion == :dancing and outing.pair == :brogues)
   expect life.diary == before + life.wear()

@@ -1,0 +1,80 @@
+// The shelves, and the people who are wearing the rest of the stock.
+import ./life { Life, Regular, are_fair_changes }
+import ./pair { Pair }
+
+pub data NotInStock {}
+
+pub type Shop { pub readonly shelves: List<Pair>, pub readonly lives: List<Life> }
+  // Each pair is on one shelf or with one owner.
+  claim every pair: Pair { places_of(pair, @shelves, @lives) == 1 }
+  claim is_in_order(@lives)
+  claim every method {
+    every regular: Regular { are_fair_changes(old @life(regular), @life(regular)) }
+  }
+
+spec fn places_of(pair: Pair, shelves: [Pair], lives: [Life]) -> Int {
+  shelves.count(shelved => shelved == pair) + lives.count(life => life.pair == pair)
+}
+
+fn wearer_count(pair: Pair, lives: [Life]) -> Int { lives.count(life => life.pair == pair) }
+
+fn is_in_order(lives: [Life]) -> Bool {
+  lives.size == Regular.all.size and every i in 0..lives.size { Int(lives[i].owner) == i }
+}
+
+// Shelves every pair that nobody is wearing. This is none if two people have the same pair.
+pub fn Shop.stocked_for(take lives: List<Life>) -> Shop? {
+  if not is_in_order(lives) { return none }
+  if Pair.all.any(pair => wearer_count(pair, lives) > 1) { return none }
+
+  var shelves = List<Pair>()
+  for done, pair in Pair.all {
+    invariant every other: Pair {
+      shelves.count(shelved => shelved == other)
+        == if Int(other) < done { 1 - wearer_count(other, lives) } else { 0 }
+    }
+
+    if wearer_count(pair, lives) == 0 { shelves.push(pair) }
+  }
+
+  Shop { shelves, lives }
+}
+
+pub fn Shop.life(self, regular: Regular) -> read Life { @lives[Int(regular)] }
+
+pub fn Shop.wearer_of(self, pair: Pair) -> Regular? {
+  claim (result is none) == @shelves.has(pair)
+  claim if result is some(regular) { @life(regular).pair == pair }
+
+  @lives.first_where(life => life.pair == pair)?.owner
+}
+
+// Fits a pair from the shelves, or resoles the customer's own. The pair that comes off is resoled
+// too, and takes the empty place.
+pub fn Shop.fit(edit self, customer: Regular, pair: Pair) {
+  spec handed_in = old @life(customer).pair
+  claim succeeds == (pair == handed_in or old @shelves.has(pair))
+  claim if fails { identical(self, old self) } else { @life(customer).pair == pair }
+  claim @shelves.size == old @shelves.size
+  claim every other: Regular {
+    other == customer or identical(@life(other), old @life(other))
+  }
+
+  worn = @life(customer).pair
+  if pair != worn {
+    place = @shelves.find(pair) else fail NotInStock {}
+    @shelves[place] = worn
+  }
+
+  @lives[Int(customer)].put_on(pair)
+}
+
+pub fn Shop.pass_weeks(edit self, count: Size) {
+  claim @shelves == old @shelves
+  claim every regular: Regular {
+    @life(regular).habits == old @life(regular).habits
+      and @life(regular).pair == old @life(regular).pair
+  }
+
+  @lives = @lives.map(life => life.weeks_later(count))
+}
