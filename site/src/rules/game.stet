@@ -1,0 +1,104 @@
+// The course of the story, as the moves that a shopkeeper can make.
+import json { Json }
+import ./calendar
+import ./life { Regular, are_fair_changes }
+import ./motion { Motion }
+import ./pair { Pair }
+import ./shop { Shop }
+import ./visit { Visit }
+
+pub type Stage = new_season | listening | examining | choosing | parting | ended
+
+pub type Move = welcome | turn_over | ask(Motion) | fit(Pair) | lock_up
+pub Move is Json
+
+pub data OutOfTurn {}
+
+pub type Game {
+  pub readonly shop: Shop,
+  pub readonly season: Int = 0,
+  pub readonly stage: Stage = :new_season,
+  pub readonly visits: List<Visit> = [],
+}
+  claim @stage == :new_season or @stage == :ended or not @visits.is_empty()
+
+pub fn Game.new(shop: Shop) -> Game {
+  var game = Game { shop }
+  game.shop.pass_weeks(calendar.weeks_worn)
+  game
+}
+
+// The visit that's going on.
+pub fn Game.at_counter(self) -> read Visit? {
+  if @stage is :new_season | :ended { none } else { @visits.last() }
+}
+
+pub fn Game.visits_by(self, regular: Regular) -> List<Visit> {
+  @visits.filter(visit => visit.life.owner == regular)
+}
+
+pub fn Game.next_caller(self) -> Regular? {
+  visit.callers_in(@season).first_where(regular => {
+    not @visits.any(past => past.season == @season and past.life.owner == regular)
+  })
+}
+
+pub fn Game.play(edit self, move: Move) {
+  claim if fails { identical(self, old self) }
+
+  // Neither talk nor time changes a habit. Only a fitting does, and only for the one who's fitted.
+  claim every regular: Regular {
+    @shop.life(regular).habits == old @shop.life(regular).habits
+      or (move is :fit(_) and old @visits.last()?.life.owner == regular)
+  }
+
+  claim every regular: Regular {
+    are_fair_changes(old @shop.life(regular), @shop.life(regular))
+  }
+
+  // The soles on the counter are those of the life that the customer has been living.
+  claim if succeeds and move is :welcome {
+    @visits.last() is some(last) and identical(last.life, @shop.life(last.life.owner))
+  }
+
+  match (@stage, move) {
+    (:new_season | :parting, :welcome) => @welcome()
+    (:listening, :turn_over) => @stage = :examining
+    (:examining, :ask(motion)) => @ask(motion)
+    (:choosing, :fit(pair)) => @fit(pair)
+    (:parting, :lock_up) => @lock_up()
+    else => fail OutOfTurn {}
+  }
+}
+
+fn Game.welcome(edit self) {
+  caller = @next_caller() else fail OutOfTurn {}
+  call = visit.call_in(@season, caller) else fail OutOfTurn {}
+  asked_before = @visits_by(caller).filter_map(past => past.asked)
+  @visits.push(Visit { season: @season, call, life: @shop.life(caller), asked_before })
+  @stage = :listening
+}
+
+fn Game.ask(edit self, motion: Motion) {
+  edit current = @visits[@visits.size - 1]
+  if not current.would_answer(motion) { fail OutOfTurn {} }
+  current.asked = motion
+  @stage = :choosing
+}
+
+// On a last call there are no seasons left to see what a new pair would do, so it's only a
+// resoling.
+fn Game.fit(edit self, pair: Pair) {
+  edit current = @visits[@visits.size - 1]
+  if current.call == :last and pair != current.life.pair { fail OutOfTurn {} }
+  @shop.fit(current.life.owner, pair)
+  current.fitted = pair
+  @stage = :parting
+}
+
+fn Game.lock_up(edit self) {
+  if @next_caller() is not none { fail OutOfTurn {} }
+  @shop.pass_weeks(calendar.weeks_a_season)
+  @season += 1
+  @stage = if @season < calendar.season_count { :new_season } else { :ended }
+}

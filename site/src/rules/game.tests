@@ -1,0 +1,73 @@
+import ./habit { Habit, Want }
+import ./life { Life }
+import ./shop { NotInStock }
+
+fn habit(doing: Motion, missing: Motion) -> Habit {
+  Habit { doing: Want { motion: doing, longing: 4 }, missing: Want { motion: missing, longing: 3 } }
+}
+
+// Everyone in this town has the same three habits, and shoes that leave them alone.
+fn a_game() -> Game {
+  pairs = [Pair.sensibles, :loafers, :oxfords, :clogs, :court_shoes, :sea_boots]
+  habits = [habit(:waiting, :dancing), habit(:stairs, :kneeling), habit(:cycling, :wading)]
+  lives = Regular.all.map(regular => Life(regular, pairs[Int(regular)], habits, 0))
+  Game(Shop.stocked_for(lives) else panic("a pair is shared"))
+}
+
+fn Game.serve(edit self, question: Motion, pair: Pair) {
+  for move in [Move.welcome, :turn_over, :ask(question), :fit(pair)] { @play(move) }
+}
+
+fn Game.resole_everyone(edit self) {
+  while @next_caller() is some(caller) {
+    question = [Motion.waiting, :stairs, :cycling][@visits_by(caller).size]
+    @serve(question, @shop.life(caller).pair)
+  }
+
+  @play(:lock_up)
+}
+
+test "a visit has one question, after the soles are turned and before the fitting" {
+  var game = a_game()
+  game.play(:welcome)
+  expect game.play(:ask(:waiting)) fails OutOfTurn {}
+  game.play(:turn_over)
+  expect game.play(:fit(:brogues)) fails OutOfTurn {}
+  expect game.play(:ask(:walking)) fails OutOfTurn {}
+  game.play(:ask(:waiting))
+  expect game.play(:ask(:stairs)) fails OutOfTurn {}
+  expect game.play(:fit(:loafers)) fails NotInStock {}
+  game.play(:fit(:brogues))
+  expect game.play(:fit(:tourers)) fails OutOfTurn {}
+  expect game.play(:lock_up) fails OutOfTurn {}
+}
+
+test "the shoes come back two seasons later, marked by the new habit" {
+  var game = a_game()
+  game.serve(:waiting, :brogues)
+  for _ in 0..2 { game.resole_everyone() }
+  game.play(:welcome)
+  [before, after] = game.visits_by(:edith) else panic("she has called twice")
+  expect before.life.wear().any(outing => outing.motion == :waiting)
+  expect not after.life.wear().any(outing => outing.motion == :waiting)
+  expect after.life.wear().any(outing => outing.motion == :dancing)
+  expect after.life.wear().all(outing => 26 <= outing.week < 52)
+
+  // She has already told about that hour, from either side of it.
+  game.play(:turn_over)
+  expect game.play(:ask(:dancing)) fails OutOfTurn {}
+}
+
+test "a last call is only for resoling" {
+  var game = a_game()
+  for _ in 0..4 { game.resole_everyone() }
+  expect game.serve(:cycling, :brogues) fails OutOfTurn {}
+  game.play(:fit(:sensibles))
+}
+
+test "the story ends after eight seasons, and three calls from everyone" {
+  var game = a_game()
+  for _ in 0..8 { game.resole_everyone() }
+  expect game.stage == :ended and game.visits.size == 18
+  expect game.play(:welcome) fails OutOfTurn {}
+}

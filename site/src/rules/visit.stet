@@ -1,0 +1,56 @@
+// Who calls when, and what the shop remembers of each call.
+import ./habit { Habit }
+import ./life { Life, Regular }
+import ./motion { Motion }
+import ./pair { Pair }
+
+// Everyone calls three times, two seasons apart.
+pub type Call = first | second | last
+
+pub table first_season(regular: Regular) -> Int {
+  :edith or :bram  => 0
+  :thorne or :wren => 1
+  :noor            => 2
+  :ivo             => 3
+}
+
+pub fn call_in(season: Int, regular: Regular) -> Call? {
+  Call.all.first_where(call => season == first_season(regular) + 2 * Int(call))
+}
+
+pub fn callers_in(season: Int) -> List<Regular> {
+  Regular.all.filter(regular => call_in(season, regular) is not none)
+}
+
+expect callers_in(0) == [:edith, :bram]
+expect callers_in(3) == [:thorne, :wren, :ivo]
+expect callers_in(7) == [:ivo]
+expect callers_in(8) == []
+
+pub data Visit {
+  season: Int,
+  call: Call,
+  // The customer as they walked in, with the soles that they put on the counter.
+  life: Life,
+  // What they had already confided, as the motions that they were asked about.
+  asked_before: List<Motion>,
+  asked: Motion? = none,
+  fitted: Pair? = none,
+}
+
+pub fn Visit.all_asked(self) -> List<Motion> {
+  if @asked is some(motion) { @asked_before + [motion] } else { @asked_before }
+}
+
+pub fn Visit.had_confided(self, habit: Habit) -> Bool {
+  @asked_before.any(motion => habit.involves(motion))
+}
+
+pub fn Visit.has_confided(self, habit: Habit) -> Bool {
+  @all_asked().any(motion => habit.involves(motion))
+}
+
+// A question has to touch one of the customer's hours, and one that they haven't yet confided.
+pub fn Visit.would_answer(self, motion: Motion) -> Bool {
+  @life.habits.any(habit => habit.involves(motion) and not @had_confided(habit))
+}
