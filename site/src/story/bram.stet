@@ -1,0 +1,87 @@
+import ./script { Errand, Hour, Script }
+
+pub const part = Script {
+  name: "Bram Okafor",
+  short_name: "Bram",
+  about: "Mends the clocks, and is early for everything",
+  pronouns: :he,
+  first_pair: :loafers,
+  greetings: [
+    "Hello! Sorry. I’m early. I need shoes for, um, a man who goes out a lot.",
+    "Hello! Only four minutes early. I’m working on it.",
+    "Hello. I came on time. I walked round the block twice to manage it.",
+  ],
+  partings: [
+    "Oh, these are… I look like somebody. Thank you. Sorry. Thank you.",
+    "Your clock’s a minute slow, by the way. I’ve always rather liked it.",
+    "I’ve left your clock a minute slow. It suits the place.",
+  ],
+  when_unchanged: "No news, really. Everything’s ticking along.",
+  when_comfortable: "I forget I’ve got them on, which is the best you can say of any mechanism.",
+  when_sore: "They do rub a bit. It’s probably my feet’s fault.",
+  hours: [
+    Hour {
+      when: "Thursday evenings",
+      told: Errand {
+        motion: :dancing,
+        longing: 3,
+        label: "Dancing at the Corn Exchange",
+        says: "Thursdays I go dancing at the Corn Exchange. Can’t keep me off the floor.",
+        answer: "I really do! I used to just listen from the gate. It was lovely out there, mind. Nobody to tread on.",
+        news: "I went in. To the dance. My foot was tapping and the rest of me sort of followed it through the door.",
+        ending: "On Thursdays he dances. He is not good, but he is never once off the beat.",
+      },
+      untold: Errand {
+        motion: :waiting,
+        longing: 4,
+        label: "Listening at the dance hall gate",
+        says: "Thursdays I’m at the gate, listening. As discussed.",
+        answer: "I get as far as the gate. You can hear the band beautifully from there. Every week I buy a ticket, and every week I nearly go in.",
+        news: "The dances are, um, sounding very good this year. From a range of distances.",
+        ending: "On Thursdays he listens from the gate. The band has taken to propping the door open for him.",
+      },
+    },
+    Hour {
+      when: "Saturday mornings",
+      told: Errand {
+        motion: :cycling,
+        longing: 4,
+        label: "Riding round to wind the farm clocks",
+        says: "Saturdays I cycle round the farms and wind their clocks.",
+        answer: "That one’s true! Only I pass Dad’s old allotment on the way. It’s all brambles. I keep thinking I’ll stop.",
+        news: "I’m back on the farm round. High Sallow had been living in Tuesday for a month.",
+        ending: "On Saturdays he rides round the farms, and comes home with more eggs than he can explain.",
+      },
+      untold: Errand {
+        motion: :kneeling,
+        longing: 3,
+        label: "Clearing his father’s allotment",
+        says: "Saturdays I’m on Dad’s allotment. The farms are winding their own.",
+        answer: "I stopped at Dad’s allotment. His labels were still there under the brambles, in his writing. I do miss the ride, though.",
+        news: "The farm clocks are all running a bit slow. No idea why. Would you like some radishes?",
+        ending: "On Saturdays he kneels on his father’s allotment. The rhubarb had been waiting all along.",
+      },
+    },
+    Hour {
+      when: "Sunday afternoons",
+      told: Errand {
+        motion: :walking,
+        longing: 3,
+        label: "Training for the long coast walk",
+        says: "Sundays I do twenty miles. I’m training to walk the whole coast.",
+        answer: "I do, these days. I used to carry Nan’s coal up five floors and stay for cards. She threw me out. I miss losing to her.",
+        news: "I did twenty actual miles! Nan saw the shoes and said she’d got a lodger for the coal, and I was to send postcards.",
+        ending: "He walks the coast, a Sunday at a time. Nan has the postcards all round her mirror.",
+      },
+      untold: Errand {
+        motion: :stairs,
+        longing: 5,
+        label: "Carrying coal up to Nan",
+        says: "Sundays it’s Nan, the coal, and five floors.",
+        answer: "I carry Nan’s coal up five floors, and then she cheats at cards. I’ve got all the coast maps. But she’s ninety-one.",
+        news: "The training’s in a more, um, vertical phase. Unrelated: I owe my nan nine pounds.",
+        ending: "On Sundays he climbs to Nan with the coal. They do the coast together, on the map, and she cheats at that.",
+      },
+    },
+  ],
+}

@@ -1,0 +1,60 @@
+// The shape of a regular's part in the story. The rules see only the motions and the longings.
+import ../rules/habit { Habit, Longing, Want }
+import ../rules/motion { Motion }
+import ../rules/pair { Pair }
+
+pub data Errand {
+  motion: Motion,
+  longing: Longing,
+  label: Text,
+  // How they put it when they describe their week.
+  says: Text,
+  // Their answer to a question about this hour, while this is how they spend it.
+  answer: Text,
+  // What they report after taking it up. If it isn't what they tell people, they only hint.
+  news: Text,
+  // The last that we hear of the hour, if it's still spent this way.
+  ending: Text,
+}
+
+// `told` is what they say that they do, whether or not they do it.
+pub data Hour { when: Text, told: Errand, untold: Errand }
+
+pub fn Hour.began_as_a_fib(self) -> Bool { @untold.longing > @told.longing }
+
+pub fn Hour.first_habit(self) -> Habit {
+  told = Want { motion: @told.motion, longing: @told.longing }
+  untold = Want { motion: @untold.motion, longing: @untold.longing }
+  (doing, missing) = if @began_as_a_fib() { (untold, told) } else { (told, untold) }
+  Habit { doing, missing }
+}
+
+pub table Pronouns | they: Str | them: Str {
+  she              | "she"     | "her"
+  he               | "he"      | "him"
+}
+
+pub data Script {
+  name: Text,
+  short_name: Text,
+  about: Text,
+  pronouns: Pronouns,
+  first_pair: Pair,
+  // There's one greeting and one parting for each call.
+  greetings: List<Text>,
+  partings: List<Text>,
+  when_unchanged: Text,
+  when_comfortable: Text,
+  when_sore: Text,
+  // No motion comes twice in these, so a motion picks out an errand.
+  hours: List<Hour>,
+}
+
+pub fn Script.hour_of(self, motion: Motion) -> read Hour? {
+  @hours.first_where(hour => hour.told.motion == motion or hour.untold.motion == motion)
+}
+
+pub fn Script.errand(self, motion: Motion) -> Errand {
+  hour = @hour_of(motion) else panic("none of this regular's hours has that motion")
+  if hour.told.motion == motion { hour.told } else { hour.untold }
+}
