@@ -9,7 +9,7 @@ pub table Pair | label: Str         | best: Motion | good: Motion | poor: Motion
   fell_boots   | "Fell boots"       | :walking     | :stairs      | :kneeling    | :dancing
   plimsolls    | "Red plimsolls"    | :cycling     | :stairs      | :waiting     | :wading
   felt_boots   | "Felt bootees"     | :waiting     | :kneeling    | :dancing     | :wading
-  brogues      | "Two-tone brogues" | :dancing     | :walking     | :stairs      | :waiting
+  brogues      | "Two-tone brogues" | :dancing     | :walking     | :waiting     | :stairs
   wellingtons  | "Yellow wellies"   | :wading      | :waiting     | :stairs      | :cycling
   crepe_soles  | "Crepe soles"      | :kneeling    | :cycling     | :wading      | :dancing
   runners      | "Blue runners"     | :stairs      | :cycling     | :kneeling    | :dancing

@@ -1,0 +1,27 @@
+// The six regulars, and the shop as it stands on the first morning.
+import ../rules/calendar
+import ../rules/game { Game }
+import ../rules/life { Life, Regular }
+import ../rules/shop { Shop }
+import ../rules/visit
+import ./bram
+import ./edith
+import ./ivo
+import ./noor
+import ./script { Script }
+import ./thorne
+import ./wren
+
+const scripts: List<Script> = [edith.part, bram.part, thorne.part, wren.part, noor.part, ivo.part]
+
+pub fn script_of(regular: Regular) -> read Script { scripts[Int(regular)] }
+
+fn first_life(regular: Regular) -> Life {
+  part = script_of(regular)
+  soled_in = calendar.first_week_of(visit.first_season(regular)) - calendar.weeks_worn
+  Life(regular, part.first_pair, part.hours.map(hour => hour.first_habit()), soled_in)
+}
+
+pub fn new_game() -> Game {
+  Game(Shop.stocked_for(Regular.all.map(first_life)) else panic("two regulars share a pair"))
+}

@@ -1,0 +1,87 @@
+import ./script { Errand, Hour, Script }
+
+pub const part = Script {
+  name: "Captain Ivo Lind",
+  short_name: "Captain Lind",
+  about: "Ran the ferry, until they gave him a clock",
+  pronouns: :he,
+  first_pair: :sea_boots,
+  greetings: [
+    "Forty years afloat, and I never give that ferry a thought. I want shoes for a landsman.",
+    "Ahoy. That is, good afternoon. Here they are, back in port.",
+    "Last call, shopkeeper. Haul them out and have a look at the hull.",
+  ],
+  partings: [
+    "Well, they don’t leak. We’ll see how they answer the helm.",
+    "You’d have made a pilot. You read the bottom.",
+    "Fair winds. Put the lamp out when you go; you’ve done a good two years’ work.",
+  ],
+  when_unchanged: "Nothing for the log. Wind steady, same heading.",
+  when_comfortable: "And they ride easy in all weathers.",
+  when_sore: "They chafe like a new rope, on one tack.",
+  hours: [
+    Hour {
+      when: "Wednesday evenings",
+      told: Errand {
+        motion: :waiting,
+        longing: 4,
+        label: "Talking at Mrs Quill’s gate",
+        says: "Wednesdays I pass the time at Mrs Quill’s garden gate. Eleven years now.",
+        answer: "Aye, that’s so. At eight she goes off to her tango, and says I might come. And I say I might.",
+        news: "I’m back at Mrs Quill’s gate. We found we’d missed the talking.",
+        ending: "On Wednesdays he leans on Mrs Quill’s gate. She has had a cushion fitted to it.",
+      },
+      untold: Errand {
+        motion: :dancing,
+        longing: 3,
+        label: "Tango with Mrs Quill",
+        says: "Wednesdays, the net loft, with Mrs Quill. Dorothy, that is.",
+        answer: "She said I might come to the tango, and I came. It’s only docking, with music. I miss the gate. You could hear yourself think.",
+        news: "Mrs Quill’s gate has been getting a rest. Her name is Dorothy, it turns out.",
+        ending: "On Wednesdays he steers Dorothy Quill round the net loft, dead slow, and has never touched the sides.",
+      },
+    },
+    Hour {
+      when: "Saturday mornings",
+      told: Errand {
+        motion: :wading,
+        longing: 3,
+        label: "Digging bait on the flats",
+        says: "Saturdays I dig bait on the flats. Fresh air and company.",
+        answer: "I do now. I’d been on my knees in the parlor, building a boat too big for the door. She’s there yet. I pat her, going by.",
+        news: "I’ve been out on the flats. Forty years I went over the top of them, and never knew there were so many people down there.",
+        ending: "On Saturdays he digs bait and argues about tides. The boat in his parlor makes a fine sofa.",
+      },
+      untold: Errand {
+        motion: :kneeling,
+        longing: 5,
+        label: "Building a boat in the parlor",
+        says: "Saturdays I’m planking. In the parlor. Aye.",
+        answer: "I’m building a boat in the parlor. She’ll not go through the door; I’ve measured. I’d like the flats, and the company. But she’s nearly planked.",
+        news: "Not much bait about. If you hear hammering from my house, it’s the pipes.",
+        ending: "He finishes the boat. Half the street turns out to help take the parlor window off.",
+      },
+    },
+    Hour {
+      when: "Sunday mornings",
+      told: Errand {
+        motion: :cycling,
+        longing: 3,
+        label: "Riding out to his sister’s",
+        says: "Sundays I cycle out to my sister Greta’s. We’re very close.",
+        answer: "We are, now. We’d not spoken since Mother’s barometer. I used to go up the tower to watch the ferry instead. I hope he’s minding that sandbar.",
+        news: "I rode out to Greta’s. She opened the door and said, you’re late. Nine years, it’s been. There was a plate kept warm.",
+        ending: "On Sundays he rides out to Greta’s. The barometer spends alternate weeks with each of them.",
+      },
+      untold: Errand {
+        motion: :stairs,
+        longing: 4,
+        label: "Watching the ferry from the tower",
+        says: "Sundays I’m up the tower, keeping an eye on her.",
+        answer: "I climb the church tower to watch the new man bring her in. Greta and I haven’t spoken in nine years. I oil the bicycle every week, mind.",
+        news: "I’ve not been out to Greta’s so much. That new man is taking the sandbar too fine. So I’m told.",
+        ending: "On Sundays he watches from the tower. The new ferryman looks up for his nod before he ties off.",
+      },
+    },
+  ],
+}

@@ -1,0 +1,87 @@
+import ./script { Errand, Hour, Script }
+
+pub const part = Script {
+  name: "Dr Noor Haddad",
+  short_name: "Dr Haddad",
+  about: "The only doctor for eleven miles",
+  pronouns: :she,
+  first_pair: :court_shoes,
+  greetings: [
+    "I have nine minutes. I’m in excellent health, and I take plenty of time off.",
+    "Twelve minutes today. Well, what’s the diagnosis?",
+    "I’ve left my watch at the surgery. Take as long as you like.",
+  ],
+  partings: [
+    "Good. Thank you. You should get that thumb looked at.",
+    "You have a decent bedside manner, for someone who only sees the feet.",
+    "Nobody else ever asks me how I am, you know. Keep doing it.",
+  ],
+  when_unchanged: "No change in the patient’s condition.",
+  when_comfortable: "No pain on weight-bearing. I’m impressed.",
+  when_sore: "There is some localized pain. I’m ignoring it, as I tell people not to.",
+  hours: [
+    Hour {
+      when: "Monday afternoons",
+      told: Errand {
+        motion: :walking,
+        longing: 3,
+        label: "Walking the cliff path",
+        says: "Monday is my half day. I walk the cliff path, as I tell all my patients to.",
+        answer: "I do now. I used to spend it on the Ropewalk stairs, seeing people who can’t pay. I got them a nurse. I still fret.",
+        news: "I took my half day. All of it. I bullied the county into sending a nurse to the Ropewalk, and then I went and looked at the sea.",
+        ending: "On Mondays she walks the cliffs, and has stopped getting the headaches she never mentioned.",
+      },
+      untold: Errand {
+        motion: :stairs,
+        longing: 5,
+        label: "Unpaid calls in the Ropewalk",
+        says: "Mondays, the Ropewalk. Off the books, please.",
+        answer: "The Ropewalk tenements. They won’t send for me, because of the bill, so I happen to be passing. On every floor. I dream about that cliff path.",
+        news: "There was a lot of coughing in the Ropewalk, I hear. It has cleared up. By itself.",
+        ending: "On Mondays she happens to be passing every floor of the Ropewalk. Three babies there are called Noor.",
+      },
+    },
+    Hour {
+      when: "Friday evenings",
+      told: Errand {
+        motion: :waiting,
+        longing: 4,
+        label: "Counting the boats in",
+        says: "On Fridays I stand at the harbor gate until the last boat is in.",
+        answer: "True. Someone might be hurt. They never are. I watch the shrimpers go out with their lanterns, and it looks so peaceful.",
+        news: "I’m back at the harbor gate. I sleep better when I’ve counted them.",
+        ending: "On Fridays she counts the boats in. Each one dips its lamp to her as it passes.",
+      },
+      untold: Errand {
+        motion: :wading,
+        longing: 3,
+        label: "Shrimping by lantern",
+        says: "Fridays I go shrimping. They can shout if they need me.",
+        answer: "Shrimping. With a lantern, up to my shins. Nobody can find me, it’s wonderful. I do still count the boats, under my breath.",
+        news: "The boats have been getting in quite safely, I’m told. Do I smell of shrimp? No reason.",
+        ending: "On Fridays hers is the farthest lantern out. She has yet to catch enough for a sandwich.",
+      },
+    },
+    Hour {
+      when: "Saturday mornings",
+      told: Errand {
+        motion: :kneeling,
+        longing: 3,
+        label: "Planting an allotment",
+        says: "Saturdays I’m on my allotment. I’m putting down roots here.",
+        answer: "I am, finally. I used to ride to a café in the next county where nobody knew me. I miss being nobody. But I’ve planted asparagus.",
+        news: "I’ve planted asparagus. It takes three years to crop, so I suppose that I’m staying.",
+        ending: "On Saturdays she kneels among her asparagus, and people have learned not to show her rashes there.",
+      },
+      untold: Errand {
+        motion: :cycling,
+        longing: 4,
+        label: "Riding to where nobody knows her",
+        says: "Saturdays I ride off and am nobody for a bit.",
+        answer: "I ride to a café in the next county, where nobody shows me a rash. I did take an allotment. I’d like to belong here. It’s only that it’s tiring.",
+        news: "The allotment is having a fallow period. They do a very good bun in the next county, I’ve read.",
+        ending: "On Saturdays she rides over the county line and eats a bun. They think there that she is a poet.",
+      },
+    },
+  ],
+}

@@ -1,0 +1,87 @@
+import ./script { Errand, Hour, Script }
+
+pub const part = Script {
+  name: "Percival Thorne",
+  short_name: "Mr Thorne",
+  about: "Manages the bank, and has never been seen to run",
+  pronouns: :he,
+  first_pair: :oxfords,
+  greetings: [
+    "Good day. I require something sober. I lead a life entirely without incident.",
+    "Good day. I am here for the half-yearly audit.",
+    "Good day. I have come to close the account, though not, I hope, the acquaintance.",
+  ],
+  partings: [
+    "Satisfactory. I trust that this shop observes the same discretion as a bank.",
+    "You would have made an alarming auditor.",
+    "I find that I am in your debt. It is a novel sensation. Good day.",
+  ],
+  when_unchanged: "I have no movements to report. The position is unchanged.",
+  when_comfortable: "The shoes have given a sound return.",
+  when_sore: "There has been a certain amount of pain. I have written it off.",
+  hours: [
+    Hour {
+      when: "Tuesday evenings",
+      told: Errand {
+        motion: :cycling,
+        longing: 3,
+        label: "Riding over to teach night school",
+        says: "On Tuesdays I bicycle to Market Sallow, to teach at the night school.",
+        answer: "The statement is now accurate. Formerly I was at the ford, carrying toads over the lane. I think of them often.",
+        news: "I have taken up that night school post. I mean, continued in it. The Scouts are seeing to a small matter at the ford.",
+        ending: "On Tuesdays he teaches night school. All his sums are about toads.",
+      },
+      untold: Errand {
+        motion: :wading,
+        longing: 4,
+        label: "Helping toads across the ford",
+        says: "Tuesdays, the toads. Kindly lower your voice.",
+        answer: "Toads. They will cross at the ford, and the carts don’t look. I should dearly like to teach. But they are so very slow.",
+        news: "The night school has been managing without me. Pay no attention to the bucket.",
+        ending: "On Tuesdays he stands in the ford with a bucket. He has 4,112 toads on the books, and no losses.",
+      },
+    },
+    Hour {
+      when: "Wednesday evenings",
+      told: Errand {
+        motion: :kneeling,
+        longing: 3,
+        label: "Evensong at St Crispin’s",
+        says: "Wednesdays, evensong. Third pew, on my knees.",
+        answer: "I do attend, and it rests me. There was a period when I was in the net loft, dancing the tango. I still have the rose.",
+        news: "I went to evensong. As usual, that is. It was so quiet that I wept a little, and the verger lent me a duster.",
+        ending: "On Wednesdays he kneels in the third pew, at peace. He takes the psalms with a slight Argentine lilt.",
+      },
+      untold: Errand {
+        motion: :dancing,
+        longing: 5,
+        label: "Tango in the net loft",
+        says: "Wednesdays I am El Contador. You need not write that down.",
+        answer: "The tango. In the net loft. They call me El Contador. I do crave the quiet of evensong, but then somebody starts the accordion.",
+        news: "The vicar has remarked on an empty pew. I have had a… recurrence of an old complaint. In the hips.",
+        ending: "On Wednesdays he is El Contador. The whole town has always known, and would not dream of saying.",
+      },
+    },
+    Hour {
+      when: "Sunday mornings",
+      told: Errand {
+        motion: :walking,
+        longing: 4,
+        label: "Walking the parish bounds",
+        says: "On Sundays I walk the parish bounds, and inspect the roofs we have lent on.",
+        answer: "Correct in every particular. I do time it so as to pass the tower. They are one ringer short. One can hear the gap.",
+        news: "I have resumed the bounds. Eleven slates had slipped in my absence.",
+        ending: "On Sundays he walks the bounds. Loose slates get mended, and no bill ever comes.",
+      },
+      untold: Errand {
+        motion: :stairs,
+        longing: 3,
+        label: "Ringing in the bell tower",
+        says: "Sundays, up the tower. I am the number five bell.",
+        answer: "I ring the number five bell. It is arithmetic, only deafening. I do worry about my roofs, but I can see them from up there.",
+        news: "You may have noticed that the bells no longer have a gap in them. I could not comment.",
+        ending: "On Sundays he climbs the tower and makes, by permutation, the loudest noise in the county.",
+      },
+    },
+  ],
+}

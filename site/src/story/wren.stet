@@ -1,0 +1,87 @@
+import ./script { Errand, Hour, Script }
+
+pub const part = Script {
+  name: "Wren Tully",
+  short_name: "Wren",
+  about: "Seventeen, and has heard it all before",
+  pronouns: :she,
+  first_pair: :school_shoes,
+  greetings: [
+    "Mum says I need new shoes. I don’t know what happens to them. I hardly go anywhere.",
+    "It’s me. Mum didn’t even make me come this time.",
+    "Hiya. Go on, do your detective thing. I don’t mind it.",
+  ],
+  partings: [
+    "They’re all right. …They’re really all right, actually.",
+    "You never tell anyone, do you? Huh.",
+    "If you ever want a Saturday girl. I’m just saying. I notice stuff too.",
+  ],
+  when_unchanged: "Nothing’s happened. Nothing ever happens here.",
+  when_comfortable: "Shoes are comfy. Don’t make a thing of it.",
+  when_sore: "Also these kill my feet. Only sometimes. Never mind when.",
+  hours: [
+    Hour {
+      when: "Tuesday evenings",
+      told: Errand {
+        motion: :cycling,
+        longing: 3,
+        label: "Riding over to night school",
+        says: "Tuesdays I bike to night school. I’m getting my qualifications and getting out.",
+        answer: "I do, actually. I used to wait at the station for the 6:40, in case Dad was on it. I still look up when it whistles.",
+        news: "I’ve been going to night school. Like, in the building. The 6:40 passes me on the way and sometimes I beat it.",
+        ending: "On Tuesdays she races the 6:40 to night school. She has written to her father, once, with her marks.",
+      },
+      untold: Errand {
+        motion: :waiting,
+        longing: 4,
+        label: "Meeting the 6:40 train",
+        says: "Tuesdays, the 6:40. You know.",
+        answer: "Dad left on a Tuesday, so I meet the 6:40. I know he’s not on it. I do want night school. It’s just on at the same time.",
+        news: "I’ve missed a few classes. So? The trains have been interesting.",
+        ending: "On Tuesdays she meets the 6:40. She carries people’s bags now, and has become the first thing they like about the town.",
+      },
+    },
+    Hour {
+      when: "Friday evenings",
+      told: Errand {
+        motion: :walking,
+        longing: 4,
+        label: "Walking next door’s greyhound",
+        says: "Fridays I walk next door’s greyhound. Miles. He’s called Biscuit.",
+        answer: "Yeah, that’s real. We go past the boathouse when the band’s on. Everyone from school’s in there. Biscuit doesn’t like drums.",
+        news: "I’m walking Biscuit again. He pretended not to know me for a whole field.",
+        ending: "On Fridays she walks Biscuit. He has heard all her plans, and is in favor.",
+      },
+      untold: Errand {
+        motion: :dancing,
+        longing: 3,
+        label: "Dancing at the boathouse",
+        says: "Fridays, the boathouse. My brother does Biscuit, for a fee.",
+        answer: "Boathouse. There’s a band. I’ve got, like, friends? I miss Biscuit, though. He’s a better listener.",
+        news: "My ears are ringing a bit. From the dog. He’s a loud dog.",
+        ending: "On Fridays she is at the boathouse, right at the front, with five people who save her a place.",
+      },
+    },
+    Hour {
+      when: "Saturday mornings",
+      told: Errand {
+        motion: :stairs,
+        longing: 3,
+        label: "Piano lessons in Miss Vane’s attic",
+        says: "Saturdays I’ve got piano, up in Miss Vane’s attic. Mum’s paid for the year.",
+        answer: "I go now. I used to be out on the mud, finding old pipes and buttons. I miss it. But I can nearly do the hard bit.",
+        news: "I turned up to piano. Miss Vane had to sit down. Turns out I’ve got a left hand like a docker, which is good.",
+        ending: "On Saturdays she plays in Miss Vane’s attic. Her own piece is called Low Water.",
+      },
+      untold: Errand {
+        motion: :wading,
+        longing: 5,
+        label: "Mudlarking on the flats",
+        says: "Saturdays I’m on the mud. Found half a doll last week.",
+        answer: "I’m out on the flats. There’s whole centuries in that mud. I’ve got a Roman button! I do like piano. But the tide won’t wait.",
+        news: "Piano’s sort of on pause. Do you want to see a medieval spoon? I was given it. Indoors.",
+        ending: "On Saturdays she is out on the mud. The county museum has a shelf with her name on the card.",
+      },
+    },
+  ],
+}
