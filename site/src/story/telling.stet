@@ -1,0 +1,90 @@
+// What a customer says across the counter, and how it squares with their soles.
+import ../rules/habit { Habit }
+import ../rules/motion { Motion }
+import ../rules/visit { Visit }
+import ./cast
+import ./script { Errand, Hour, Script }
+
+pub fn part_of(visit: Visit) -> read Script { cast.script_of(visit.life.owner) }
+
+pub fn hour_of(visit: Visit, habit: Habit) -> Hour {
+  part_of(visit).hour_of(habit.doing.motion) else panic("every habit comes from an hour")
+}
+
+// People stick to their story about an hour, until they've been asked about it.
+pub fn week_as_told(visit: Visit) -> List<Errand> {
+  visit.life.habits.map(habit => if visit.had_confided(habit) {
+    part_of(visit).errand(habit.doing.motion)
+  } else {
+    hour_of(visit, habit).told
+  })
+}
+
+// What has changed since the `earlier` call, and then how the shoes have felt.
+pub fn news(earlier: Visit, visit: Visit) -> List<Text> {
+  part = part_of(visit)
+  motions = visit.life.habits.map(habit => habit.doing.motion)
+  taken_up = motions.filter(motion => not earlier.life.is_doing(motion))
+  var lines = taken_up.map(motion => part.errand(motion).news)
+  if lines.is_empty() { lines.push(part.when_unchanged) }
+  is_sore = motions.any(motion => visit.life.pair.ease(motion) < 0)
+  lines.push(if is_sore { part.when_sore } else { part.when_comfortable })
+  lines
+}
+
+pub fn mark_count(visit: Visit, motion: Motion) -> Int {
+  visit.life.wear().count(outing => outing.motion == motion)
+}
+
+pub type Finding = borne_out | unmentioned | not_there | nothing
+
+table finding_for(is_told: Bool, is_marked: Bool) -> Finding {
+  true  | true  => :borne_out
+  false | true  => :unmentioned
+  true  | false => :not_there
+  false | false => :nothing
+}
+
+pub fn finding(visit: Visit, motion: Motion) -> Finding {
+  is_told = week_as_told(visit).any(errand => errand.motion == motion)
+  finding_for(is_told, mark_count(visit, motion) > 0)
+}
+
+table about_marks(motion: Motion) -> Str {
+  :kneeling => "What brings you to your knees?"
+  :stairs   => "Who’s at the top of all those stairs?"
+  :dancing  => "Where have you been dancing?"
+  :cycling  => "Where do you go on that bicycle?"
+  :waiting  => "Whose gate do you wait at?"
+  :wading   => "What takes you into the water?"
+  :walking  => "Where do all these miles go?"
+}
+
+table about_no_marks(motion: Motion) -> Str {
+  :kneeling => "When did you last kneel?"
+  :stairs   => "When did you last climb those stairs?"
+  :dancing  => "When did you last dance?"
+  :cycling  => "When did you last ride that bicycle?"
+  :waiting  => "When were you last at that gate?"
+  :wading   => "When did you last get your feet wet?"
+  :walking  => "When did you last take that walk?"
+}
+
+// A question has to come from something that was said or seen.
+pub fn question(visit: Visit, motion: Motion) -> Text? {
+  if not visit.would_answer(motion) { return none }
+  hour = try part_of(visit).hour_of(motion)
+  match finding(visit, motion) {
+    :borne_out => "Is that all you want of {hour.when}?"
+    :unmentioned => Text(about_marks(motion))
+    :not_there => Text(about_no_marks(motion))
+    :nothing => none
+  }
+}
+
+// The answer is always the truth about the hour that was asked after.
+pub fn answer(visit: Visit) -> Text? {
+  motion = try visit.asked
+  habit = try visit.life.habits.first_where(habit => habit.involves(motion))
+  part_of(visit).errand(habit.doing.motion).answer
+}
