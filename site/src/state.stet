@@ -1,0 +1,25 @@
+// The game in progress. Only its moves are saved, and the rest is worked out by playing them
+// again, so not even a saved game that was edited by hand can break the rules.
+import json { Json }
+import storage
+import ./rules/game { Game, Move }
+import ./story/cast
+
+data Saved { moves: List<Move> = [] }
+Saved is Json
+
+live store = storage.slot("what-the-soles-say", Saved {})
+
+pub live game = replay(@store.value.moves)
+
+// A move can be out of turn if two tabs both made it. It counts once.
+fn replay(moves: [Move]) -> Game {
+  var replayed = cast.new_game()
+  for move in moves {
+    replayed.play(move) catch _ { continue }
+  }
+
+  replayed
+}
+
+pub fn play(move: Move) { @store.change(saved => saved.moves.push(move)) }
