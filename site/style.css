@@ -19,6 +19,8 @@
   --oxblood: #8c3a2e;
   --moss: #2f6138;
   --walnut: #3a2518;
+
+  --bench-height: clamp(32rem, 100dvh - 6rem, 48rem);
 }
 
 body { margin: 0; background: var(--walnut); color: var(--sepia); }
@@ -55,4 +57,35 @@ body { margin: 0; background: var(--walnut); color: var(--sepia); }
   background: var(--paper);
   border-radius: 6px;
   box-shadow: 0 2px 10px #0006;
+}
+
+/* The green baize that shoes are set down on. */
+.mat {
+  background: radial-gradient(ellipse at 50% 40%, #3d6a59, var(--baize) 60%, #244438);
+  border-radius: 10px;
+  outline: 1px dashed #e0bb6866;
+  outline-offset: -9px;
+  box-shadow: 0 2px 10px #0006;
+}
+
+.chalk { margin: 0; color: #f3ecd9; font-size: 1.1rem; font-style: italic; }
+
+/* The one button that moves the story on. */
+button.brass {
+  height: auto;
+  padding: 0.6rem 1.4rem;
+  background: linear-gradient(#efd08a, #d5a94e);
+  border: 1px solid #8d6a2f;
+  box-shadow: 0 2px 0 #6b4d1d;
+  color: #2b1c0e;
+  font-size: 1.05rem;
+  font-weight: 600;
+  white-space: normal;
+}
+
+button.brass:hover { filter: brightness(1.07); }
+button.brass:focus-visible { outline: 3px solid #fff; box-shadow: 0 0 0 7px var(--oxblood); }
+
+@media (prefers-reduced-motion: reduce) {
+  *, ::before, ::after { animation: none !important; transition: none !important; }
 }

@@ -1,6 +1,7 @@
 import ./art/marks
 import ./art/soles { Soles }
 import ./state
+import ./views/counter { OldShoes }
 import ./views/talk { Talk }
 
 view Page() {
@@ -9,7 +10,7 @@ view Page() {
     if state.game.at_counter() is some(visit) {
       <Talk visit={visit}/>
       if state.game.stage == :listening {
-        <button class="primary" on.click={state.play(:turn_over)}>"Turn them over"</button>
+        <OldShoes visit={visit}/>
       } else {
         <svg viewBox="-200 -20 400 460" role="img" aria-label="The soles">
           <Soles marks={marks.marks_on(visit.life)}/>

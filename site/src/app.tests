@@ -14,3 +14,12 @@ test "the first customer's soles contradict her week" {
 
   expect tab.count(css(".mark[data-motion=walking], .mark[data-motion=wading]")) == 0
 }
+
+test "the old shoes stand on the counter with their ticket, and turn over when they're pressed" {
+  tab = open_tab("/")
+  tab.click("Open the shop")
+  expect tab.texts(css(".ticket strong")) == ["Brown sensibles"]
+  expect tab.texts(css(".feel span")) == ["++stairs +walking", "−−dancing −kneeling"]
+  tab.click(css(".on-show"))
+  expect tab.count(css(".soles")) == 1
+}
