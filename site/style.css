@@ -23,7 +23,12 @@
   --bench-height: clamp(32rem, 100dvh - 6rem, 48rem);
 }
 
-body { margin: 0; background: var(--walnut); color: var(--sepia); }
+[data-season="spring"] { --sky: #cfe6ee; --water: #8dbfcb; --hill: #9cc27c; --crown: #f2bfcb; --blossom: #fff3f2; --flake: #fbdde4; }
+[data-season="summer"] { --sky: #a9d8f0; --water: #5aa9c6; --hill: #a9be5c; --crown: #5c9a52; --blossom: #78b261; --flake: #0000; }
+[data-season="autumn"] { --sky: #f3d9ae; --water: #93aeb0; --hill: #b59f55; --crown: #d3782f; --blossom: #e9ac3f; --flake: #c55f26; }
+[data-season="winter"] { --sky: #b4c0d6; --water: #7c91ad; --hill: #f0f3f7; --crown: #0000; --blossom: #0000; --flake: #fff; }
+
+html, body { margin: 0; background: var(--walnut); color: var(--sepia); }
 
 .fascia {
   display: flex;
@@ -58,6 +63,21 @@ body { margin: 0; background: var(--walnut); color: var(--sepia); }
   border-radius: 6px;
   box-shadow: 0 2px 10px #0006;
 }
+
+h3 {
+  margin: 0.2rem 0 0;
+  padding-top: 0.55rem;
+  border-top: 1px solid var(--paper-edge);
+  color: var(--faded);
+  font-size: 0.74rem;
+  letter-spacing: 0.09em;
+  text-transform: uppercase;
+}
+
+/* Headings take the focus as the story moves on, so that a screen reader follows it. */
+[tabindex="-1"]:focus { outline: none; }
+
+@keyframes fade-in { from { opacity: 0; } }
 
 /* The green baize that shoes are set down on. */
 .mat {

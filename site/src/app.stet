@@ -1,12 +1,13 @@
 import ./art/marks
 import ./art/soles { Soles }
+import ./rules/calendar
 import ./state
 import ./views/counter { OldShoes }
 import ./views/talk { Talk }
 
 view Page() {
   <header class="fascia"><h1>"What the Soles Say"</h1></header>
-  <main class="shop">
+  <main class="shop" data-season={calendar.season_numbered(state.game.season).name}>
     if state.game.at_counter() is some(visit) {
       <Talk visit={visit}/>
       if state.game.stage == :listening {

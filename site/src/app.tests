@@ -19,7 +19,7 @@ test "the old shoes stand on the counter with their ticket, and turn over when t
   tab = open_tab("/")
   tab.click("Open the shop")
   expect tab.texts(css(".ticket strong")) == ["Brown sensibles"]
-  expect tab.texts(css(".feel span")) == ["++stairs +walking", "−−dancing −kneeling"]
+  expect tab.texts(css(".feel span")) == ["+2 stairs, +1 walking", "−2 dancing, −1 kneeling"]
   tab.click(css(".on-show"))
   expect tab.count(css(".soles")) == 1
 }

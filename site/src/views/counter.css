@@ -24,6 +24,6 @@
   rotate: -1.5deg;
 }
 
-.feel { display: grid; font-size: 0.82em; line-height: 1.25; word-spacing: 0.2em; }
+.feel { display: grid; font-size: 0.82em; line-height: 1.25; }
 .eases { color: var(--moss); }
 .pains { color: var(--oxblood); }

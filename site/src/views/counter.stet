@@ -19,11 +19,11 @@ view Ticket(pair: Pair) {
   <p class="ticket"><strong>{pair.label}</strong><Feel pair={pair}/></p>
 }
 
-// What a pair makes easier and what it makes painful, with a sign for each step of ease.
+// What a pair makes easier and what it makes painful, and by how much.
 pub view Feel(pair: Pair) {
   <span class="feel">
-    <span class="eases">"++{pair.best.name} +{pair.good.name}"</span>
+    <span class="eases">"+2 {pair.best.name}, +1 {pair.good.name}"</span>
     " "
-    <span class="pains">"−−{pair.worst.name} −{pair.poor.name}"</span>
+    <span class="pains">"−2 {pair.worst.name}, −1 {pair.poor.name}"</span>
   </span>
 }
