@@ -90,6 +90,23 @@ h3 {
 
 .chalk { margin: 0; color: #f3ecd9; font-size: 1.1rem; font-style: italic; }
 
+.hint { color: var(--faded); font-size: 0.92rem; font-style: italic; }
+
+/* A round button that goes one way or the other. */
+button.step {
+  flex: none;
+  width: 2.4rem;
+  height: 2.4rem;
+  padding: 0 0 0.2rem;
+  background: #0003;
+  border: 1px solid #e0bb6899;
+  border-radius: 50%;
+  color: var(--brass);
+  font-size: 1.4rem;
+}
+
+button.step:focus-visible { outline: 2px solid #fff; }
+
 /* The one button that moves the story on. */
 button.brass {
   height: auto;

@@ -1,7 +1,7 @@
-import ./art/marks
-import ./art/soles { Soles }
+import ./art/soles { Paints }
 import ./rules/calendar
 import ./state
+import ./views/bench { Bench }
 import ./views/counter { OldShoes }
 import ./views/talk { Talk }
 
@@ -13,12 +13,11 @@ view Page() {
       if state.game.stage == :listening {
         <OldShoes visit={visit}/>
       } else {
-        <svg viewBox="-200 -20 400 460" role="img" aria-label="The soles">
-          <Soles marks={marks.marks_on(visit.life)}/>
-        </svg>
+        <Bench visit={visit} key={state.game.visits.size}/>
       }
     } else {
       <button class="primary" on.click={state.play(:welcome)}>"Open the shop"</button>
     }
   </main>
+  <Paints/>
 }

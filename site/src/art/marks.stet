@@ -59,3 +59,15 @@ pub fn marks_on(life: Life) -> List<Mark> {
 
   life.wear().map(mark_of)
 }
+
+// The place in `marks` of the one that's nearest to a point, if any is within reach of it.
+pub fn nearest(marks: [Mark], x: F64, y: F64) -> Size? {
+  reach = 30.0
+  var found: Size? = none, least = reach
+  for i, mark in marks {
+    distance = (mark.x - x).hypot(mark.y - y)
+    if distance < least { (found, least) = (i, distance) }
+  }
+
+  found
+}

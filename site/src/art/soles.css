@@ -1,5 +1,8 @@
 .welt { fill: var(--upper, #4a3222); stroke: var(--upper, #4a3222); stroke-width: 13; }
-.leather { fill: var(--leather, #d9b382); stroke: #5a3b20; stroke-width: 2; }
+.leather { fill: var(--leather, #e2bf90); stroke: #5a3b20; stroke-width: 2; }
+.grime { fill: url(#grime); }
+.smudge { fill: url(#smudge); }
+.paints { position: absolute; width: 0; height: 0; }
 .heel { fill: var(--heel, #c49a66); stroke: #6f4a28; stroke-width: 2; }
 .stitches { fill: none; stroke: #8a6238; stroke-width: 1.2; stroke-dasharray: 4 4; opacity: 0.7; }
 
@@ -12,7 +15,7 @@
 }
 
 .mark { transition: opacity 0.25s; }
-.mark.dimmed { opacity: 0.18; }
+.mark.dimmed { opacity: 0.3; }
 
 /* Someone whose shoes hurt comes down harder. */
 .mark.sore { --weight: 1.5; }

@@ -36,6 +36,7 @@ pub view Soles(marks: [Mark], lit: Motion? = none) {
         data-motion={mark.outing.motion.name}
         transform="translate({mark.x.to_fixed(1)} {mark.y.to_fixed(1)}) rotate({mark.turn.to_fixed(0)}) scale({mark.size.to_fixed(2)})"
       >
+        <ellipse class="smudge" rx="24" ry="15"/>
         <MarkShape motion={mark.outing.motion}/>
       </g>
     }
@@ -46,8 +47,23 @@ view BareSole(side: Int) {
   <g transform="scale({side} 1) translate({sole_offset} 0)">
     <path class="welt" d={outline}/>
     <path class="leather" d={outline}/>
+    <path class="grime" d={outline}/>
     <path class="stitches" d={outline} transform="translate(0 8) scale(0.9 0.962)"/>
     <path class="heel" d={heel}/>
     <path class="nails" d="M-39 332C-44 384-28 410 0 410C28 410 46 382 42 332"/>
   </g>
+}
+
+// The paints that every drawing of soles refers to. The page draws this once.
+pub view Paints() {
+  <svg class="paints" aria-hidden="true">
+    <radialGradient id="smudge">
+      <stop offset="0" stop-color="#5a3718" stop-opacity="0.16"/>
+      <stop offset="1" stop-color="#5a3718" stop-opacity="0"/>
+    </radialGradient>
+    <radialGradient id="grime" cy="0.4" r="0.62">
+      <stop offset="0.45" stop-color="#7a4a20" stop-opacity="0"/>
+      <stop offset="1" stop-color="#7a4a20" stop-opacity="0.38"/>
+    </radialGradient>
+  </svg>
 }

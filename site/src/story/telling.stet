@@ -1,5 +1,7 @@
 // What a customer says across the counter, and how it squares with their soles.
+import ../rules/calendar
 import ../rules/habit { Habit }
+import ../rules/life { Outing }
 import ../rules/motion { Motion }
 import ../rules/visit { Visit }
 import ./cast
@@ -48,6 +50,28 @@ table finding_for(is_told: Bool, is_marked: Bool) -> Finding {
 pub fn finding(visit: Visit, motion: Motion) -> Finding {
   is_told = week_as_told(visit).any(errand => errand.motion == motion)
   finding_for(is_told, mark_count(visit, motion) > 0)
+}
+
+pub fn describe_finding(visit: Visit, motion: Motion) -> Text {
+  they = part_of(visit).pronouns.they
+  marks = mark_count(visit, motion).with_noun(motion.mark, motion.marks)
+  match finding(visit, motion) {
+    :borne_out => "{marks}, just as {they} said."
+    :unmentioned => "{marks}, and {they} never mentioned {motion.name}."
+    :not_there => "Not one {motion.mark}, whatever {they} says about {motion.name}."
+    :nothing => "No {motion.marks}, and no talk of {motion.name}."
+  }
+}
+
+// A mark shows when it was made, and how. Only its owner can say where.
+pub fn describe_outing(visit: Visit, outing: Outing) -> Text {
+  when = calendar.describe_week(outing.week)
+  is_known = week_as_told(visit).any(errand => errand.motion == outing.motion)
+  if is_known {
+    "{part_of(visit).errand(outing.motion).label}, in {when}."
+  } else {
+    "{outing.motion.label} somewhere, in {when}."
+  }
 }
 
 table about_marks(motion: Motion) -> Str {

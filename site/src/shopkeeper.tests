@@ -1,0 +1,21 @@
+// What page tests have in common.
+import json
+import test_tabs { BrowserTab, open_tab }
+import ./rules/game { Move }
+import ./rules/life { Regular }
+import ./rules/pair { Pair }
+import ./story/playing
+
+pub const save_key = "what-the-soles-say"
+
+// Opens a saved game in which `call_count` calls are over, and then the moves in `then` were made.
+pub fn open_after(
+  call_count: Int,
+  fittings: List<(Regular, Pair)> = [],
+  then: List<Move> = [],
+) -> BrowserTab {
+  moves = playing.moves_through(call_count, fittings) + then
+  tab = open_tab("/")
+  tab.store(:local, save_key, "\{\"moves\":{json.encode(moves)}}")
+  tab
+}

@@ -1,0 +1,87 @@
+// Reading the soles against the cobbler's card, and choosing the one question.
+import ../art/soles { MarkShape }
+import ../rules/motion { Motion }
+import ../rules/visit { Visit }
+import ../state
+import ../story/telling
+import ./glass { UnderGlass }
+
+table clue(motion: Motion) -> Str {
+  :kneeling => "Green scuffs at the toe"
+  :stairs   => "Lines across the front"
+  :dancing  => "Rings on the ball"
+  :cycling  => "Rows of pedal bites"
+  :waiting  => "Rust from a gate’s low rail"
+  :wading   => "Tide lines down the edge"
+  :walking  => "Grit in the heel"
+}
+
+pub view Bench(visit: Visit) {
+  var lit: Motion? = none
+  var counted: List<Motion> = []
+
+  fn look_for(motion: Motion) {
+    @lit = motion
+    if not @counted.has(motion) { @counted.push(motion) }
+  }
+
+  <div class="bench">
+    <UnderGlass visit={visit} lit={@lit} on.pick={look_for(value)}/>
+    <section class="paper cobblers-card" aria-labelledby="card">
+      <h2 id="card" tabindex="-1">"The cobbler’s card"</h2>
+      <ul>
+        for motion in Motion.all {
+          <li>
+            <button
+              class="plain clue"
+              aria-label="Look for {motion.name}"
+              aria-pressed={@lit == motion}
+              on.click={look_for(motion)}
+            >
+              <Sample motion={motion}/>
+              <span><strong>{motion.label}</strong><small>{clue(motion)}</small></span>
+              if @counted.has(motion) {
+                <span class="tally">"{telling.mark_count(visit, motion)}"</span>
+              }
+            </button>
+          </li>
+        }
+      </ul>
+      <div class="note" role="status">
+        if @lit is some(motion) {
+          <Finding visit={visit} motion={motion}/>
+        } else {
+          <p class="hint">
+            "Press a mark on the soles, or a line of this card. Find what doesn’t match the story: you have one question."
+          </p>
+        }
+      </div>
+    </section>
+  </div>
+}
+
+view Sample(motion: Motion) {
+  <svg class="sample" viewBox="-32 -28 64 56" aria-hidden="true">
+    <g transform="scale({if motion is :kneeling | :walking { 1.9 } else { 1.0 }})">
+      <MarkShape motion={motion}/>
+    </g>
+  </svg>
+}
+
+view Finding(visit: Visit, motion: Motion) {
+  live finding = telling.finding(visit, motion)
+
+  <p class="finding" class.odd={@finding is :unmentioned | :not_there}>
+    {telling.describe_finding(visit, motion)}
+  </p>
+  if telling.mark_count(visit, motion) > 0 and visit.life.pair.ease(motion) < 0 {
+    <p class="hint">"They’re ground in hard. These shoes hurt for that."</p>
+  }
+  if telling.question(visit, motion) is some(question) {
+    <button class="brass" on.click={state.play(:ask(motion))}>"Ask: “{question}”"</button>
+  } else if @finding == :nothing {
+    <p class="hint">"There’s nothing here to ask about."</p>
+  } else {
+    <p class="hint">"You’ve had that story already. Ask about something else."</p>
+  }
+}

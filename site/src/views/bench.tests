@@ -1,0 +1,66 @@
+import test_tabs { BrowserTab, css }
+import ../shopkeeper
+
+with test_tabs
+
+// In these 26 weeks Edith knelt 21 times, climbed 20 times and waited 21 times.
+fn ediths_soles() -> BrowserTab { shopkeeper.open_after(0, then: [:welcome, :turn_over]) }
+
+fn caption(tab: BrowserTab) -> List<Text> { tab.texts(css(".trace p")) }
+
+test "the card's tallies are the marks that are drawn" {
+  tab = ediths_soles()
+  expect tab.count(css(".tally")) == 0
+  for motion in Motion.all { tab.click("Look for {motion.name}") }
+  expect tab.texts(css(".tally")) == ["21", "20", "0", "0", "21", "0", "0"]
+  expect Motion.all.map(motion => tab.count(css(".mark[data-motion={motion.name}]")))
+    == [21, 20, 0, 0, 21, 0, 0]
+  expect caption(tab) == ["62 marks, and each one an outing."]
+}
+
+test "each line of the card says how the soles square with the story" {
+  tab = ediths_soles()
+  tab.click("Look for waiting")
+  expect tab.texts(css(".note > *"))
+    == ["21 rust bars, and she never mentioned waiting.", "Ask: “Whose gate do you wait at?”"]
+  expect tab.count(css(".mark:not(.dimmed)")) == 21
+
+  tab.click("Look for walking")
+  expect tab.is_visible("Not one grit chip, whatever she says about walking.")
+  tab.click("Look for stairs")
+  expect tab.is_visible("20 tread lines, just as she said.")
+  tab.click("Look for dancing")
+  expect tab.texts(css(".note > *"))
+    == ["No pivot rings, and no talk of dancing.", "There’s nothing here to ask about."]
+}
+
+test "marks that were made in pain are heavier, and the card says so" {
+  tab = ediths_soles()
+  expect tab.count(css(".mark.sore")) == 21
+  expect tab.count(css(".mark.sore[data-motion=kneeling]")) == 21
+  tab.click("Look for kneeling")
+  expect tab.is_visible("They’re ground in hard. These shoes hurt for that.")
+}
+
+test "the glass steps through the outings, and doesn't give away a secret errand" {
+  tab = ediths_soles()
+  tab.click("Later mark")
+  expect caption(tab) == ["Waiting somewhere, in week 1 of autumn."]
+  tab.click("Later mark")
+  expect caption(tab) == ["Shelving in the library gallery, in week 1 of autumn."]
+  for _ in 0..2 { tab.click("Earlier mark") }
+  expect caption(tab) == ["Kneeling somewhere, in week 13 of winter."]
+}
+
+test "pressing a mark looks it up, and pressing bare leather does nothing" {
+  tab = ediths_soles()
+  (heel, arch) = (380.0, 268.0)
+  for (y, findings) in [(heel, 0), (arch, 1)] {
+    tab.point_at(css(".upturned"), 99.0, y)
+    tab.pointer_down()
+    tab.pointer_up()
+    expect tab.count(css(".finding")) == findings
+  }
+
+  expect tab.attribute("Look for waiting", "aria-pressed") == "true"
+}

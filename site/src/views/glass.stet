@@ -1,0 +1,82 @@
+// The upturned soles, with a magnifying glass that traces each mark back to its outing.
+import ../art/marks { Mark }
+import ../art/shoes
+import ../art/soles { Soles }
+import ../rules/motion { Motion }
+import ../rules/visit { Visit }
+import ../story/telling
+
+const box_width = 400.0
+const box_left = -200.0
+const box_top = -20.0
+
+pub view UnderGlass(visit: Visit, lit: Motion?, on.pick: Motion) {
+  var place: Size? = none
+
+  live wear = marks.marks_on(visit.life)
+  live magnified = @wear.get(@place else @wear.size)
+
+  fn follow(event: PointerEvent) {
+    scale = box_width / event.width
+    @place = marks.nearest(@wear, box_left + event.x * scale, box_top + event.y * scale)
+  }
+
+  fn pick_magnified() {
+    if @magnified is some(mark) { on.pick(mark.outing.motion) }
+  }
+
+  // The marks are in the order that they were made, so this retraces the owner's weeks.
+  fn step(by: Int) {
+    if @wear.is_empty() { return }
+    from: Int = @place else if by > 0 { -1 } else { 0 }
+    @place = (from + by).floor_mod(@wear.size)
+    pick_magnified()
+  }
+
+  <section class="mat glass-mat" aria-label="The soles">
+    <svg
+      class="upturned"
+      class.over-mark={@magnified is not none}
+      viewBox="{box_left} {box_top} {box_width} 460"
+      role="img"
+      aria-label="A pair of soles, with {@wear.size} marks"
+      style.--upper={shoes.look_of(visit.life.pair).upper}
+      on.pointermove={follow(event)}
+      on.click={
+        follow(event)
+        pick_magnified()
+      }
+    >
+      <g id="worn-soles"><Soles marks={@wear} lit={lit}/></g>
+      if @magnified is some(mark) { <Glass mark={mark}/> }
+    </svg>
+    <div class="trace">
+      <button class="step" aria-label="Earlier mark" on.click={step(-1)}>"‹"</button>
+      <p class="chalk" aria-live="polite">
+        if @magnified is some(mark) {
+          {telling.describe_outing(visit, mark.outing)}
+        } else {
+          "{@wear.size} marks, and each one an outing."
+        }
+      </p>
+      <button class="step" aria-label="Later mark" on.click={step(1)}>"›"</button>
+    </div>
+  </section>
+}
+
+// The glass shows its own mark clearly, over a faint view of the neighbors.
+view Glass(mark: Mark) {
+  <g class="glass" transform="translate({mark.x} {mark.y})">
+    <clipPath id="lens"><circle r="48"/></clipPath>
+    <path class="handle" d="M38 38L66 66"/>
+    <g clip-path="url(#lens)">
+      <circle class="backing" r="48"/>
+      <use href="#worn-soles" transform="scale(1.5) translate({-mark.x} {-mark.y})"/>
+      <circle class="haze" r="48"/>
+      <g class="in-focus" transform="rotate({mark.turn}) scale({1.5 * mark.size})">
+        <soles.MarkShape motion={mark.outing.motion}/>
+      </g>
+    </g>
+    <circle class="rim" r="49"/>
+  </g>
+}
