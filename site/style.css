@@ -90,7 +90,17 @@ h3 {
 
 .chalk { margin: 0; color: #f3ecd9; font-size: 1.1rem; font-style: italic; }
 
+.eases { color: var(--moss); }
+.pains { color: var(--oxblood); }
 .hint { color: var(--faded); font-size: 0.92rem; font-style: italic; }
+
+button.quiet {
+  background: #efe1c2;
+  border: 1px solid #b79d6e;
+  color: var(--sepia);
+}
+
+button.quiet[aria-pressed="true"] { background: var(--bottle); color: var(--paper); }
 
 /* A round button that goes one way or the other. */
 button.step {
@@ -120,7 +130,8 @@ button.brass {
   white-space: normal;
 }
 
-button.brass:hover { filter: brightness(1.07); }
+button.brass:disabled { opacity: 0.45; }
+button:is(.brass, .quiet):enabled:hover { filter: brightness(1.07); }
 button.brass:focus-visible { outline: 3px solid #fff; box-shadow: 0 0 0 7px var(--oxblood); }
 
 @media (prefers-reduced-motion: reduce) {

@@ -1,8 +1,10 @@
 import ./art/soles { Paints }
 import ./rules/calendar
+import ./rules/visit { Visit }
 import ./state
 import ./views/bench { Bench }
-import ./views/counter { OldShoes }
+import ./views/counter { LastResoling, OldShoes, Wrapped }
+import ./views/fitting { Fitting }
 import ./views/talk { Talk }
 
 view Page() {
@@ -10,14 +12,25 @@ view Page() {
   <main class="shop" data-season={calendar.season_numbered(state.game.season).name}>
     if state.game.at_counter() is some(visit) {
       <Talk visit={visit}/>
-      if state.game.stage == :listening {
-        <OldShoes visit={visit}/>
-      } else {
-        <Bench visit={visit} key={state.game.visits.size}/>
-      }
+      <CounterTop visit={visit} key={state.game.visits.size}/>
     } else {
       <button class="primary" on.click={state.play(:welcome)}>"Open the shop"</button>
     }
   </main>
   <Paints/>
+}
+
+// The shopkeeper's side of a visit.
+view CounterTop(visit: Visit) {
+  if visit.fitted is some(pair) {
+    <Wrapped visit={visit} fitted={pair}/>
+  } else if state.game.stage == :listening {
+    <OldShoes visit={visit}/>
+  } else if state.game.stage == :examining {
+    <Bench visit={visit}/>
+  } else if visit.call == :last {
+    <LastResoling visit={visit}/>
+  } else {
+    <Fitting visit={visit}/>
+  }
 }

@@ -1,8 +1,9 @@
 // What page tests have in common.
 import json
-import test_tabs { BrowserTab, open_tab }
+import test_tabs { BrowserTab, css, open_tab }
 import ./rules/game { Move }
 import ./rules/life { Regular }
+import ./rules/motion { Motion }
 import ./rules/pair { Pair }
 import ./story/playing
 
@@ -19,3 +20,11 @@ pub fn open_after(
   tab.store(:local, save_key, "\{\"moves\":{json.encode(moves)}}")
   tab
 }
+
+pub fn ask_about(tab: BrowserTab, motion: Motion) {
+  tab.click("Turn them over")
+  tab.click("Look for {motion.name}")
+  tab.click(css(".note button"))
+}
+
+pub fn take_down(tab: BrowserTab, pair: Pair) { tab.click(css(".place strong", text: pair.label)) }

@@ -107,8 +107,8 @@ pub fn question(visit: Visit, motion: Motion) -> Text? {
 }
 
 // The answer is always the truth about the hour that was asked after.
-pub fn answer(visit: Visit) -> Text? {
-  motion = try visit.asked
-  habit = try visit.life.habits.first_where(habit => habit.involves(motion))
+pub fn answer(visit: Visit, motion: Motion) -> Text {
+  habit = visit.life.habits.first_where(habit => habit.involves(motion))
+    else panic("the rules allow no question about that")
   part_of(visit).errand(habit.doing.motion).answer
 }

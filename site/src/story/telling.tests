@@ -29,7 +29,7 @@ test "a question comes from what was said or seen, and not from a wish that's st
 
 test "someone who has confided an hour stops fibbing about that one alone" {
   (first, second) = edith_in(:sensibles)
-  expect answer(first) == part_of(first).errand(:waiting).answer
+  expect answer(first, :walking) == part_of(first).errand(:waiting).answer
   expect motions_told(second) == [:waiting, :stairs, :wading]
 }
 

@@ -25,5 +25,3 @@
 }
 
 .feel { display: grid; font-size: 0.82em; line-height: 1.25; }
-.eases { color: var(--moss); }
-.pains { color: var(--oxblood); }

@@ -3,6 +3,7 @@ import ../art/shoes { Shoes }
 import ../rules/pair { Pair }
 import ../rules/visit { Visit }
 import ../state
+import ../story/telling
 
 pub view OldShoes(visit: Visit) {
   <section class="mat display" aria-label="The counter">
@@ -12,6 +13,41 @@ pub view OldShoes(visit: Visit) {
     </div>
     <Ticket pair={visit.life.pair}/>
     <button class="brass" on.click={state.play(:turn_over)}>"Turn them over"</button>
+  </section>
+}
+
+// The last call ends with a resoling, and no choice of pair.
+pub view LastResoling(visit: Visit) {
+  <section class="mat display" aria-label="The counter">
+    <p class="chalk">"You know the whole week now, and these are worn to the shape of it."</p>
+    <div class="on-show"><Shoes pair={visit.life.pair}/></div>
+    <Ticket pair={visit.life.pair}/>
+    <button class="brass" on.click={state.play(:fit(visit.life.pair))}>
+      "Resole them for good"
+    </button>
+  </section>
+}
+
+pub view Wrapped(visit: Visit, fitted: Pair) {
+  live name = telling.part_of(visit).short_name
+
+  <section class="mat display" aria-label="The counter">
+    <p class="chalk">
+      if visit.call == :last {
+        "These are {@name}’s to keep."
+      } else if fitted == visit.life.pair {
+        "{@name} walks out on fresh soles, and will be back in two seasons."
+      } else {
+        "{@name} will bring these back in two seasons. You resole the old pair for the shelf."
+      }
+    </p>
+    <div class="on-show"><Shoes pair={fitted}/></div>
+    <Ticket pair={fitted}/>
+    if state.game.next_caller() is none {
+      <button class="brass" on.click={state.play(:lock_up)}>"Let the season turn"</button>
+    } else {
+      <button class="brass" on.click={state.play(:welcome)}>"Next customer"</button>
+    }
   </section>
 }
 

@@ -2,6 +2,7 @@
 .words p { margin: 0; }
 hgroup h2 { margin: 0; font-size: 1.35rem; }
 hgroup p { color: var(--faded); font-size: 0.9rem; font-style: italic; }
+.asked { color: var(--oxblood); font-style: italic; }
 .speech { font-size: 1.05rem; animation: fade-in 0.6s; }
 
 .week { display: grid; gap: 0.5rem; margin: 0; padding: 0; list-style: none; }

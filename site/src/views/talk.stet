@@ -1,5 +1,6 @@
 // The customer's side of the counter.
 import ../art/interior { Interior }
+import ../art/portraits { Mood }
 import ../rules/visit { Visit }
 import ../story/telling
 
@@ -7,16 +8,30 @@ pub view Talk(visit: Visit) {
   live part = telling.part_of(visit)
 
   <section class="talk" aria-labelledby="speaker">
-    <Interior customer={visit.life.owner} mood={:polite}/>
+    <Interior customer={visit.life.owner} mood={mood_of(visit)}/>
     <div class="paper words">
       <hgroup>
         <h2 id="speaker" tabindex="-1">{@part.name}</h2>
         <p>{@part.about}</p>
       </hgroup>
-      <p class="speech"><q>{@part.greetings[Int(visit.call)]}</q></p>
-      <Week visit={visit}/>
+      if visit.fitted is not none {
+        <p class="speech"><q>{@part.partings[Int(visit.call)]}</q></p>
+      } else if visit.asked is some(motion) {
+        <p class="asked">"You ask: " <q>{telling.question(visit, motion) else ""}</q></p>
+        <p class="speech"><q>{telling.answer(visit, motion)}</q></p>
+        <Week visit={visit}/>
+      } else {
+        <p class="speech"><q>{@part.greetings[Int(visit.call)]}</q></p>
+        <Week visit={visit}/>
+      }
     </div>
   </section>
+}
+
+fn mood_of(visit: Visit) -> Mood {
+  if visit.fitted is not none { return :glad }
+  motion = visit.asked else return :polite
+  if telling.finding(visit, motion) == :borne_out { :glad } else { :caught_out }
 }
 
 view Week(visit: Visit) {

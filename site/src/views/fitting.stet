@@ -1,0 +1,57 @@
+// Choosing a pair, and seeing what it would do to the customer's week.
+import ../rules/pair { Pair }
+import ../rules/visit { Visit }
+import ../state
+import ./wall { Wall }
+
+pub view Fitting(visit: Visit) {
+  var held: Pair? = none
+
+  live own = visit.life.pair
+
+  <div class="fitting">
+    <Wall shelves={state.game.shop.shelves} held={@held} on.take={@held = value}/>
+    <section class="paper tray" aria-label="The fitting">
+      <header>
+        <div>
+          <h2>
+            if @held is some(pair) { {pair.label} } else { "Nothing down yet" }
+          </h2>
+          <Comfort visit={visit} pair={@held else @own}/>
+        </div>
+        <button class="quiet" aria-pressed={@held == @own} on.click={@held = @own}>
+          "Keep the old pair"
+        </button>
+        <button
+          class="brass"
+          disabled={@held is none}
+          on.click={state.play(:fit(@held else return))}
+        >
+          if @held == @own { "Resole them" } else { "Fit them" }
+        </button>
+      </header>
+    </section>
+  </div>
+}
+
+table feeling(ease: Int) -> Str {
+  2    => "a joy"
+  1    => "easy"
+  0    => "fine"
+  -1   => "sore"
+  else => "painful"
+}
+
+// How a pair would feel for each thing that the soles show.
+view Comfort(visit: Visit, pair: Pair) {
+  <p class="comfort">
+    if pair == visit.life.pair { "In the old pair, " } else { "In these, " }
+    for hour, habit in visit.life.habits key hour {
+      ease = pair.ease(habit.doing.motion)
+      <span class.eases={ease > 0} class.pains={ease < 0}>
+        "{habit.doing.motion.name}: {feeling(ease)}"
+      </span>
+      if hour + 1 < visit.life.habits.size { " · " }
+    }
+  </p>
+}

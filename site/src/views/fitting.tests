@@ -1,0 +1,64 @@
+import test_tabs { BrowserTab, css }
+import ../shopkeeper
+
+with test_tabs
+
+fn fitting_edith() -> BrowserTab {
+  shopkeeper.open_after(0, then: [:welcome, :turn_over, :ask(:waiting)])
+}
+
+fn held(tab: BrowserTab) -> List<Text> { tab.texts(css(".tray h2")) }
+
+test "nothing can be fitted until a pair is down" {
+  tab = fitting_edith()
+  expect tab.is_disabled("Fit them")
+  expect tab.texts(css(".comfort"))
+    == ["In the old pair, waiting: fine · stairs: a joy · kneeling: sore"]
+  shopkeeper.take_down(tab, :marsh_boots)
+  expect tab.is_enabled("Fit them")
+  expect tab.texts(css(".comfort"))
+    == ["In these, waiting: painful · stairs: fine · kneeling: sore"]
+}
+
+test "the ladder rolls along the shelf that you're on, and stops at each end" {
+  tab = fitting_edith()
+  tab.click("Roll the ladder left")
+  expect held(tab) == ["Crepe soles"]
+  shopkeeper.take_down(tab, :brogues)
+  for _ in 0..3 { tab.click("Roll the ladder right") }
+  expect held(tab) == ["Yellow wellies"]
+  expect tab.texts(css(".in-reach strong")) == ["Yellow wellies", "Cork clogs", "Tan tourers"]
+}
+
+test "the ladder can be dragged, and is let go if the touch is canceled" {
+  tab = fitting_edith()
+  rail = css(".rail:first-child")
+  bay_width = tab.bounding_box(css("#place-0")).width
+  tab.finger_down(rail, 6.0, 100.0)
+  tab.finger_move(css("#place-0"), 2.2 * bay_width, 100.0)
+  expect held(tab) == ["Satin straps"] and tab.count(css(".gripped")) == 1
+  tab.cancel_touch()
+  expect held(tab) == ["Satin straps"] and tab.count(css(".gripped")) == 0
+}
+
+test "the next customer finds the old pair where the fitted pair was" {
+  tab = fitting_edith()
+  shopkeeper.take_down(tab, :plimsolls)
+  tab.click("Fit them")
+  expect tab.texts(css(".ticket strong")) == ["Red plimsolls"]
+  tab.click("Next customer")
+  shopkeeper.ask_about(tab, :dancing)
+  names = tab.texts(css(".place strong"))
+  expect names.size == 15 and names[1] == "Brown sensibles" and not names.has("Red plimsolls")
+  expect held(tab) == ["Nothing down yet"]
+}
+
+test "the old pair can be resoled instead, even after another was taken down" {
+  tab = fitting_edith()
+  shopkeeper.take_down(tab, :plimsolls)
+  tab.click("Keep the old pair")
+  expect tab.count(css(".place[aria-pressed=true]")) == 0
+  tab.click("Resole them")
+  expect tab.is_visible("Edith walks out on fresh soles, and will be back in two seasons.")
+  expect tab.texts(css(".ticket strong")) == ["Brown sensibles"]
+}
