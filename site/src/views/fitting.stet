@@ -2,6 +2,7 @@
 import ../rules/pair { Pair }
 import ../rules/visit { Visit }
 import ../state
+import ./scales { Hours }
 import ./wall { Wall }
 
 pub view Fitting(visit: Visit) {
@@ -30,6 +31,10 @@ pub view Fitting(visit: Visit) {
           if @held == @own { "Resole them" } else { "Fit them" }
         </button>
       </header>
+      <Hours visit={visit} pair={@held else @own}/>
+      <p class="hint key">
+        "♥ is how much a thing is wanted. Shoes add to that or take from it, and the heavier side gets the hour."
+      </p>
     </section>
   </div>
 }
