@@ -88,6 +88,9 @@ h3 {
   box-shadow: 0 2px 10px #0006;
 }
 
+/* Soles from an earlier call are shown as a rubbing on paper. */
+.rubbing { --leather: #fbf6ea; --heel: #efe6d2; --grime: 0.25; }
+
 .chalk { margin: 0; color: #f3ecd9; font-size: 1.1rem; font-style: italic; }
 
 .eases { color: var(--moss); }

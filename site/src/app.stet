@@ -11,7 +11,7 @@ view Page() {
   <header class="fascia"><h1>"What the Soles Say"</h1></header>
   <main class="shop" data-season={calendar.season_numbered(state.game.season).name}>
     if state.game.at_counter() is some(visit) {
-      <Talk visit={visit}/>
+      <Talk visit={visit} earlier={state.game.call_before(visit)}/>
       <CounterTop visit={visit} key={state.game.visits.size}/>
     } else {
       <button class="primary" on.click={state.play(:welcome)}>"Open the shop"</button>
@@ -27,7 +27,7 @@ view CounterTop(visit: Visit) {
   } else if state.game.stage == :listening {
     <OldShoes visit={visit}/>
   } else if state.game.stage == :examining {
-    <Bench visit={visit}/>
+    <Bench visit={visit} earlier={state.game.call_before(visit)}/>
   } else if visit.call == :last {
     <LastResoling visit={visit}/>
   } else {

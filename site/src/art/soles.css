@@ -1,6 +1,6 @@
 .welt { fill: var(--upper, #4a3222); stroke: var(--upper, #4a3222); stroke-width: 13; }
 .leather { fill: var(--leather, #e2bf90); stroke: #5a3b20; stroke-width: 2; }
-.grime { fill: url(#grime); }
+.grime { fill: url(#grime); opacity: var(--grime, 1); }
 .smudge { fill: url(#smudge); }
 .paints { position: absolute; width: 0; height: 0; }
 .heel { fill: var(--heel, #c49a66); stroke: #6f4a28; stroke-width: 2; }

@@ -37,6 +37,11 @@ pub fn Game.visits_by(self, regular: Regular) -> List<Visit> {
   @visits.filter(visit => visit.life.owner == regular)
 }
 
+// The same customer's call before this one.
+pub fn Game.call_before(self, later: Visit) -> Visit? {
+  @visits.last_where(past => past.life.owner == later.life.owner and past.season < later.season)
+}
+
 pub fn Game.next_caller(self) -> Regular? {
   visit.callers_in(@season).first_where(regular => {
     not @visits.any(past => past.season == @season and past.life.owner == regular)

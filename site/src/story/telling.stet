@@ -63,11 +63,15 @@ pub fn describe_finding(visit: Visit, motion: Motion) -> Text {
   }
 }
 
+fn is_known(visit: Visit, motion: Motion) -> Bool {
+  is_confided = visit.life.habits.any(habit => habit.involves(motion) and visit.has_confided(habit))
+  is_confided or part_of(visit).hour_of(motion)?.told.motion == motion
+}
+
 // A mark shows when it was made, and how. Only its owner can say where.
 pub fn describe_outing(visit: Visit, outing: Outing) -> Text {
   when = calendar.describe_week(outing.week)
-  is_known = week_as_told(visit).any(errand => errand.motion == outing.motion)
-  if is_known {
+  if is_known(visit, outing.motion) {
     "{part_of(visit).errand(outing.motion).label}, in {when}."
   } else {
     "{outing.motion.label} somewhere, in {when}."

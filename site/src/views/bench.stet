@@ -16,7 +16,7 @@ table clue(motion: Motion) -> Str {
   :walking  => "Grit in the heel"
 }
 
-pub view Bench(visit: Visit) {
+pub view Bench(visit: Visit, earlier: Visit?) {
   var lit: Motion? = none
   var counted: List<Motion> = []
 
@@ -26,7 +26,7 @@ pub view Bench(visit: Visit) {
   }
 
   <div class="bench">
-    <UnderGlass visit={visit} lit={@lit} on.pick={look_for(value)}/>
+    <UnderGlass visit={visit} earlier={earlier} lit={@lit} on.pick={look_for(value)}/>
     <section class="paper cobblers-card" aria-labelledby="card">
       <h2 id="card" tabindex="-1">"The cobbler’s card"</h2>
       <ul>
@@ -41,7 +41,7 @@ pub view Bench(visit: Visit) {
               <Sample motion={motion}/>
               <span><strong>{motion.label}</strong><small>{clue(motion)}</small></span>
               if @counted.has(motion) {
-                <span class="tally">"{telling.mark_count(visit, motion)}"</span>
+                <Tally visit={visit} earlier={earlier} motion={motion}/>
               }
             </button>
           </li>
@@ -66,6 +66,15 @@ view Sample(motion: Motion) {
       <MarkShape motion={motion}/>
     </g>
   </svg>
+}
+
+view Tally(visit: Visit, earlier: Visit?, motion: Motion) {
+  <span class="tally">
+    "{telling.mark_count(visit, motion)}"
+    if earlier is some(last_time) {
+      <small>" was {telling.mark_count(last_time, motion)}"</small>
+    }
+  </span>
 }
 
 view Finding(visit: Visit, motion: Motion) {

@@ -8,13 +8,16 @@ fn ediths_soles() -> BrowserTab { shopkeeper.open_after(0, then: [:welcome, :tur
 
 fn caption(tab: BrowserTab) -> List<Text> { tab.texts(css(".trace p")) }
 
+fn marks_drawn(tab: BrowserTab) -> List<Int> {
+  Motion.all.map(motion => tab.count(css(".mark[data-motion={motion.name}]")))
+}
+
 test "the card's tallies are the marks that are drawn" {
   tab = ediths_soles()
   expect tab.count(css(".tally")) == 0
   for motion in Motion.all { tab.click("Look for {motion.name}") }
   expect tab.texts(css(".tally")) == ["21", "20", "0", "0", "21", "0", "0"]
-  expect Motion.all.map(motion => tab.count(css(".mark[data-motion={motion.name}]")))
-    == [21, 20, 0, 0, 21, 0, 0]
+  expect marks_drawn(tab) == [21, 20, 0, 0, 21, 0, 0]
   expect caption(tab) == ["62 marks, and each one an outing."]
 }
 
@@ -63,4 +66,19 @@ test "pressing a mark looks it up, and pressing bare leather does nothing" {
   }
 
   expect tab.attribute("Look for waiting", "aria-pressed") == "true"
+}
+
+test "returned soles can be compared with last time's" {
+  tab = shopkeeper.open_after(4, [(:edith, :marsh_boots)], then: [:welcome, :turn_over])
+  for motion in [Motion.waiting, :walking] { tab.click("Look for {motion.name}") }
+  expect tab.texts(css(".tally")) == ["0 was 21", "23 was 0"]
+  expect tab.is_visible("You’ve had that story already. Ask about something else.")
+  expect marks_drawn(tab) == [0, 21, 0, 0, 0, 21, 23]
+
+  tab.click("Last time")
+  expect marks_drawn(tab) == [21, 20, 0, 0, 21, 0, 0]
+
+  // She has confided her Mondays since that rubbing was taken.
+  tab.click("Later mark")
+  expect caption(tab) == ["Waiting at the school gate, in week 1 of autumn."]
 }

@@ -1,12 +1,17 @@
-.glass-mat { display: grid; grid-template-rows: 1fr auto; place-items: center; gap: 0.4rem; padding: 1.1rem; }
+.glass-mat { display: flex; flex-direction: column; align-items: center; gap: 0.4rem; padding: 1.1rem; }
 
 /* The pointer is placed by the drawing's width, so the drawing has to fill its element. */
 .upturned {
   width: min(100%, (var(--bench-height) - 9rem) * 400 / 460);
+  margin-block: auto;
   overflow: visible;
   filter: drop-shadow(0 6px 5px #0006);
   animation: turn-over 0.6s ease-out;
 }
+
+.then-and-now { display: flex; gap: 0.4rem; }
+.then-and-now button { min-width: 6rem; background: none; color: var(--paper); }
+.then-and-now button[aria-pressed="true"] { background: var(--paper); color: var(--sepia); }
 
 .over-mark { cursor: pointer; }
 @keyframes turn-over { from { scale: 0.05 0.9; } }

@@ -10,10 +10,13 @@ const box_width = 400.0
 const box_left = -200.0
 const box_top = -20.0
 
-pub view UnderGlass(visit: Visit, lit: Motion?, on.pick: Motion) {
+// The rubbing that was taken at an `earlier` call can be laid over them, to see what has changed.
+pub view UnderGlass(visit: Visit, earlier: Visit?, lit: Motion?, on.pick: Motion) {
   var place: Size? = none
+  var shows_rubbing = false
 
-  live wear = marks.marks_on(visit.life)
+  live shown = if @shows_rubbing { earlier else visit } else { visit }
+  live wear = marks.marks_on(@shown.life)
   live magnified = @wear.get(@place else @wear.size)
 
   fn follow(event: PointerEvent) {
@@ -33,14 +36,27 @@ pub view UnderGlass(visit: Visit, lit: Motion?, on.pick: Motion) {
     pick_magnified()
   }
 
+  fn lay_rubbing(is_laid: Bool) { (@shows_rubbing, @place) = (is_laid, none) }
+
   <section class="mat glass-mat" aria-label="The soles">
+    if earlier is not none {
+      <div class="then-and-now">
+        <button class="quiet" aria-pressed={@shows_rubbing} on.click={lay_rubbing(true)}>
+          "Last time"
+        </button>
+        <button class="quiet" aria-pressed={not @shows_rubbing} on.click={lay_rubbing(false)}>
+          "Today"
+        </button>
+      </div>
+    }
     <svg
       class="upturned"
+      class.rubbing={@shows_rubbing}
       class.over-mark={@magnified is not none}
       viewBox="{box_left} {box_top} {box_width} 460"
       role="img"
       aria-label="A pair of soles, with {@wear.size} marks"
-      style.--upper={shoes.look_of(visit.life.pair).upper}
+      style.--upper={shoes.look_of(@shown.life.pair).upper}
       on.pointermove={follow(event)}
       on.click={
         follow(event)

@@ -4,7 +4,7 @@ import ../art/portraits { Mood }
 import ../rules/visit { Visit }
 import ../story/telling
 
-pub view Talk(visit: Visit) {
+pub view Talk(visit: Visit, earlier: Visit?) {
   live part = telling.part_of(visit)
 
   <section class="talk" aria-labelledby="speaker">
@@ -22,6 +22,7 @@ pub view Talk(visit: Visit) {
         <Week visit={visit}/>
       } else {
         <p class="speech"><q>{@part.greetings[Int(visit.call)]}</q></p>
+        if earlier is some(last_time) { <News lines={telling.news(last_time, visit)}/> }
         <Week visit={visit}/>
       }
     </div>
@@ -32,6 +33,13 @@ fn mood_of(visit: Visit) -> Mood {
   if visit.fitted is not none { return :glad }
   motion = visit.asked else return :polite
   if telling.finding(visit, motion) == :borne_out { :glad } else { :caught_out }
+}
+
+view News(lines: [Text]) {
+  <h3>"The news"</h3>
+  <div class="news">
+    for line in lines { <p><q>{line}</q></p> }
+  </div>
 }
 
 view Week(visit: Visit) {
