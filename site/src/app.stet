@@ -5,16 +5,19 @@ import ./state
 import ./views/bench { Bench }
 import ./views/counter { LastResoling, OldShoes, Wrapped }
 import ./views/fitting { Fitting }
+import ./views/season { NewSeason, Progress }
 import ./views/talk { Talk }
 
 view Page() {
-  <header class="fascia"><h1>"What the Soles Say"</h1></header>
+  <header class="fascia">
+    <h1>"What the Soles Say"</h1><Progress season={state.game.season}/>
+  </header>
   <main class="shop" data-season={calendar.season_numbered(state.game.season).name}>
     if state.game.at_counter() is some(visit) {
       <Talk visit={visit} earlier={state.game.call_before(visit)}/>
       <CounterTop visit={visit} key={state.game.visits.size}/>
-    } else {
-      <button class="primary" on.click={state.play(:welcome)}>"Open the shop"</button>
+    } else if state.game.stage == :new_season {
+      <NewSeason game={state.game}/>
     }
   </main>
   <Paints/>

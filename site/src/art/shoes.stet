@@ -71,6 +71,8 @@ fn look(cut: Cut, upper: Literal, trim: Literal, sole: Literal = "#3a281c") -> L
   Look { cut, upper, trim, sole }
 }
 
+pub const shop_sign = look(boot, "#d5a94e", "#b8892f", sole: "#8d6a2f")
+
 pub table look_of(pair: Pair) -> Look {
   :fell_boots   => look(boot, "#9a5f2e", "#6b3d1c")
   :plimsolls    => look(canvas, "#cf4436", "#f6eedd", sole: "#efe4cd")

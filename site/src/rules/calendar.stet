@@ -20,6 +20,11 @@ pub fn season_numbered(number: Int) -> Season { Season.all[number.floor_mod(4)] 
 
 pub fn first_week_of(number: Int) -> Int { weeks_worn + number * weeks_a_season }
 
+pub fn describe_season(number: Int) -> Text {
+  year = if number < Season.all.size { "first" } else { "second" }
+  "{season_numbered(number).label}, {year} year"
+}
+
 pub fn describe_week(week: Int) -> Text {
   season = season_numbered((week - weeks_worn).floor_div(weeks_a_season))
   "week {week.floor_mod(weeks_a_season) + 1} of {season.name}"
@@ -28,3 +33,5 @@ pub fn describe_week(week: Int) -> Text {
 expect describe_week(0) == "week 1 of autumn"
 expect describe_week(25) == "week 13 of winter"
 expect describe_week(first_week_of(1)) == "week 1 of summer"
+expect describe_season(3) == "Winter, first year"
+expect describe_season(4) == "Spring, second year"

@@ -1,0 +1,17 @@
+import test_tabs { css }
+import ../shopkeeper
+
+with test_tabs
+
+test "a season opens with who is expected, and what they're bringing back" {
+  tab = shopkeeper.open_after(4, [(:edith, :marsh_boots)])
+  expect tab.texts(css(".season h2")) == ["Autumn, first year"]
+  expect tab.texts(css(".callers strong")) == ["Edith Marlow", "Bram Okafor", "Dr Noor Haddad"]
+  expect tab.texts(css(".callers small")) == [
+    "Bringing back: Marsh boots",
+    "Bringing back: Suede loafers",
+    "The only doctor for eleven miles",
+  ]
+  expect tab.count(css(".tacks .past")) == 2
+  expect tab.attribute(css("main"), "data-season") == "autumn"
+}
