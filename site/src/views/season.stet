@@ -7,6 +7,8 @@ import ../rules/life { Regular }
 import ../rules/visit
 import ../state
 import ../story/cast
+import ../story/meetings
+import ./gossip { Gossip }
 
 const almanac: List<Text> = [
   "People tell you about the life they mean to have. Their shoes tell you about the other one.",
@@ -20,10 +22,16 @@ const almanac: List<Text> = [
 ]
 
 pub view NewSeason(game: Game) {
+  live heard = meetings.last_season(game)
+
   <section class="paper season">
     <h2 id="season" tabindex="-1">{calendar.describe_season(game.season)}</h2>
     <p class="almanac">{almanac[game.season]}</p>
     if game.season == 0 { <HowToServe/> }
+    if not @heard.is_empty() {
+      <h3>"Heard in the lane"</h3>
+      <Gossip heard={@heard}/>
+    }
     <h3>"Expected this season"</h3>
     <ul class="callers">
       for caller in visit.callers_in(game.season) { <Caller game={game} caller={caller}/> }

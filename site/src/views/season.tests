@@ -15,3 +15,10 @@ test "a season opens with who is expected, and what they're bringing back" {
   expect tab.count(css(".tacks .past")) == 2
   expect tab.attribute(css("main"), "data-season") == "autumn"
 }
+
+test "a meeting is heard of in the next season, and not again" {
+  next = shopkeeper.open_after(2, [(:edith, :satin_straps), (:bram, :brogues)])
+  expect next.texts(css(".gossip strong")) == ["At the Corn Exchange."]
+  later = shopkeeper.open_after(4, [(:edith, :satin_straps), (:bram, :brogues)])
+  expect later.count(css(".gossip")) == 0
+}

@@ -1,0 +1,39 @@
+import ../rules/pair { Pair }
+import ./cast
+import ./playing
+
+fn titles(meetings: [Meeting]) -> List<Text> { meetings.map(meeting => meeting.title) }
+
+test "both sides of a meeting have that errand at the same hour" {
+  for meeting in all {
+    one = cast.script_of(meeting.between.0).hour_of(meeting.motion)?.when
+    other = cast.script_of(meeting.between.1).hour_of(meeting.motion)?.when
+    expect one is not none and one == other
+  }
+}
+
+test "nobody meets if no habit changes" { expect so_far(playing.game_through(18, [])).is_empty() }
+
+test "it takes both of them, and it's news for just one season" {
+  dancers: List<(Regular, Pair)> = [(:edith, :satin_straps), (:bram, :brogues)]
+  expect so_far(playing.game_through(2, [dancers[0]])).is_empty()
+  expect titles(last_season(playing.game_through(2, dancers))) == ["At the Corn Exchange"]
+  expect last_season(playing.game_through(4, dancers)).is_empty()
+  expect titles(so_far(playing.game_through(4, dancers))) == ["At the Corn Exchange"]
+}
+
+test "every meeting can be brought about" {
+  ways: List<List<(Regular, Pair)>> = [
+    [(:edith, :satin_straps), (:bram, :brogues)],
+    [(:edith, :marsh_boots), (:noor, :garden_boots)],
+    [(:bram, :wellingtons), (:noor, :garden_boots)],
+    [(:thorne, :crepe_soles), (:wren, :plimsolls)],
+    [(:ivo, :sandals)],
+    [(:thorne, :runners)],
+    [(:ivo, :tourers)],
+  ]
+
+  for i, fittings in ways {
+    expect so_far(playing.game_through(18, fittings)).has(all[i])
+  }
+}
