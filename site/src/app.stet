@@ -1,26 +1,37 @@
+import widgets/dialog
 import ./art/soles { Paints }
 import ./rules/calendar
 import ./rules/visit { Visit }
 import ./state
 import ./views/bench { Bench }
 import ./views/counter { LastResoling, OldShoes, Wrapped }
+import ./views/ending { Ending }
 import ./views/fitting { Fitting }
 import ./views/season { NewSeason, Progress }
 import ./views/talk { Talk }
 
+// A story is never wiped unless the player has said yes.
+claim before state.forget_story() { dialog.confirm returned true }
+
 view Page() {
+  // The story closes in the snow of its last season.
+  live season = calendar.season_numbered(min(state.game.season, calendar.season_count - 1))
+
   <header class="fascia">
     <h1>"What the Soles Say"</h1><Progress season={state.game.season}/>
   </header>
-  <main class="shop" data-season={calendar.season_numbered(state.game.season).name}>
+  <main class="shop" data-season={@season.name}>
     if state.game.at_counter() is some(visit) {
       <Talk visit={visit} earlier={state.game.call_before(visit)}/>
       <CounterTop visit={visit} key={state.game.visits.size}/>
     } else if state.game.stage == :new_season {
       <NewSeason game={state.game}/>
+    } else {
+      <Ending game={state.game}/>
     }
   </main>
   <Paints/>
+  <dialog.ConfirmDialog/>
 }
 
 // The shopkeeper's side of a visit.

@@ -2,6 +2,7 @@
 // again, so not even a saved game that was edited by hand can break the rules.
 import json { Json }
 import storage
+import widgets/dialog
 import ./rules/game { Game, Move }
 import ./story/cast
 
@@ -23,3 +24,18 @@ fn replay(moves: [Move]) -> Game {
 }
 
 pub fn play(move: Move) { @store.change(saved => saved.moves.push(move)) }
+
+pub action ask_to_start_again() {
+  skip if running
+
+  is_sure = await dialog.confirm(
+    "Begin again?",
+    detail: "Everyone goes back to their old shoes, and the ledger is wiped.",
+    accept: "Wipe the ledger",
+    is_destructive: true,
+  )
+
+  if is_sure { forget_story() }
+}
+
+pub fn forget_story() { @store.set(Saved {}) }

@@ -3,9 +3,14 @@
 // The tree stands at the origin.
 pub view Tree() {
   <g class="tree">
+    <path class="trunk" d="M0 0C4-50-4-80 0-112"/>
     <path
-      class="trunk"
-      d="M0 0C4-50-4-90 0-150M0-80C-20-100-38-112-48-146M0-100C20-116 36-134 44-166"
+      class="trunk boughs"
+      d="M0-110C-2-150 2-180-4-214M0-80C-20-100-40-116-54-160M0-96C22-114 40-136 50-180"
+    />
+    <path
+      class="trunk twigs"
+      d="M-1-160L-26-200M0-174L22-218M-42-130L-76-148M-48-144L-36-182M36-140L74-162M44-160L28-192M-4-214L-12-238"
     />
     <g class="crown">
       <circle cx="-48" cy="-158" r="42"/>

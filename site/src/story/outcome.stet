@@ -1,0 +1,41 @@
+// How a regular's week has turned out, beside how it began and how they told it.
+import ../rules/life { Life }
+import ./cast
+
+pub table Turn | label: Str {
+  secret_kept  | "Secret kept"
+  made_true    | "Fib made true"
+  always_true  | "True all along"
+  wish_granted | "Wish granted"
+}
+
+table turn_for(began_as_a_fib: Bool, is_as_told: Bool) -> Turn {
+  true  | false => :secret_kept
+  true  | true  => :made_true
+  false | true  => :always_true
+  false | false => :wish_granted
+}
+
+pub data Outcome { key when: Text, turn: Turn, ending: Text, is_sore: Bool }
+
+pub fn outcomes(life: Life) -> List<Outcome> {
+  cast.script_of(life.owner).hours.map(hour => {
+    is_as_told = life.is_doing(hour.told.motion)
+    errand = if is_as_told { hour.told } else { hour.untold }
+    Outcome {
+      when: hour.when,
+      turn: turn_for(hour.began_as_a_fib(), is_as_told),
+      ending: errand.ending,
+      is_sore: life.pair.ease(errand.motion) < 0,
+    }
+  })
+}
+
+pub fn verdict(life: Life) -> Text {
+  they = cast.script_of(life.owner).pronouns.they
+  turns = outcomes(life).map(outcome => outcome.turn)
+  if turns.has(:wish_granted) { return "You fitted a life that {they} never dared to claim." }
+  if not turns.has(:made_true) { return "You fitted the life {they} had." }
+  if not turns.has(:secret_kept) { return "You fitted the life {they} claimed." }
+  "You fitted some of the life {they} had, and some that {they} claimed."
+}
