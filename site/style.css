@@ -20,7 +20,12 @@
   --moss: #2f6138;
   --walnut: #3a2518;
 
-  --bench-height: clamp(32rem, 100dvh - 6rem, 48rem);
+  --background: #f8efdc;
+  --card: #f8efdc;
+  --popover: #f8efdc;
+  --border: #dcc9a3;
+
+  --bench-height: clamp(32rem, 100dvh - 5.6rem, 48rem);
 }
 
 [data-season="spring"] { --sky: #cfe6ee; --water: #8dbfcb; --hill: #9cc27c; --crown: #f2bfcb; --blossom: #fff3f2; --flake: #fbdde4; }

@@ -7,6 +7,7 @@ import ./views/bench { Bench }
 import ./views/counter { LastResoling, OldShoes, Wrapped }
 import ./views/ending { Ending }
 import ./views/fitting { Fitting }
+import ./views/ledger { Ledger }
 import ./views/season { NewSeason, Progress }
 import ./views/talk { Talk }
 
@@ -14,11 +15,14 @@ import ./views/talk { Talk }
 claim before state.forget_story() { dialog.confirm returned true }
 
 view Page() {
+  var is_ledger_open = false
+
   // The story closes in the snow of its last season.
   live season = calendar.season_numbered(min(state.game.season, calendar.season_count - 1))
 
   <header class="fascia">
     <h1>"What the Soles Say"</h1><Progress season={state.game.season}/>
+    <button class="quiet" on.click={@is_ledger_open = true}>"Ledger"</button>
   </header>
   <main class="shop" data-season={@season.name}>
     if state.game.at_counter() is some(visit) {
@@ -30,6 +34,9 @@ view Page() {
       <Ending game={state.game}/>
     }
   </main>
+  if @is_ledger_open {
+    <Ledger game={state.game} on.close={@is_ledger_open = false}/>
+  }
   <Paints/>
   <dialog.ConfirmDialog/>
 }

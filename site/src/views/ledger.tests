@@ -1,0 +1,45 @@
+import test_tabs { css }
+import ../shopkeeper
+
+with test_tabs
+
+test "the ledger doesn't give away soles that haven't been read" {
+  tab = shopkeeper.open_after(0, then: [:welcome])
+  tab.click("Ledger")
+  expect tab.has_text(css(".ledger"), "Nothing is written yet.")
+  expect tab.count(css(".ledger .mark")) == 0
+  tab.press("escape")
+  expect tab.count(css(".ledger")) == 0
+}
+
+test "the ledger has each question with its answer, and a rubbing from each call" {
+  tab = shopkeeper.open_after(5, [(:edith, :marsh_boots), (:edith, :clogs)])
+  tab.click("Ledger")
+  edith = ".entry:nth-of-type(1)"
+  expect tab.count(css(".entry")) == 4
+  expect tab.texts(css("{edith} small")) == ["Now in: Cork clogs"]
+  expect tab.texts(css("{edith} dt"))
+    == ["Whose gate do you wait at?", "Is that all you want of Thursday evenings?"]
+  expect tab.has_text(css("{edith} dd:nth-of-type(1)"), "I stand at the school gate")
+  expect ["1", "2"].map(n => tab.count(css("{edith} figure:nth-child({n}) .mark"))) == [62, 65]
+}
+
+test "the stock book has every pair once, with where it is" {
+  tab = shopkeeper.open_after(1, [(:edith, :fell_boots)])
+  tab.click("Ledger")
+  tab.click("Stock")
+  pairs = tab.texts(css(".ledger tbody tr > :nth-child(1)"))
+  places = tab.texts(css(".ledger tbody tr > :nth-child(4)"))
+  expect pairs.size == 21 and Set.of(pairs).size == 21
+  expect (pairs[0], places[0]) == ("Fell boots", "With Edith")
+  expect (pairs[15], places[15]) == ("Brown sensibles", "On the shelves")
+  expect places.count(place => place == "On the shelves") == 15
+}
+
+test "a story can be started over from the middle of a visit" {
+  tab = shopkeeper.open_after(3, then: [:welcome, :turn_over])
+  tab.click("Ledger")
+  tab.click("Start over")
+  tab.click("Wipe the ledger")
+  expect tab.texts(css(".season h2")) == ["Spring, first year"]
+}
