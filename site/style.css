@@ -79,7 +79,7 @@ h3 {
   text-transform: uppercase;
 }
 
-/* Headings take the focus as the story moves on, so that a screen reader follows it. */
+/* Sections take the focus as the story moves on, so that a screen reader follows it. */
 [tabindex="-1"]:focus { outline: none; }
 
 @keyframes fade-in { from { opacity: 0; } }
@@ -141,6 +141,17 @@ button.brass {
 button.brass:disabled { opacity: 0.45; }
 button:is(.brass, .quiet):enabled:hover { filter: brightness(1.07); }
 button.brass:focus-visible { outline: 3px solid #fff; box-shadow: 0 0 0 7px var(--oxblood); }
+
+/* A talkative customer can be taller than the window, and the counter stays in view beside them. */
+.mat.display, .bench { position: sticky; top: 1rem; }
+
+@media (width < 52rem) {
+  :root { --bench-height: 30rem; }
+  .fascia { gap: 0.1rem 0.8rem; padding-inline: 0.75rem; }
+  .fascia h1 { flex: 1; font-size: 1.25rem; }
+  .shop { grid-template-columns: minmax(0, 1fr); gap: 0.75rem; padding: 0.75rem; }
+  .mat.display, .bench { position: static; }
+}
 
 @media (prefers-reduced-motion: reduce) {
   *, ::before, ::after { animation: none !important; transition: none !important; }

@@ -20,7 +20,7 @@ view Page() {
   // The story closes in the snow of its last season.
   live season = calendar.season_numbered(min(state.game.season, calendar.season_count - 1))
 
-  <header class="fascia">
+  <header id="top" class="fascia">
     <h1>"What the Soles Say"</h1><Progress season={state.game.season}/>
     <button class="quiet" on.click={@is_ledger_open = true}>"Ledger"</button>
   </header>

@@ -1,4 +1,5 @@
 import test_tabs { css, open_tab }
+import ./shopkeeper
 
 with test_tabs
 
@@ -22,4 +23,48 @@ test "the old shoes stand on the counter with their ticket, and turn over when t
   expect tab.texts(css(".feel span")) == ["+2 stairs, +1 walking", "−2 dancing, −1 kneeling"]
   tab.click(css(".on-show"))
   expect tab.count(css(".soles")) == 1
+}
+
+test "the focus follows the story" {
+  tab = open_tab("/")
+  tab.click("Open the shop")
+  expect tab.is_focused(css("#story"))
+  tab.click("Turn them over")
+  expect tab.is_focused(css("#soles"))
+  tab.click("Look for waiting")
+  tab.click("Ask: “Whose gate do you wait at?”")
+  expect tab.is_focused(css("#story"))
+}
+
+test "a customer who is taller than the window is shown from the top" {
+  tab = shopkeeper.open_after(4, [(:edith, :marsh_boots)])
+  tab.resize(1280, 600)
+  tab.click("Open the shop")
+  expect tab.bounding_box(css("#top")).y == 0.0
+}
+
+test "a double click doesn't skip a farewell" {
+  tab = shopkeeper.open_after(10, then: [:welcome, :turn_over, :ask(:kneeling)])
+  button = tab.bounding_box("Resole them for good")
+  tab.double_click("Resole them for good")
+  expect tab.bounding_box("Next customer").overlaps(button)
+  expect tab.is_visible("These are Edith’s to keep.")
+}
+
+test "every screen fits a phone, a tablet and a small laptop" {
+  set_time_limit(120s)
+  width = each(360, 860, 1130)
+  tab = shopkeeper.open_after(4, [(:edith, :marsh_boots)])
+  tab.resize(width, 740)
+  for step in [
+    "Open the shop", "Turn them over", "Look for stairs", css(".note button"), "Ledger", "Stock",
+  ] {
+    expect not tab.overflows_horizontally(css("html"))
+    tab.click(step)
+  }
+
+  expect not tab.overflows_horizontally(css(".ledger"))
+  ending = shopkeeper.open_after(18)
+  ending.resize(width, 740)
+  expect not ending.overflows_horizontally(css("html"))
 }

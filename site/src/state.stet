@@ -23,7 +23,16 @@ fn replay(moves: [Move]) -> Game {
   replayed
 }
 
-pub fn play(move: Move) { @store.change(saved => saved.moves.push(move)) }
+// The button that was pressed goes away, so the focus moves to whatever should be read next.
+pub fn play(move: Move) {
+  @store.change(saved => saved.moves.push(move))
+  if move == :turn_over { Window.focus("soles") } else { return_to_story() }
+}
+
+fn return_to_story() {
+  Window.focus("story")
+  Window.scroll_to("top")
+}
 
 pub action ask_to_start_again() {
   skip if running
@@ -35,7 +44,9 @@ pub action ask_to_start_again() {
     is_destructive: true,
   )
 
-  if is_sure { forget_story() }
+  if not is_sure { return }
+  forget_story()
+  return_to_story()
 }
 
 pub fn forget_story() { @store.set(Saved {}) }

@@ -2,9 +2,9 @@
 import ../art/soles { MarkShape }
 import ../rules/motion { Motion }
 import ../rules/visit { Visit }
-import ../state
 import ../story/telling
 import ./glass { UnderGlass }
+import ./move_button { MoveButton }
 
 table clue(motion: Motion) -> Str {
   :kneeling => "Green scuffs at the toe"
@@ -28,7 +28,7 @@ pub view Bench(visit: Visit, earlier: Visit?) {
   <div class="bench">
     <UnderGlass visit={visit} earlier={earlier} lit={@lit} on.pick={look_for(value)}/>
     <section class="paper cobblers-card" aria-labelledby="card">
-      <h2 id="card" tabindex="-1">"The cobbler’s card"</h2>
+      <h2 id="card">"The cobbler’s card"</h2>
       <ul>
         for motion in Motion.all {
           <li>
@@ -87,7 +87,7 @@ view Finding(visit: Visit, motion: Motion) {
     <p class="hint">"They’re ground in hard. These shoes hurt for that."</p>
   }
   if telling.question(visit, motion) is some(question) {
-    <button class="brass" on.click={state.play(:ask(motion))}>"Ask: “{question}”"</button>
+    <MoveButton move={:ask(motion)}>"Ask: “{question}”"</MoveButton>
   } else if @finding == :nothing {
     <p class="hint">"There’s nothing here to ask about."</p>
   } else {

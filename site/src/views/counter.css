@@ -1,14 +1,15 @@
 .display {
   display: grid;
   gap: 1rem;
-  place-content: center;
+  grid-template-columns: minmax(0, 1fr);
+  align-content: center;
   justify-items: center;
   min-height: var(--bench-height);
   padding: 1.5rem;
   text-align: center;
 }
 
-.on-show { width: min(30rem, 70vw); transition: rotate 0.3s; animation: set-down 0.5s ease-out; }
+.on-show { width: min(30rem, 90%); transition: rotate 0.3s; animation: set-down 0.5s ease-out; }
 .can-turn { cursor: pointer; }
 .can-turn:hover { rotate: -4deg; }
 
@@ -25,3 +26,8 @@
 }
 
 .feel { display: grid; font-size: 0.82em; line-height: 1.25; }
+
+@media (width < 52rem) {
+  .display { min-height: 0; }
+  .on-show { width: min(18rem, 90%); }
+}

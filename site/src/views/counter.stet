@@ -4,15 +4,16 @@ import ../rules/pair { Pair }
 import ../rules/visit { Visit }
 import ../state
 import ../story/telling
+import ./move_button { MoveButton }
 
 pub view OldShoes(visit: Visit) {
   <section class="mat display" aria-label="The counter">
     <p class="chalk">"That’s the story. Now see what the soles say."</p>
-    <div class="on-show can-turn" on.click={state.play(:turn_over)}>
+    <div class="on-show can-turn" role="presentation" on.click={state.play(:turn_over)}>
       <Shoes pair={visit.life.pair}/>
     </div>
     <Ticket pair={visit.life.pair}/>
-    <button class="brass" on.click={state.play(:turn_over)}>"Turn them over"</button>
+    <MoveButton move={:turn_over}>"Turn them over"</MoveButton>
   </section>
 }
 
@@ -22,9 +23,7 @@ pub view LastResoling(visit: Visit) {
     <p class="chalk">"You know the whole week now, and these are worn to the shape of it."</p>
     <div class="on-show"><Shoes pair={visit.life.pair}/></div>
     <Ticket pair={visit.life.pair}/>
-    <button class="brass" on.click={state.play(:fit(visit.life.pair))}>
-      "Resole them for good"
-    </button>
+    <MoveButton move={:fit(visit.life.pair)}>"Resole them for good"</MoveButton>
   </section>
 }
 
@@ -44,9 +43,9 @@ pub view Wrapped(visit: Visit, fitted: Pair) {
     <div class="on-show"><Shoes pair={fitted}/></div>
     <Ticket pair={fitted}/>
     if state.game.next_caller() is none {
-      <button class="brass" on.click={state.play(:lock_up)}>"Let the season turn"</button>
+      <MoveButton move={:lock_up}>"Let the season turn"</MoveButton>
     } else {
-      <button class="brass" on.click={state.play(:welcome)}>"Next customer"</button>
+      <MoveButton move={:welcome}>"Next customer"</MoveButton>
     }
   </section>
 }

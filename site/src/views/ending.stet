@@ -14,8 +14,8 @@ pub view Ending(game: Game) {
   live met = meetings.so_far(game)
   live mark_count = game.visits.sum(visit => visit.life.wear().size)
 
-  <section class="paper closing">
-    <h2 id="closing" tabindex="-1">"Closing time"</h2>
+  <section id="story" tabindex="-1" class="paper closing">
+    <h2>"Closing time"</h2>
     <p class="summary">
       "In two years you read {@mark_count.with_commas()} marks and asked {game.visits.size} questions. Nobody did a thing that they didn’t already want to do. You only chose the shoes."
     </p>

@@ -5,5 +5,5 @@ header div { flex: 1 1 18rem; }
 h2 { margin: 0; font-size: 1.1rem; }
 .comfort { margin: 0; font-size: 0.88rem; }
 .comfort span { white-space: nowrap; }
-.brass { min-width: 8.5rem; }
+header :global(.brass) { min-width: 8.5rem; }
 .key { margin: -0.2rem 0 -0.15rem; font-size: 0.82rem; text-align: center; }

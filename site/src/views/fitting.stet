@@ -1,9 +1,11 @@
 // Choosing a pair, and seeing what it would do to the customer's week.
+import ../rules/game { Move }
 import ../rules/pair { Pair }
 import ../rules/visit { Visit }
 import ../state
 import ./scales { Hours }
 import ./wall { Wall }
+import ./move_button { MoveButton }
 
 pub view Fitting(visit: Visit) {
   var held: Pair? = none
@@ -23,13 +25,9 @@ pub view Fitting(visit: Visit) {
         <button class="quiet" aria-pressed={@held == @own} on.click={@held = @own}>
           "Keep the old pair"
         </button>
-        <button
-          class="brass"
-          disabled={@held is none}
-          on.click={state.play(:fit(@held else return))}
-        >
+        <MoveButton move={@held.map(pair => Move.fit(pair))}>
           if @held == @own { "Resole them" } else { "Fit them" }
-        </button>
+        </MoveButton>
       </header>
       <Hours visit={visit} pair={@held else @own}/>
       <p class="hint key">

@@ -38,7 +38,7 @@ pub view UnderGlass(visit: Visit, earlier: Visit?, lit: Motion?, on.pick: Motion
 
   fn lay_rubbing(is_laid: Bool) { (@shows_rubbing, @place) = (is_laid, none) }
 
-  <section class="mat glass-mat" aria-label="The soles">
+  <section id="soles" tabindex="-1" class="mat glass-mat" aria-label="The soles">
     if earlier is not none {
       <div class="then-and-now">
         <button class="quiet" aria-pressed={@shows_rubbing} on.click={lay_rubbing(true)}>
@@ -49,13 +49,13 @@ pub view UnderGlass(visit: Visit, earlier: Visit?, lit: Motion?, on.pick: Motion
         </button>
       </div>
     }
+    // The card and the two arrows do for a keyboard all that this does for a pointer.
     <svg
       class="upturned"
       class.rubbing={@shows_rubbing}
       class.over-mark={@magnified is not none}
       viewBox="{box_left} {box_top} {box_width} 460"
-      role="img"
-      aria-label="A pair of soles, with {@wear.size} marks"
+      role="presentation"
       style.--upper={shoes.look_of(@shown.life.pair).upper}
       on.pointermove={follow(event)}
       on.click={

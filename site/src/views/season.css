@@ -15,3 +15,7 @@
 .tacks span { width: 9px; height: 9px; border: 1px solid var(--brass); border-radius: 50%; }
 .tacks .past { background: var(--brass); }
 .tacks .now { background: var(--paper); box-shadow: 0 0 0 2px #f8efdc55; }
+
+@media (width < 52rem) {
+  .progress { order: 1; width: 100%; font-size: 0.85rem; }
+}

@@ -5,10 +5,10 @@ import ../rules/calendar
 import ../rules/game { Game }
 import ../rules/life { Regular }
 import ../rules/visit
-import ../state
 import ../story/cast
 import ../story/meetings
 import ./gossip { Gossip }
+import ./move_button { MoveButton }
 
 const almanac: List<Text> = [
   "People tell you about the life they mean to have. Their shoes tell you about the other one.",
@@ -24,8 +24,8 @@ const almanac: List<Text> = [
 pub view NewSeason(game: Game) {
   live heard = meetings.last_season(game)
 
-  <section class="paper season">
-    <h2 id="season" tabindex="-1">{calendar.describe_season(game.season)}</h2>
+  <section id="story" tabindex="-1" class="paper season">
+    <h2>{calendar.describe_season(game.season)}</h2>
     <p class="almanac">{almanac[game.season]}</p>
     if game.season == 0 { <HowToServe/> }
     if not @heard.is_empty() {
@@ -36,7 +36,7 @@ pub view NewSeason(game: Game) {
     <ul class="callers">
       for caller in visit.callers_in(game.season) { <Caller game={game} caller={caller}/> }
     </ul>
-    <button class="brass" on.click={state.play(:welcome)}>"Open the shop"</button>
+    <MoveButton move={:welcome}>"Open the shop"</MoveButton>
   </section>
   <Street stock={game.shop.shelves}/>
 }

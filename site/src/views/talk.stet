@@ -7,11 +7,11 @@ import ../story/telling
 pub view Talk(visit: Visit, earlier: Visit?) {
   live part = telling.part_of(visit)
 
-  <section class="talk" aria-labelledby="speaker">
+  <section id="story" tabindex="-1" class="talk" aria-labelledby="speaker">
     <Interior customer={visit.life.owner} mood={mood_of(visit)}/>
     <div class="paper words">
       <hgroup>
-        <h2 id="speaker" tabindex="-1">{@part.name}</h2>
+        <h2 id="speaker">{@part.name}</h2>
         <p>{@part.about}</p>
       </hgroup>
       if visit.fitted is not none {

@@ -24,6 +24,7 @@ header .chalk { font-size: 1rem; text-align: center; }
   border-inline: 2px solid #3a2315;
   border-radius: 0;
   white-space: normal;
+  scroll-margin-inline: 3rem;
 }
 
 .place:focus-visible { z-index: 1; outline: 3px solid #fff; outline-offset: -3px; }
