@@ -1,4 +1,5 @@
 import test_tabs { css, open_tab }
+import ./rules/motion { Motion }
 import ./shopkeeper
 
 with test_tabs
@@ -67,4 +68,30 @@ test "every screen fits a phone, a tablet and a small laptop" {
   ending = shopkeeper.open_after(18)
   ending.resize(width, 740)
   expect not ending.overflows_horizontally(css("html"))
+}
+
+test "the whole story can be played by taking whatever comes to hand" {
+  set_time_limit(120s)
+  tab = open_tab("/")
+  for call in 0..18 {
+    if tab.is_visible("Open the shop") { tab.click("Open the shop") }
+    tab.click("Turn them over")
+    for motion in Motion.all {
+      if tab.count(css(".note button")) == 0 { tab.click("Look for {motion.name}") }
+    }
+
+    tab.click(css(".note button"))
+    if tab.count(css(".wall")) == 1 { tab.click(css("#place-{call * 4 % 15}")) }
+
+    // The first of these fits or resoles, and the second sees the customer out.
+    for _ in 0..2 { tab.click(css("main .brass")) }
+  }
+
+  expect tab.count(css(".epilogues article")) == 6
+}
+
+test "no amount of fiddling breaks the page" {
+  set_time_limit(120s)
+  tab = shopkeeper.open_after(each(0, 4, 17), then: [:welcome, :turn_over])
+  tab.run_random_steps(80)
 }
