@@ -16,7 +16,7 @@ table Patch | x: F64 | y: F64 | width: F64 | height: F64 | turn: F64 | sway: F64
   ball      | -26.0  | 148.0  | 13.0       | 15.0        | 0.0       | 180.0
   instep    | 4.0    | 206.0  | 16.0       | 17.0        | -8.0      | 9.0
   arch      | 7.0    | 268.0  | 8.0        | 25.0        | 12.0      | 13.0
-  edge      | 54.0   | 150.0  | 11.0       | 34.0        | 0.0       | 7.0
+  edge      | 50.0   | 150.0  | 9.0        | 34.0        | 0.0       | 7.0
   heel      | 12.0   | 384.0  | 27.0       | 23.0        | 0.0       | 180.0
 }
 

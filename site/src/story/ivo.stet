@@ -69,7 +69,7 @@ pub const part = Script {
         longing: 3,
         label: "Riding out to his sister’s",
         says: "Sundays I cycle out to my sister Greta’s. We’re very close.",
-        answer: "We are, now. We’d not spoken since Mother’s barometer. I used to go up the tower to watch the ferry instead. I hope he’s minding that sandbar.",
+        answer: "I do, now. We’d not spoken since Mother’s barometer. I used to go up the tower to watch the ferry instead. I hope he’s minding that sandbar.",
         news: "I rode out to Greta’s. She opened the door and said, you’re late. Nine years, it’s been. There was a plate kept warm.",
         ending: "On Sundays he rides out to Greta’s. The barometer spends alternate weeks with each of them.",
       },
@@ -78,7 +78,7 @@ pub const part = Script {
         longing: 4,
         label: "Watching the ferry from the tower",
         says: "Sundays I’m up the tower, keeping an eye on her.",
-        answer: "I climb the church tower to watch the new man bring her in. Greta and I haven’t spoken in nine years. I oil the bicycle every week, mind.",
+        answer: "I climb the church tower to watch the new man bring her in. Greta and I fell out over Mother’s barometer. I oil the bicycle every week, mind.",
         news: "I’ve not been out to Greta’s so much. That new man is taking the sandbar too fine. So I’m told.",
         ending: "On Sundays he watches from the tower. The new ferryman looks up for his nod before he ties off.",
       },

@@ -69,7 +69,7 @@ pub const part = Script {
         longing: 3,
         label: "Planting an allotment",
         says: "Saturdays I’m on my allotment. I’m putting down roots here.",
-        answer: "I am, finally. I used to ride to a café in the next county where nobody knew me. I miss being nobody. But I’ve planted asparagus.",
+        answer: "I do, finally. I used to ride to a café in the next county where nobody knew me. I miss being nobody. But I’ve planted asparagus.",
         news: "I’ve planted asparagus. It takes three years to crop, so I suppose that I’m staying.",
         ending: "On Saturdays she kneels among her asparagus, and people have learned not to show her rashes there.",
       },

@@ -103,7 +103,7 @@ pub fn question(visit: Visit, motion: Motion) -> Text? {
   if not visit.would_answer(motion) { return none }
   hour = try part_of(visit).hour_of(motion)
   match finding(visit, motion) {
-    :borne_out => "Is that all you want of {hour.when}?"
+    :borne_out => "Do you really, on {hour.when}?"
     :unmentioned => Text(about_marks(motion))
     :not_there => Text(about_no_marks(motion))
     :nothing => none

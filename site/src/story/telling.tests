@@ -20,7 +20,7 @@ test "soles can bear a story out, contradict it, or show what it left out" {
 
 test "a question comes from what was said or seen, and not from a wish that's still secret" {
   (first, second) = edith_in(:sensibles)
-  expect question(first, :stairs) == "Is that all you want of Thursday evenings?"
+  expect question(first, :stairs) == "Do you really, on Thursday evenings?"
   expect question(first, :walking) == "When did you last take that walk?"
   expect question(first, :waiting) == "Whose gate do you wait at?"
   expect question(first, :dancing) is none and question(first, :cycling) is none

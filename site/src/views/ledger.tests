@@ -19,7 +19,7 @@ test "the ledger has each question with its answer, and a rubbing from each call
   expect tab.count(css(".entry")) == 4
   expect tab.texts(css("{edith} small")) == ["Now in: Cork clogs"]
   expect tab.texts(css("{edith} dt"))
-    == ["Whose gate do you wait at?", "Is that all you want of Thursday evenings?"]
+    == ["Whose gate do you wait at?", "Do you really, on Thursday evenings?"]
   expect tab.has_text(css("{edith} dd:nth-of-type(1)"), "I stand at the school gate")
   expect ["1", "2"].map(n => tab.count(css("{edith} figure:nth-child({n}) .mark"))) == [62, 65]
 }
