@@ -21,6 +21,7 @@ pub type Game {
   pub readonly visits: List<Visit> = [],
 }
   claim @stage == :new_season or @stage == :ended or not @visits.is_empty()
+  claim if @stage is :listening | :examining { @visits[@visits.size - 1].asked is none }
 
 pub fn Game.new(shop: Shop) -> Game {
   var game = Game { shop }
@@ -64,6 +65,12 @@ pub fn Game.play(edit self, move: Move) {
   // The soles on the counter are those of the life that the customer has been living.
   claim if succeeds and move is :welcome {
     @visits.last() is some(last) and identical(last.life, @shop.life(last.life.owner))
+  }
+
+  // Only a welcome adds a visit. Nothing redraws a visit's soles, or gives it a second question.
+  claim @visits.size == old @visits.size + if succeeds and move is :welcome { 1 } else { 0 }
+  claim every i, was in old @visits {
+    identical(@visits[i].life, was.life) and (was.asked is none or @visits[i].asked == was.asked)
   }
 
   match (@stage, move) {

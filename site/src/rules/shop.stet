@@ -55,6 +55,10 @@ pub fn Shop.fit(edit self, customer: Regular, pair: Pair) {
   spec handed_in = old @life(customer).pair
   claim succeeds == (pair == handed_in or old @shelves.has(pair))
   claim if fails { identical(self, old self) } else { @life(customer).pair == pair }
+  claim if succeeds {
+    @life(customer).habits == (old @life(customer).habits).map(habit => habit.in_shoes(pair))
+  }
+
   claim @shelves.size == old @shelves.size
   claim every other: Regular {
     other == customer or identical(@life(other), old @life(other))
