@@ -20,13 +20,11 @@
   --moss: #2f6138;
   --walnut: #3a2518;
 
-  --background: #f8efdc;
-  --card: #f8efdc;
-  --popover: #f8efdc;
-  --border: #dcc9a3;
-
   --bench-height: clamp(32rem, 100dvh - 5.6rem, 48rem);
 }
+
+/* The page is always light, and its dialogs and tables are on the same paper as the rest. */
+dialog { --background: var(--paper); --card: var(--paper); --popover: var(--paper); --border: var(--paper-edge); }
 
 [data-season="spring"] { --sky: #cfe6ee; --water: #8dbfcb; --hill: #9cc27c; --crown: #f2bfcb; --blossom: #fff3f2; --flake: #fbdde4; }
 [data-season="summer"] { --sky: #a9d8f0; --water: #5aa9c6; --hill: #a9be5c; --crown: #5c9a52; --blossom: #78b261; --flake: #0000; }
