@@ -22,6 +22,15 @@ pub fn week_as_told(visit: Visit) -> List<Errand> {
   })
 }
 
+fn is_confided(visit: Visit, motion: Motion) -> Bool {
+  visit.life.habits.any(habit => habit.involves(motion) and visit.has_confided(habit))
+}
+
+// Whether they've just owned up that this part of their week wasn't true.
+pub fn is_retracted(visit: Visit, errand: Errand) -> Bool {
+  is_confided(visit, errand.motion) and not visit.life.is_doing(errand.motion)
+}
+
 // What has changed since the `earlier` call, and then how the shoes have felt.
 pub fn news(earlier: Visit, visit: Visit) -> List<Text> {
   part = part_of(visit)
@@ -64,8 +73,7 @@ pub fn describe_finding(visit: Visit, motion: Motion) -> Text {
 }
 
 fn is_known(visit: Visit, motion: Motion) -> Bool {
-  is_confided = visit.life.habits.any(habit => habit.involves(motion) and visit.has_confided(habit))
-  is_confided or part_of(visit).hour_of(motion)?.told.motion == motion
+  is_confided(visit, motion) or part_of(visit).hour_of(motion)?.told.motion == motion
 }
 
 // A mark shows when it was made, and how. Only its owner can say where.

@@ -18,3 +18,5 @@ hgroup p { color: var(--faded); font-size: 0.9rem; font-style: italic; }
   font-weight: 600;
   text-align: center;
 }
+
+.retracted > * { color: var(--faded); text-decoration: line-through var(--oxblood); }

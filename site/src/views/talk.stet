@@ -46,7 +46,9 @@ view Week(visit: Visit) {
   <h3>"The week, as {telling.part_of(visit).pronouns.they} tells it"</h3>
   <ul class="week">
     for errand in telling.week_as_told(visit) key errand.motion {
-      <li><span class="tag">{errand.motion.label}</span><q>{errand.says}</q></li>
+      <li class.retracted={telling.is_retracted(visit, errand)}>
+        <span class="tag">{errand.motion.label}</span><q>{errand.says}</q>
+      </li>
     }
   </ul>
 }

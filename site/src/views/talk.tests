@@ -9,11 +9,13 @@ test "a customer answers the question, and blushes only when caught out" {
   expect caught.texts(css(".asked q")) == ["When did you last get your feet wet?"]
   expect caught.has_text(css(".speech"), "I weed Arthur’s grave")
   expect caught.attribute(css(".portrait"), "data-mood") == "caught_out"
+  expect caught.texts(css(".retracted .tag")) == ["Wading"]
 
   honest = shopkeeper.open_after(0, then: [:welcome])
   shopkeeper.ask_about(honest, :stairs)
   expect honest.has_text(css(".speech"), "Quite true.")
   expect honest.attribute(css(".portrait"), "data-mood") == "glad"
+  expect honest.count(css(".retracted")) == 0
 }
 
 test "a customer comes back with news of what the shoes changed" {
