@@ -54,7 +54,7 @@ html, body { margin: 0; background: var(--walnut); color: var(--sepia); }
 
 .shop {
   display: grid;
-  grid-template-columns: minmax(19rem, 25.5rem) minmax(0, 1fr);
+  grid-template-columns: clamp(19rem, 31.5vw, 25.5rem) minmax(0, 1fr);
   gap: 1.1rem;
   align-items: start;
   padding: 1.1rem max(1.25rem, 50vw - 640px);

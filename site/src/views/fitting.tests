@@ -62,3 +62,11 @@ test "the old pair can be resoled instead, even after another was taken down" {
   expect tab.is_visible("Edith walks out on fresh soles, and will be back in two seasons.")
   expect tab.texts(css(".ticket strong")) == ["Brown sensibles"]
 }
+
+test "on a phone, the wall follows the ladder" {
+  tab = fitting_edith()
+  tab.resize(360, 740)
+  for _ in 0..4 { tab.click("Roll the ladder right") }
+  place = tab.bounding_box(css(".place[aria-pressed=true]"))
+  expect held(tab) == ["Cork clogs"] and place.x >= 0.0 and place.x + place.width <= 360.0
+}

@@ -20,13 +20,13 @@ pub view Wall(shelves: [Pair], held: Pair?, on.take: Pair) {
     on.take(shelves[place])
   }
 
-  fn roll_to(to_bay: Int) { reach(@row * bay_count + to_bay.clamp(0, last_bay)) }
-
   // On a narrow screen the wall scrolls, so it has to follow the ladder.
-  fn roll_by(bays: Int) {
-    roll_to(@bay + bays)
-    Window.scroll_into_view("place-{@row * bay_count + @bay}")
+  fn go_to(place: Int) {
+    reach(place)
+    Window.scroll_into_view("place-{place}")
   }
+
+  fn roll_by(bays: Int) { go_to(@row * bay_count + (@bay + bays).clamp(0, last_bay)) }
 
   fn take_hold(event: PointerEvent) {
     if event.button != 0 { return }
@@ -40,7 +40,7 @@ pub view Wall(shelves: [Pair], held: Pair?, on.take: Pair) {
     moved = (event.client_x - hold.from_x) / event.width
     position = (F64(hold.from_bay) + moved).clamp(0.0, F64(last_bay))
     @grip = Grip { ..hold, position }
-    roll_to(position.round().to_int_clamped(0, last_bay))
+    reach(@row * bay_count + position.round().to_int_clamped(0, last_bay))
   }
 
   <section class="stock" aria-label="The shelves">
@@ -57,7 +57,7 @@ pub view Wall(shelves: [Pair], held: Pair?, on.take: Pair) {
             class="plain place"
             class.in-reach={place % bay_count == @bay}
             aria-pressed={held == pair}
-            on.click={reach(place)}
+            on.click={go_to(place)}
           >
             <span class="stand"><Shoes pair={pair}/></span>
             <span class="label"><strong>{pair.label}</strong>" "<Feel pair={pair}/></span>
