@@ -24,12 +24,50 @@
 }
 
 /* The page is always light, and its dialogs and tables are on the same paper as the rest. */
-dialog { --background: var(--paper); --card: var(--paper); --popover: var(--paper); --border: var(--paper-edge); }
+dialog {
+  --background: var(--paper);
+  --card: var(--paper);
+  --popover: var(--paper);
+  --border: var(--paper-edge);
+}
 
-[data-season="spring"] { --sky: #cfe6ee; --water: #8dbfcb; --hill: #9cc27c; --crown: #f2bfcb; --blossom: #fff3f2; --flake: #fbdde4; }
-[data-season="summer"] { --sky: #a9d8f0; --water: #5aa9c6; --hill: #a9be5c; --crown: #5c9a52; --blossom: #78b261; --flake: #0000; }
-[data-season="autumn"] { --sky: #f3d9ae; --water: #93aeb0; --hill: #b59f55; --crown: #d3782f; --blossom: #e9ac3f; --flake: #c55f26; }
-[data-season="winter"] { --sky: #b4c0d6; --water: #7c91ad; --hill: #f0f3f7; --crown: #0000; --blossom: #0000; --flake: #fff; --roof: #f6f8fb; --pavement: #e4e9f0; }
+[data-season="spring"] {
+  --sky: #cfe6ee;
+  --water: #8dbfcb;
+  --hill: #9cc27c;
+  --crown: #f2bfcb;
+  --blossom: #fff3f2;
+  --flake: #fbdde4;
+}
+
+[data-season="summer"] {
+  --sky: #a9d8f0;
+  --water: #5aa9c6;
+  --hill: #a9be5c;
+  --crown: #5c9a52;
+  --blossom: #78b261;
+  --flake: #0000;
+}
+
+[data-season="autumn"] {
+  --sky: #f3d9ae;
+  --water: #93aeb0;
+  --hill: #b59f55;
+  --crown: #d3782f;
+  --blossom: #e9ac3f;
+  --flake: #c55f26;
+}
+
+[data-season="winter"] {
+  --sky: #b4c0d6;
+  --water: #7c91ad;
+  --hill: #f0f3f7;
+  --crown: #0000;
+  --blossom: #0000;
+  --flake: #fff;
+  --roof: #f6f8fb;
+  --pavement: #e4e9f0;
+}
 
 html, body { margin: 0; background: var(--walnut); color: var(--sepia); }
 

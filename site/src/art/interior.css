@@ -6,5 +6,11 @@
 .customer { animation: walk-in 0.7s ease-out; }
 @keyframes walk-in { from { translate: 70px 6px; opacity: 0; } }
 
-.pendulum { fill: #b8892f; stroke: #b8892f; stroke-width: 2; animation: swing 1s ease-in-out infinite alternate; }
+.pendulum {
+  fill: #b8892f;
+  stroke: #b8892f;
+  stroke-width: 2;
+  animation: swing 1s ease-in-out infinite alternate;
+}
+
 @keyframes swing { from { rotate: -9deg; } to { rotate: 9deg; } }

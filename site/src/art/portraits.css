@@ -7,7 +7,13 @@
 .cheeks { fill: #e0564f; opacity: 0.16; transition: opacity 0.8s; }
 [data-mood="caught_out"] .cheeks { opacity: 0.42; }
 
-.eyes { fill: #26170f; transform-origin: 100px 93px; transition: translate 0.4s; animation: blink 5s infinite; }
+.eyes {
+  fill: #26170f;
+  transform-origin: 100px 93px;
+  transition: translate 0.4s;
+  animation: blink 5s infinite;
+}
+
 [data-mood="caught_out"] .eyes { translate: -2px 2px; }
 
 @keyframes blink {

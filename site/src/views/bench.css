@@ -1,4 +1,9 @@
-.bench { display: grid; grid-template-columns: minmax(0, 1fr) 18.5rem; gap: 1.1rem; min-height: var(--bench-height); }
+.bench {
+  display: grid;
+  grid-template-columns: minmax(0, 1fr) 18.5rem;
+  gap: 1.1rem;
+  min-height: var(--bench-height);
+}
 
 .cobblers-card { display: flex; flex-direction: column; gap: 0.5rem; padding: 0.8rem; }
 h2 { margin: 0 0.4rem; font-size: 1.1rem; font-style: italic; }
@@ -21,7 +26,15 @@ li { margin: 0; }
 .clue[aria-pressed="true"] { background: #ecd9a9; box-shadow: inset 3px 0 var(--oxblood); }
 .clue small { display: block; color: var(--faded); font-size: 0.78rem; }
 .sample { --strength: 1; flex: none; width: 2.7rem; background: #e2bf90; border-radius: 4px; }
-.tally { flex: none; margin-inline-start: auto; text-align: end; font-size: 1.15rem; font-weight: 600; animation: fade-in 0.4s; }
+
+.tally {
+  flex: none;
+  margin-inline-start: auto;
+  text-align: end;
+  font-size: 1.15rem;
+  font-weight: 600;
+  animation: fade-in 0.4s;
+}
 
 .note {
   display: flex;
@@ -43,5 +56,11 @@ li { margin: 0; }
   ul { display: grid; grid-template-columns: repeat(auto-fill, minmax(15rem, 1fr)); }
 
   /* The card is below the soles, so what was found goes first. */
-  .note { order: -1; min-height: 8.5rem; border-top: 0; border-bottom: 1px solid var(--paper-edge); padding-bottom: 0.8rem; }
+  .note {
+    order: -1;
+    min-height: 8.5rem;
+    border-top: 0;
+    border-bottom: 1px solid var(--paper-edge);
+    padding-bottom: 0.8rem;
+  }
 }

@@ -11,7 +11,13 @@ h2, p { margin: 0; }
   scroll-margin: 1rem;
 }
 
-footer { display: grid; grid-column: 1 / -1; gap: 0.7rem; justify-items: center; padding: 1rem 0 2rem; }
+footer {
+  display: grid;
+  grid-column: 1 / -1;
+  gap: 0.7rem;
+  justify-items: center;
+  padding: 1rem 0 2rem;
+}
 
 article { display: grid; gap: 0.8rem; align-content: start; }
 header { display: flex; gap: 0.75rem; align-items: center; }
@@ -20,7 +26,15 @@ article h2 { font-size: 1.2rem; }
 ul { display: grid; gap: 0.5rem; margin: 0; padding: 0; list-style: none; }
 li { margin: 0; font-size: 0.95rem; line-height: 1.4; }
 
-.turn { padding: 0.1rem 0.4rem; background: #e9dab8; border-radius: 3px; font-size: 0.78rem; font-weight: 600; white-space: nowrap; }
+.turn {
+  padding: 0.1rem 0.4rem;
+  background: #e9dab8;
+  border-radius: 3px;
+  font-size: 0.78rem;
+  font-weight: 600;
+  white-space: nowrap;
+}
+
 .turn[data-turn="made_true"] { background: #cfe0c0; }
 .turn[data-turn="wish_granted"] { background: #f2cdd2; }
 .turn[data-turn="secret_kept"] { background: #d3dbe6; }

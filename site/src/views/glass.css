@@ -1,4 +1,10 @@
-.glass-mat { display: flex; flex-direction: column; align-items: center; gap: 0.4rem; padding: 1.1rem; }
+.glass-mat {
+  display: flex;
+  flex-direction: column;
+  align-items: center;
+  gap: 0.4rem;
+  padding: 1.1rem;
+}
 
 /* The pointer is placed by the drawing's width, so the drawing has to fill its element. */
 .upturned {

@@ -7,7 +7,16 @@
   list-style: none;
 }
 
-li { display: flex; flex-direction: column; margin: 0; padding: 0.35rem 0.5rem; background: #f1e4c7; border-radius: 5px; text-align: center; }
+li {
+  display: flex;
+  flex-direction: column;
+  margin: 0;
+  padding: 0.35rem 0.5rem;
+  background: #f1e4c7;
+  border-radius: 5px;
+  text-align: center;
+}
+
 li h3 { margin: 0; padding: 0; border: 0; }
 p { margin: 0; font-size: 0.82rem; line-height: 1.2; }
 
@@ -15,7 +24,12 @@ p { margin: 0; font-size: 0.82rem; line-height: 1.2; }
 .post, .beam, .dish { fill: none; stroke: #8d6a2f; stroke-width: 3.5; stroke-linecap: round; }
 .dish { stroke-width: 2.5; }
 .pivot { fill: var(--brass); stroke: #8d6a2f; }
-.beam, .pan { transition: rotate 0.6s, translate 0.6s; transition-timing-function: cubic-bezier(0.3, 1.5, 0.5, 1); }
+
+.beam, .pan {
+  transition: rotate 0.6s, translate 0.6s;
+  transition-timing-function: cubic-bezier(0.3, 1.5, 0.5, 1);
+}
+
 .weight { fill: #b5483a; stroke: #b5483a; }
 .weight.added { fill: #4f9160; stroke: #4f9160; }
 .weight.lost { fill: none; stroke-dasharray: 2 2; }

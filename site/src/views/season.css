@@ -10,7 +10,14 @@
 .callers li { display: flex; gap: 0.75rem; align-items: center; margin: 0; line-height: 1.25; }
 .callers small { display: block; color: var(--faded); font-size: 0.88rem; }
 
-.progress { display: flex; gap: 0.7rem; align-items: center; margin: 0 0 0 auto; font-size: 0.95rem; }
+.progress {
+  display: flex;
+  gap: 0.7rem;
+  align-items: center;
+  margin: 0 0 0 auto;
+  font-size: 0.95rem;
+}
+
 .tacks { display: flex; gap: 5px; }
 .tacks span { width: 9px; height: 9px; border: 1px solid var(--brass); border-radius: 50%; }
 .tacks .past { background: var(--brass); }

@@ -7,7 +7,15 @@ hgroup p { color: var(--faded); font-size: 0.9rem; font-style: italic; }
 
 .news { display: grid; gap: 0.4rem; font-size: 0.95rem; }
 .week { display: grid; gap: 0.5rem; margin: 0; padding: 0; list-style: none; }
-.week li { display: grid; grid-template-columns: 4.6rem 1fr; gap: 0.6rem; align-items: baseline; margin: 0; }
+
+.week li {
+  display: grid;
+  grid-template-columns: 4.6rem 1fr;
+  gap: 0.6rem;
+  align-items: baseline;
+  margin: 0;
+}
+
 .week q { font-size: 0.95rem; }
 
 .tag {

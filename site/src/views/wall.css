@@ -1,5 +1,13 @@
 .stock { background: #24160d; border-radius: 8px; box-shadow: 0 2px 10px #0006; }
-header { display: flex; gap: 1rem; align-items: center; justify-content: center; padding: 0.3rem 0.6rem; }
+
+header {
+  display: flex;
+  gap: 1rem;
+  align-items: center;
+  justify-content: center;
+  padding: 0.3rem 0.6rem;
+}
+
 header .chalk { font-size: 1rem; text-align: center; }
 .scroller { overflow-x: auto; padding: 0 0.6rem; }
 
@@ -28,7 +36,11 @@ header .chalk { font-size: 1rem; text-align: center; }
 }
 
 .place:focus-visible { z-index: 1; outline: 3px solid #fff; outline-offset: -3px; }
-.place[aria-pressed="true"] { background: radial-gradient(circle at 50% 35%, #f7dc9a, #b98548 70%); }
+
+.place[aria-pressed="true"] {
+  background: radial-gradient(circle at 50% 35%, #f7dc9a, #b98548 70%);
+}
+
 .stand { width: 6.2rem; margin: 0.2rem auto -0.15rem; transition: translate 0.3s, rotate 0.3s; }
 .place[aria-pressed="true"] .stand { translate: 0 -0.3rem; rotate: -6deg; }
 
