@@ -9,7 +9,7 @@ fn ediths_soles() -> BrowserTab { shopkeeper.open_after(0, then: [:welcome, :tur
 fn caption(tab: BrowserTab) -> List<Text> { tab.texts(css(".trace p")) }
 
 fn marks_drawn(tab: BrowserTab) -> List<Int> {
-  Motion.all.map(motion => tab.count(css(".mark[data-motion={motion.name}]")))
+  Motion.all.map(motion => tab.count(css(".mark .shape[data-motion={motion.name}]")))
 }
 
 test "the card's tallies are the marks that are drawn" {
@@ -81,4 +81,11 @@ test "returned soles can be compared with last time's" {
   // She has confided her Mondays since that rubbing was taken.
   tab.click("Later mark")
   expect caption(tab) == ["Waiting at the school gate, in week 1 of autumn."]
+}
+
+test "a last call is compared with the second, and not with the first" {
+  tab = shopkeeper.open_after(10, [(:edith, :marsh_boots)], then: [:welcome, :turn_over])
+  for motion in [Motion.stairs, :waiting] { tab.click("Look for {motion.name}") }
+  expect tab.texts(css(".tally")) == ["18 was 21", "0 was 0"]
+  expect tab.is_visible("News? None. I am a creature of timetable.")
 }

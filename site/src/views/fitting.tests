@@ -70,3 +70,11 @@ test "on a phone, the wall follows the ladder" {
   place = tab.bounding_box(css(".place[aria-pressed=true]"))
   expect held(tab) == ["Cork clogs"] and place.x >= 0.0 and place.x + place.width <= 360.0
 }
+
+test "each pair on the wall has its own ticket" {
+  tab = fitting_edith()
+  expect tab.texts(css("#place-0 .feel span"))
+    == ["+2 walking, +1 stairs", "−2 dancing, −1 kneeling"]
+  expect tab.texts(css("#place-8 .feel span"))
+    == ["+2 wading, +1 walking", "−2 waiting, −1 kneeling"]
+}
