@@ -1,14 +1,9 @@
 import ../rules/game { Move }
 import ../state
 
-// The button that moves the story on. The next one often appears in the same spot, so the second
-// half of a double click is ignored.
+// The button that moves the story on.
 pub view MoveButton(move: Move?, children: view()) {
-  <button
-    class="brass"
-    disabled={move is none}
-    on.click={if event.click_count <= 1 and move is some(chosen) { state.play(chosen) }}
-  >
+  <button class="brass" disabled={move is none} on.click={state.play(move else return)}>
     children()
   </button>
 }
