@@ -58,6 +58,9 @@ pub fn Life.wear(self) -> List<Outing> {
     if outing.week >= @soled_in { result.has(outing) }
   }
 
+  claim every outing in result { outing.week >= @soled_in }
+  claim result.size == @diary.count(outing => outing.week >= @soled_in)
+
   @diary.filter(outing => outing.week >= @soled_in)
 }
 

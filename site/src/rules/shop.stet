@@ -40,7 +40,11 @@ pub fn Shop.stocked_for(take lives: List<Life>) -> Shop? {
   Shop { shelves, lives }
 }
 
-pub fn Shop.life(self, regular: Regular) -> read Life { @lives[Int(regular)] }
+pub fn Shop.life(self, regular: Regular) -> read Life {
+  claim result.owner == regular
+
+  @lives[Int(regular)]
+}
 
 pub fn Shop.wearer_of(self, pair: Pair) -> Regular? {
   claim (result is none) == @shelves.has(pair)
