@@ -1,4 +1,6 @@
 import test_tabs { BrowserTab, css }
+import ../rules/life { Regular }
+import ../rules/pair { Pair }
 import ../shopkeeper
 
 with test_tabs
@@ -44,6 +46,47 @@ test "the ending's figures are those of its drawings and its meetings" {
   expect tab.has_text(css(".summary"), "you read {drawn} marks and asked 18 questions")
   expect tab.is_visible("Paths that crossed: 2 of 7")
   expect tab.texts(css(".gossip strong")) == ["On the cliff path.", "Up the church tower."]
+}
+
+fn gossip(tab: BrowserTab) -> List<Text> { tab.texts(css(".gossip p")) }
+
+const cyclists: List<(Regular, Pair)> = [
+  (:thorne, :plimsolls), (:wren, :tourers), (:thorne, :wellingtons),
+]
+
+test "a meeting that has stopped is told as past, and ends with who gave it up" {
+  past = "On the road to night school. Mr Thorne mended Wren Tully’s puncture, and for a time he waited for her at the crossroads. He was there every Tuesday, exactly when he had said he would be."
+  one_stops = shopkeeper.open_after(18, cyclists)
+  expect one_stops.is_visible("Paths that crossed: 1 of 7")
+  expect gossip(one_stops) == ["{past} Mr Thorne no longer goes."]
+
+  both_stop = shopkeeper.open_after(18, cyclists + [(:wren, :felt_boots)])
+  expect gossip(both_stop) == ["{past} Neither of them goes now."]
+}
+
+test "the lane tells of a meeting as it is at the time" {
+  tab = shopkeeper.open_after(4, cyclists)
+  expect tab.texts(css(".season h2")) == ["Autumn, first year"]
+  expect gossip(tab) == [
+    "On the road to night school. Mr Thorne mended Wren Tully’s puncture, and now waits for her at the crossroads. He is there every Tuesday, exactly when he said he would be.",
+  ]
+}
+
+test "a meeting that stopped and began again is told as going on" {
+  fittings: List<(Regular, Pair)> = [(:thorne, :runners), (:ivo, :sandals)]
+  stays_away = shopkeeper.open_after(18, fittings)
+  expect stays_away.is_visible("Paths that crossed: 2 of 7")
+  expect gossip(stays_away) == [
+    "Out on the flats. Wren dug up a brass whistle, and the man digging bait beside her had to sit down on his bucket. He dropped it overboard on his first day.",
+    "Up the church tower. The banker and the captain used to pass on the ninetieth step, where both pretended to admire the stonework. For a while they kept a chessboard there. Captain Lind no longer goes.",
+  ]
+
+  goes_back = shopkeeper.open_after(18, fittings + [(:ivo, :lace_ups)])
+  expect goes_back.is_visible("Paths that crossed: 2 of 7")
+  expect gossip(goes_back) == [
+    "Out on the flats. Wren once dug up a brass whistle, and the man digging bait beside her had to sit down on his bucket. He had dropped it overboard on his first day. Captain Lind no longer goes.",
+    "Up the church tower. The banker and the captain pass on the ninetieth step, where both pretend to admire the stonework. They have begun leaving a chessboard there.",
+  ]
 }
 
 test "beginning again asks first" {
