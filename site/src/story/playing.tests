@@ -1,8 +1,22 @@
 // Ways to get a game to a given point, for other tests.
+import random
 import ../rules/game { Game, Move }
 import ../rules/life { Regular }
 import ../rules/pair { Pair }
 import ./cast
+
+// Plays one call, and locks up if it's the season's last. Returns the moves that it made.
+fn serve(edit game: Game, caller: Regular, pair: Pair) -> List<Move> {
+  motion = game.shop.life(caller).habits[game.visits_by(caller).size].doing.motion
+  var moves: List<Move> = [:welcome, :turn_over, :ask(motion), :fit(pair)]
+  for move in moves { game.play(move) }
+  if game.next_caller() is none {
+    game.play(:lock_up)
+    moves.push(:lock_up)
+  }
+
+  moves
+}
 
 // Plays until `call_count` calls are over. Each asks about the next of the customer's hours. They
 // get the next of `fittings` that's theirs, and otherwise have their own pair resoled.
@@ -10,21 +24,12 @@ pub fn moves_through(call_count: Int, take fittings: List<(Regular, Pair)>) -> L
   var game = cast.new_game(), moves = List<Move>()
   for _ in 0..call_count {
     caller = game.next_caller() else panic("the story is over")
-    habit = game.shop.life(caller).habits[game.visits_by(caller).size]
     var pair = game.shop.life(caller).pair
     if fittings.find_where(((regular, _)) => regular == caller) is some(at) {
       pair = fittings.remove(at).1
     }
 
-    for move in [Move.welcome, :turn_over, :ask(habit.doing.motion), :fit(pair)] {
-      game.play(move)
-      moves.push(move)
-    }
-
-    if game.next_caller() is none {
-      game.play(:lock_up)
-      moves.push(:lock_up)
-    }
+    moves.append(serve(edit game, caller, pair))
   }
 
   moves
@@ -34,4 +39,18 @@ pub fn game_through(call_count: Int, take fittings: List<(Regular, Pair)>) -> Ga
   var game = cast.new_game()
   for move in moves_through(call_count, fittings) { game.play(move) }
   game
+}
+
+// Fittings for a whole story, in which each call but a last one gets any pair that's on offer.
+pub fn random_fittings(seed: Int) -> List<(Regular, Pair)> {
+  var game = cast.new_game(), luck = random.new(seed), fittings = List<(Regular, Pair)>()
+  while game.next_caller() is some(caller) {
+    is_last = game.visits_by(caller).size == 2
+    on_offer = [game.shop.life(caller).pair] + if is_last { [] } else { game.shop.shelves }
+    pair = on_offer[luck.below(on_offer.size)]
+    fittings.push((caller, pair))
+    _ = serve(edit game, caller, pair)
+  }
+
+  fittings
 }

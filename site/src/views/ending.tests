@@ -1,7 +1,9 @@
 import test_tabs { BrowserTab, css }
 import ../rules/life { Regular }
+import ../rules/motion { Motion }
 import ../rules/pair { Pair }
 import ../shopkeeper
+import ../story/playing
 
 with test_tabs
 
@@ -87,6 +89,83 @@ test "a meeting that stopped and began again is told as going on" {
     "Out on the flats. Wren once dug up a brass whistle, and the man digging bait beside her had to sit down on his bucket. He had dropped it overboard on his first day. Captain Lind no longer goes.",
     "Up the church tower. The banker and the captain pass on the ninetieth step, where both pretend to admire the stonework. They have begun leaving a chessboard there.",
   ]
+}
+
+fn epilogue_of(regular: Regular) -> Text { "article:nth-child({Int(regular) + 1})" }
+
+// Whether each of a regular's three rubbings has marks of this motion, oldest first.
+fn rubbings_show(tab: BrowserTab, regular: Regular, motion: Motion) -> List<Bool> {
+  [1, 2, 3].map(call => {
+    rubbing = "{epilogue_of(regular)} figure:nth-child({call})"
+    tab.count(css("{rubbing} .mark[data-motion={motion.name}]")) > 0
+  })
+}
+
+// A last call is only a resoling, so the last rubbing shows the week as it ends.
+fn still_goes(tab: BrowserTab, regular: Regular, motion: Motion) -> Bool {
+  rubbings_show(tab, regular, motion)[2]
+}
+
+const present_tense: List<Text> = [
+  "now", "still", "is", "are", "has", "have", "can’t", "take", "share", "waits", "pretend",
+]
+
+fn expect_meetings_to_match_rubbings(tab: BrowserTab, met: [meetings.Meeting]) {
+  expect tab.is_visible("Paths that crossed: {met.size} of 7") and gossip(tab).size == met.size
+  for i, shown in gossip(tab) {
+    meeting = met[i]
+    story = shown.strip_prefix("{meeting.title}. ") else panic("out of its place: {shown}")
+    (one, other) = meeting.between
+    last_words = match (
+      still_goes(tab, one, meeting.motion),
+      still_goes(tab, other, meeting.motion),
+    ) {
+      (true, true) => {
+        expect story == meeting.story
+        continue
+      }
+      (false, true) => " {cast.script_of(one).short_name} no longer goes."
+      (true, false) => " {cast.script_of(other).short_name} no longer goes."
+      (false, false) => " Neither of them goes now."
+    }
+
+    expect story.ends_with(last_words)
+    for word in story.replace(last_words, "").words() { expect not present_tense.has(word) }
+  }
+}
+
+test "whatever is fitted, the ending says that people still do only what their last soles show" (
+  seed: u16,
+) {
+  set_time_limit(120s)
+  fittings = playing.random_fittings(seed)
+  tab = shopkeeper.open_after(18, fittings)
+  expect_meetings_to_match_rubbings(tab, meetings.so_far(playing.game_through(18, fittings)))
+  for regular in Regular.all {
+    for errand in cast.script_of(regular).hours.flat_map(hour => [hour.told, hour.untold]) {
+      expect tab.has_text(css(epilogue_of(regular)), errand.ending)
+        == still_goes(tab, regular, errand.motion)
+    }
+  }
+}
+
+test "each of the seven meetings can stop, and is then told as past" {
+  ways: List<List<(Regular, Pair)>> = [
+    [(:edith, :satin_straps), (:bram, :brogues), (:edith, :runners)],
+    [(:edith, :marsh_boots), (:noor, :garden_boots), (:noor, :runners)],
+    [(:bram, :wellingtons), (:noor, :garden_boots), (:noor, :runners)],
+    [(:thorne, :plimsolls), (:wren, :tourers), (:thorne, :plimsolls), (:wren, :felt_boots)],
+    [(:ivo, :sandals), (:ivo, :lace_ups)],
+    [(:thorne, :runners), (:thorne, :garden_boots)],
+    [(:ivo, :tourers), (:ivo, :felt_boots)],
+  ]
+
+  i = each(0..7)
+  tab = shopkeeper.open_after(18, ways[i])
+  meeting = meetings.all[i]
+  expect gossip(tab).any(shown => shown.starts_with(meeting.title))
+  expect not gossip(tab).any(shown => shown.ends_with(meeting.story))
+  expect_meetings_to_match_rubbings(tab, meetings.so_far(playing.game_through(18, ways[i])))
 }
 
 test "beginning again asks first" {
