@@ -3,8 +3,17 @@ import ../rules/calendar
 import ../rules/game { Game }
 import ../rules/life { Life, Regular }
 import ../rules/motion { Motion }
+import ./cast
 
-pub data Meeting { key title: Text, between: (Regular, Regular), motion: Motion, story: Text }
+pub data Meeting {
+  key title: Text,
+  between: (Regular, Regular),
+  motion: Motion,
+  // How it's told while both of them still go.
+  story: Text,
+  // How it's told once either has given it up. Nothing in this may say that it goes on.
+  past_story: Text,
+}
 
 pub const all: List<Meeting> = [
   Meeting {
@@ -12,42 +21,49 @@ pub const all: List<Meeting> = [
     between: (:edith, :bram),
     motion: :dancing,
     story: "Mrs Marlow found a former pupil trembling by the coats, and taught him the foxtrot as she once taught him his tables: out loud, in front of everyone.",
+    past_story: "Mrs Marlow found a former pupil trembling by the coats, and for a while she taught him the foxtrot as she had once taught him his tables: out loud, in front of everyone.",
   },
   Meeting {
     title: "On the cliff path",
     between: (:edith, :noor),
     motion: :walking,
     story: "Doctor and patient met at the light, each astonished to find the other following the prescription. They take turns to bring the flask.",
+    past_story: "Doctor and patient met at the light, each astonished to find the other following the prescription. For a time they took turns to bring the flask.",
   },
   Meeting {
     title: "At the allotments",
     between: (:bram, :noor),
     motion: :kneeling,
     story: "Plots nine and ten share a tap. She has taken his pulse twice, and can’t account for it. He has mended her watch, which wasn’t broken.",
+    past_story: "Plots nine and ten shared a tap, for a while. She took his pulse twice, and couldn’t account for it. He mended her watch, which wasn’t broken.",
   },
   Meeting {
     title: "On the road to night school",
     between: (:thorne, :wren),
     motion: :cycling,
     story: "Mr Thorne mended Wren Tully’s puncture, and now waits for her at the crossroads. He is there every Tuesday, exactly when he said he would be.",
+    past_story: "Mr Thorne mended Wren Tully’s puncture, and for a time he waited for her at the crossroads. He was there every Tuesday, exactly when he had said he would be.",
   },
   Meeting {
     title: "Out on the flats",
     between: (:wren, :ivo),
     motion: :wading,
     story: "Wren dug up a brass whistle, and the man digging bait beside her had to sit down on his bucket. He dropped it overboard on his first day.",
+    past_story: "Wren once dug up a brass whistle, and the man digging bait beside her had to sit down on his bucket. He had dropped it overboard on his first day.",
   },
   Meeting {
     title: "Up the church tower",
     between: (:thorne, :ivo),
     motion: :stairs,
     story: "The banker and the captain pass on the ninetieth step, where both pretend to admire the stonework. They have begun leaving a chessboard there.",
+    past_story: "The banker and the captain used to pass on the ninetieth step, where both pretended to admire the stonework. For a while they kept a chessboard there.",
   },
   Meeting {
     title: "In the net loft",
     between: (:thorne, :ivo),
     motion: :dancing,
     story: "Captain Lind came face to face with his bank manager, who had a rose in his teeth. Nothing was said. The overdraft has been extended.",
+    past_story: "Captain Lind once came face to face with his bank manager, who had a rose in his teeth. Nothing was said. The overdraft was extended.",
   },
 ]
 
@@ -61,6 +77,17 @@ pub fn Meeting.week(self, game: Game) -> Int? {
   one.diary.first_where(
     outing => outing.motion == @motion and went_out(other, outing.week, @motion)
   )?.week
+}
+
+// How a meeting that has happened is told, as things now stand.
+pub fn Meeting.story_now(self, game: Game) -> Text {
+  (one, other) = @between
+  match (game.shop.life(one).is_doing(@motion), game.shop.life(other).is_doing(@motion)) {
+    (true, true) => @story
+    (false, true) => "{@past_story} {cast.script_of(one).short_name} no longer goes."
+    (true, false) => "{@past_story} {cast.script_of(other).short_name} no longer goes."
+    (false, false) => "{@past_story} Neither of them goes now."
+  }
 }
 
 pub fn so_far(game: Game) -> List<Meeting> { all.filter(meeting => meeting.week(game) is not none) }

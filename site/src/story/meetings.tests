@@ -37,3 +37,12 @@ test "every meeting can be brought about" {
     expect so_far(playing.game_through(18, fittings)).has(all[i])
   }
 }
+
+test "a meeting is still going on when the lane hears of it" (seed: u16) {
+  var game = cast.new_game()
+  for move in playing.moves_through(18, playing.random_fittings(seed)) {
+    game.play(move)
+    if game.stage != :new_season { continue }
+    for meeting in last_season(game) { expect meeting.story_now(game) == meeting.story }
+  }
+}

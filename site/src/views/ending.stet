@@ -25,7 +25,7 @@ pub view Ending(game: Game) {
         "Everyone kept to their own corner of the town. Some of them are free at the same hour, you know."
       </p>
     } else {
-      <Gossip heard={@met}/>
+      <Gossip game={game} heard={@met}/>
     }
     <button class="brass" on.click={Window.scroll_to("epilogues")}>"What became of them"</button>
   </section>

@@ -30,7 +30,7 @@ pub view NewSeason(game: Game) {
     if game.season == 0 { <HowToServe/> }
     if not @heard.is_empty() {
       <h3>"Heard in the lane"</h3>
-      <Gossip heard={@heard}/>
+      <Gossip game={game} heard={@heard}/>
     }
     <h3>"Expected this season"</h3>
     <ul class="callers">
