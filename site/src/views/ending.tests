@@ -50,6 +50,19 @@ test "the ending's figures are those of its drawings and its meetings" {
   expect tab.texts(css(".gossip strong")) == ["On the cliff path.", "Up the church tower."]
 }
 
+test "an hour that was given up and taken up again is true again, and not true all along" {
+  tab = shopkeeper.open_after(18, [(:edith, :satin_straps), (:edith, :runners)])
+  edith = "article:nth-child(1)"
+  expect tab.texts(css("{edith} .turn")) == ["Secret kept", "True again", "Secret kept"]
+  expect tab.texts(css("{edith} .verdict")) == ["You fitted the life she had."]
+}
+
+test "an hour that never changed is true all along, though the others changed and changed back" {
+  tab = shopkeeper.open_after(18, [(:edith, :marsh_boots), (:edith, :felt_boots)])
+  expect tab.texts(css("article:nth-child(1) .turn"))
+    == ["Secret kept", "True all along", "Secret kept"]
+}
+
 fn gossip(tab: BrowserTab) -> List<Text> { tab.texts(css(".gossip p")) }
 
 const cyclists: List<(Regular, Pair)> = [
