@@ -22,6 +22,10 @@ pub type Game {
 }
   claim @stage == :new_season or @stage == :ended or not @visits.is_empty()
   claim if @stage is :listening | :examining { @visits[@visits.size - 1].asked is none }
+  // Nothing that a customer had done by the time of a visit ever drops out of their diary.
+  claim every past in @visits {
+    every outing in past.life.diary { @shop.life(past.life.owner).diary.has(outing) }
+  }
 
 pub fn Game.new(shop: Shop) -> Game {
   var game = Game { shop }

@@ -95,10 +95,12 @@ pub fn Life.put_on(edit self, pair: Pair) {
 
 pub fn Life.weeks_later(self, count: Size) -> Life {
   claim identical(result, Life { ..self, diary: result.diary, week: @week + count })
+  claim every outing in @diary { result.diary.has(outing) }
 
   var later = copy self
   for weeks in 0..count {
     invariant identical(later, Life { ..self, diary: later.diary, week: @week + weeks })
+    invariant later.diary.size >= @diary.size and later.diary[..@diary.size] == @diary
 
     later.live_a_week()
   }

@@ -84,5 +84,9 @@ pub fn Shop.pass_weeks(edit self, count: Size) {
       and @life(regular).pair == old @life(regular).pair
   }
 
+  claim every regular: Regular {
+    every outing in old @life(regular).diary { @life(regular).diary.has(outing) }
+  }
+
   @lives = @lives.map(life => life.weeks_later(count))
 }

@@ -1,5 +1,7 @@
 // How a regular's week has turned out, beside how it began and how they told it.
-import ../rules/life { Life }
+import ../art/marks
+import ../rules/game { Game }
+import ../rules/life { Life, Regular }
 import ./cast
 
 pub table Turn | label: Str {
@@ -29,6 +31,17 @@ pub fn outcomes(life: Life) -> List<Outcome> {
       is_sore: life.pair.ease(errand.motion) < 0,
     }
   })
+}
+
+// "True all along" never stands beside a rubbing that has a mark of the hour's other errand.
+pub proof fn true_all_along_fits_the_rubbings(game: Game, regular: Regular) {
+  claim every i, hour in cast.script_of(regular).hours {
+    if outcomes(game.shop.life(regular))[i].turn == :always_true {
+      every visit in game.visits_by(regular) {
+        every mark in marks.marks_on(visit.life) { mark.outing.motion != hour.untold.motion }
+      }
+    }
+  }
 }
 
 pub fn verdict(life: Life) -> Text {

@@ -162,6 +162,28 @@ test "whatever is fitted, the ending says that people still do only what their l
   }
 }
 
+// An hour's label, from whether each of the three rubbings shows it spent as told.
+table label_for(first: Bool, second: Bool, last: Bool) -> Str {
+  true  | true  | true  => "True all along"
+  true  | false | true  => "True again"
+  true  | _     | false => "Wish granted"
+  false | _     | true  => "Fib made true"
+  false | _     | false => "Secret kept"
+}
+
+test "whatever is fitted, each hour's label is what the rubbings above it show" (seed: u16) {
+  set_time_limit(120s)
+  tab = shopkeeper.open_after(18, playing.random_fittings(seed))
+  for regular in Regular.all {
+    labels = cast.script_of(regular).hours.map(hour => {
+      as_told = rubbings_show(tab, regular, hour.told.motion)
+      Text(label_for(as_told[0], as_told[1], as_told[2]))
+    })
+
+    expect tab.texts(css("{epilogue_of(regular)} .turn")) == labels
+  }
+}
+
 test "each of the seven meetings can stop, and is then told as past" {
   ways: List<List<(Regular, Pair)>> = [
     [(:edith, :satin_straps), (:bram, :brogues), (:edith, :runners)],
