@@ -8,25 +8,35 @@ pub table Turn | label: Str {
   secret_kept  | "Secret kept"
   made_true    | "Fib made true"
   always_true  | "True all along"
+  true_again   | "True again"
   wish_granted | "Wish granted"
 }
 
-table turn_for(began_as_a_fib: Bool, is_as_told: Bool) -> Turn {
-  true  | false => :secret_kept
-  true  | true  => :made_true
-  false | true  => :always_true
-  false | false => :wish_granted
+table turn_for(began_as_a_fib: Bool, was_ever_a_fib: Bool, is_as_told: Bool) -> Turn {
+  true  | _     | false => :secret_kept
+  true  | _     | true  => :made_true
+  false | false | true  => :always_true
+  false | true  | true  => :true_again
+  false | _     | false => :wish_granted
 }
 
 pub data Outcome { key when: Text, turn: Turn, ending: Text, is_sore: Bool }
 
 pub fn outcomes(life: Life) -> List<Outcome> {
+  claim result.size == cast.script_of(life.owner).hours.size
+  claim every i, hour in cast.script_of(life.owner).hours {
+    if result[i].turn == :always_true {
+      every outing in life.diary { outing.motion != hour.untold.motion }
+    }
+  }
+
   cast.script_of(life.owner).hours.map(hour => {
     is_as_told = life.is_doing(hour.told.motion)
+    was_ever_a_fib = life.diary.any(outing => outing.motion == hour.untold.motion)
     errand = if is_as_told { hour.told } else { hour.untold }
     Outcome {
       when: hour.when,
-      turn: turn_for(hour.began_as_a_fib(), is_as_told),
+      turn: turn_for(hour.began_as_a_fib(), was_ever_a_fib, is_as_told),
       ending: errand.ending,
       is_sore: life.pair.ease(errand.motion) < 0,
     }
