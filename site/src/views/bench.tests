@@ -83,6 +83,19 @@ test "returned soles can be compared with last time's" {
   expect caption(tab) == ["Waiting at the school gate, in week 1 of autumn."]
 }
 
+fn finding(tab: BrowserTab) -> List<Text> { tab.texts(css(".finding")) }
+
+test "while last time's soles are showing, the finding begins with what's on them" {
+  tab = shopkeeper.open_after(4, [(:edith, :marsh_boots)], then: [:welcome, :turn_over])
+  tab.click("Last time")
+  tab.click("Look for waiting")
+  expect finding(tab) == ["Last time: 21 rust bars. Today: No rust bars, and no talk of waiting."]
+  tab.click("Look for walking")
+  expect finding(tab) == ["Last time: no grit chips. Today: 23 grit chips, just as she said."]
+  tab.click("Today")
+  expect finding(tab) == ["23 grit chips, just as she said."]
+}
+
 test "a last call is compared with the second, and not with the first" {
   tab = shopkeeper.open_after(10, [(:edith, :marsh_boots)], then: [:welcome, :turn_over])
   for motion in [Motion.stairs, :waiting] { tab.click("Look for {motion.name}") }
