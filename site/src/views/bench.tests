@@ -1,5 +1,6 @@
 import test_tabs { BrowserTab, css }
 import ../shopkeeper
+import ../story/playing
 
 with test_tabs
 
@@ -94,6 +95,32 @@ test "while last time's soles are showing, the finding begins with what's on the
   expect finding(tab) == ["Last time: no grit chips. Today: 23 grit chips, just as she said."]
   tab.click("Today")
   expect finding(tab) == ["23 grit chips, just as she said."]
+}
+
+// All that the card says, apart from its finding.
+fn rest_of_card(tab: BrowserTab) -> List<Text> { tab.texts(css(".tally, .note > :not(.finding)")) }
+
+test "at any return call, the finding begins with the marks that are drawn" (seed: u16) {
+  set_time_limit(120s)
+
+  // These are how many calls come before each of the twelve that has a last time.
+  returns = [4, 5, 7, 8, 10, 11, 12, 13, 14, 15, 16, 17]
+  calls_over = returns[seed % returns.size]
+  tab = shopkeeper.open_after(calls_over, playing.random_fittings(seed), then: [
+    :welcome, :turn_over,
+  ])
+  for motion in Motion.all {
+    drawn = css(".mark .shape[data-motion={motion.name}]")
+    tab.click("Today")
+    tab.click("Look for {motion.name}")
+    (today, rest) = (finding(tab)[0], rest_of_card(tab))
+    expect today.starts_with(if tab.count(drawn) == 0 { "No" } else { "{tab.count(drawn)} " })
+
+    tab.click("Last time")
+    how_many = if tab.count(drawn) == 0 { "no" } else { "{tab.count(drawn)}" }
+    expect finding(tab) == ["Last time: {how_many} {motion.marks}. Today: {today}"]
+    expect rest_of_card(tab) == rest
+  }
 }
 
 test "a last call is compared with the second, and not with the first" {
