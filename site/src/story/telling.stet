@@ -72,6 +72,13 @@ pub fn describe_finding(visit: Visit, motion: Motion) -> Text {
   }
 }
 
+// The finding, for someone who is looking at the soles from the `earlier` call.
+pub fn compare_finding(earlier: Visit, visit: Visit, motion: Motion) -> Text {
+  count = mark_count(earlier, motion)
+  marks = if count == 0 { "no {motion.marks}" } else { count.with_noun(motion.mark, motion.marks) }
+  "Last time: {marks}. Today: {describe_finding(visit, motion)}"
+}
+
 fn is_known(visit: Visit, motion: Motion) -> Bool {
   is_confided(visit, motion) or part_of(visit).hour_of(motion)?.told.motion == motion
 }

@@ -19,6 +19,7 @@ table clue(motion: Motion) -> Str {
 pub view Bench(visit: Visit, earlier: Visit?) {
   var lit: Motion? = none
   var counted: List<Motion> = []
+  var shows_rubbing = false
 
   fn look_for(motion: Motion) {
     @lit = motion
@@ -26,7 +27,13 @@ pub view Bench(visit: Visit, earlier: Visit?) {
   }
 
   <div class="bench">
-    <UnderGlass visit={visit} earlier={earlier} lit={@lit} on.pick={look_for(value)}/>
+    <UnderGlass
+      visit={visit}
+      earlier={earlier}
+      shows_rubbing={edit @shows_rubbing}
+      lit={@lit}
+      on.pick={look_for(value)}
+    />
     <section class="paper cobblers-card" aria-labelledby="card">
       <h2 id="card">"The cobbler’s card"</h2>
       <ul>
@@ -49,7 +56,11 @@ pub view Bench(visit: Visit, earlier: Visit?) {
       </ul>
       <div class="note" role="status">
         if @lit is some(motion) {
-          <Finding visit={visit} motion={motion}/>
+          <Finding
+            visit={visit}
+            rubbing={if @shows_rubbing { earlier } else { none }}
+            motion={motion}
+          />
         } else {
           <p class="hint">
             "Press a mark on the soles, or a line of this card. Find what doesn’t match the story: you have one question."
@@ -77,11 +88,16 @@ view Tally(visit: Visit, earlier: Visit?, motion: Motion) {
   </span>
 }
 
-view Finding(visit: Visit, motion: Motion) {
+// `rubbing` is the earlier call, while its soles are the ones under the glass.
+view Finding(visit: Visit, rubbing: Visit?, motion: Motion) {
   live finding = telling.finding(visit, motion)
 
   <p class="finding" class.odd={@finding is :unmentioned | :not_there}>
-    {telling.describe_finding(visit, motion)}
+    if rubbing is some(earlier) {
+      {telling.compare_finding(earlier, visit, motion)}
+    } else {
+      {telling.describe_finding(visit, motion)}
+    }
   </p>
   if telling.mark_count(visit, motion) > 0 and visit.life.pair.ease(motion) < 0 {
     <p class="hint">"They’re ground in hard. These shoes hurt for that."</p>

@@ -11,9 +11,14 @@ const box_left = -200.0
 const box_top = -20.0
 
 // The rubbing that was taken at an `earlier` call can be laid over them, to see what has changed.
-pub view UnderGlass(visit: Visit, earlier: Visit?, lit: Motion?, on.pick: Motion) {
+pub view UnderGlass(
+  visit: Visit,
+  earlier: Visit?,
+  edit shows_rubbing: Bool,
+  lit: Motion?,
+  on.pick: Motion,
+) {
   var place: Size? = none
-  var shows_rubbing = false
 
   live shown = if @shows_rubbing { earlier else visit } else { visit }
   live wear = marks.marks_on(@shown.life)
