@@ -1,4 +1,4 @@
-import test_tabs { BrowserTab, css }
+import test_tabs { BoundingBox, BrowserTab, css }
 import ../shopkeeper
 
 with test_tabs
@@ -77,4 +77,33 @@ test "each pair on the wall has its own ticket" {
     == ["+2 walking, +1 stairs", "−2 dancing, −1 kneeling"]
   expect tab.texts(css("#place-8 .feel span"))
     == ["+2 wading, +1 walking", "−2 waiting, −1 kneeling"]
+}
+
+fn is_inside(inner: BoundingBox, outer: BoundingBox) -> Bool {
+  inner.x >= outer.x
+    and inner.y >= outer.y
+    and inner.x + inner.width <= outer.x + outer.width
+    and inner.y + inner.height <= outer.y + outer.height
+}
+
+// The pair that's down, the three hours, their verdicts and the button are whole and uncovered.
+fn expect_choice_in_view(tab: BrowserTab, width: Int, height: Int) {
+  window = BoundingBox { x: 0.0, y: 0.0, width: F64(width), height: F64(height) }
+  pair = tab.bounding_box(css(".place[aria-pressed=true]"))
+  expect is_inside(pair, window) and is_inside(pair, tab.bounding_box(css(".scroller")))
+  expect not pair.overlaps(tab.bounding_box(css(".tray")))
+
+  parts = tab.bounding_boxes(css(".hours li, .hours .verdict")) + [tab.bounding_box("Fit them")]
+  expect parts.size == 7
+  for part in parts { expect is_inside(part, window) }
+}
+
+test "on a small laptop, a pair from the top or bottom shelf is in view with its verdicts" {
+  (width, height) = each((1280, 650), (1366, 657))
+  tab = shopkeeper.open_after(4, then: [:welcome, :turn_over, :ask(:stairs)])
+  tab.resize(width, height)
+  for place in [1, 13] {
+    tab.click(css("#place-{place}"))
+    expect_choice_in_view(tab, width, height)
+  }
 }
