@@ -1,5 +1,6 @@
 import test_tabs { BoundingBox, BrowserTab, css }
 import ../shopkeeper
+import ../story/playing
 
 with test_tabs
 
@@ -106,4 +107,56 @@ test "on a small laptop, a pair from the top or bottom shelf is in view with its
     tab.click(css("#place-{place}"))
     expect_choice_in_view(tab, width, height)
   }
+}
+
+// Opens the fitting that comes after `calls_over` calls, with the caller's `hour` just asked about.
+fn fitting_after(calls_over: Int, hour: Int) -> BrowserTab {
+  game = playing.game_through(calls_over, [])
+  caller = game.next_caller() else panic("the story is over")
+  motion = game.shop.life(caller).habits[hour].doing.motion
+  shopkeeper.open_after(calls_over, then: [:welcome, :turn_over, :ask(motion)])
+}
+
+// A second call has two hours weighed, so these have the tallest scales that each regular gets.
+test "in the smallest such window, every pair is in view with every regular's verdicts" {
+  set_time_limit(120s)
+  tab = fitting_after(each(4, 5, 7, 8, 12, 15), each(1, 2))
+  tab.resize(1280, 650)
+  for place in 0..15 {
+    tab.click(css("#place-{place}"))
+    expect_choice_in_view(tab, 1280, 650)
+  }
+}
+
+fn ticket_sizes(tab: BrowserTab) -> List<(F64, F64)> {
+  tab.bounding_boxes(css(".label strong, .label .feel span"))
+    .map(line => (line.width.round(), line.height.round()))
+}
+
+test "any window from 1280 by 650 up shows the whole choice, with tickets at their full size" {
+  set_time_limit(120s)
+  tab = fitting_after(7, 2)
+  width = each(1280, 1920)
+  tab.resize(width, 1200)
+  full_size = ticket_sizes(tab)
+  for height in 650..=900 by 25 {
+    tab.resize(width, height)
+    expect ticket_sizes(tab) == full_size
+    for step in [css("#place-0"), "Roll the ladder right", css("#place-14")] {
+      tab.click(step)
+      expect_choice_in_view(tab, width, height)
+    }
+  }
+}
+
+test "a pair that the ladder is dragged to is in view, even at the foot of a long answer" {
+  tab = fitting_after(each(7, 12, 15), 1)
+  tab.resize(1280, 650)
+  tab.click(css("#place-0"))
+  tab.scroll_by(css(".words"), 0.0, 1000.0)
+  tab.finger_down(css(".rail:first-child"), 6.0, 200.0)
+  tab.finger_move(css("#place-7"), 6.0, 50.0)
+  tab.finger_up()
+  expect held(tab) == tab.texts(css("#place-2 strong"))
+  expect_choice_in_view(tab, 1280, 650)
 }
