@@ -105,3 +105,13 @@ header .chalk { font-size: 1rem; text-align: center; }
   margin: 0.7rem 0 0.25rem;
   background: linear-gradient(#0000 calc(100% - 9px), #e0ab66 calc(100% - 9px), #9a6428) 0 0 / 100% 33.333%;
 }
+
+/* When the wall is short of height, the shoes are drawn smaller and the tickets are left alone. */
+@media (width >= 70rem) and (height < 52rem) {
+  .stock { display: grid; grid-template-rows: auto minmax(0, 1fr); }
+  header { padding-block: 0.15rem; }
+  header .step { width: 1.8rem; height: 1.8rem; min-height: 0; }
+  .wall { grid-auto-rows: minmax(0, 1fr); height: 100%; }
+  .place { grid-template-rows: minmax(0, 1fr) auto; }
+  .stand :global(.shoes) { height: 100%; }
+}
