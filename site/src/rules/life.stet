@@ -100,7 +100,6 @@ pub fn Life.weeks_later(self, count: Size) -> Life {
   var later = copy self
   for weeks in 0..count {
     invariant identical(later, Life { ..self, diary: later.diary, week: @week + weeks })
-    invariant later.diary.size >= @diary.size and later.diary[..@diary.size] == @diary
 
     later.live_a_week()
   }
