@@ -15,6 +15,16 @@ pub fn Habit.involves(self, motion: Motion) -> Bool {
   @doing.motion == motion or @missing.motion == motion
 }
 
+// Whether no two hours have a motion in common, so that a mark belongs to just one of them.
+pub fn are_apart(habits: [Habit]) -> Bool {
+  every later in 0..habits.size {
+    every earlier in 0..later {
+      not habits[earlier].involves(habits[later].doing.motion)
+        and not habits[earlier].involves(habits[later].missing.motion)
+    }
+  }
+}
+
 // A level balance is settled too, since people keep to what they know.
 pub fn Habit.is_settled(self, pair: Pair) -> Bool { @doing.pull(pair) >= @missing.pull(pair) }
 

@@ -17,3 +17,14 @@ test "a level balance leaves the habit alone, whichever way it stands" {
 test "a habit goes back when the shoes stop helping" {
   expect at_the_gate.in_shoes(:brogues).in_shoes(:oxfords) == at_the_gate
 }
+
+test "hours aren't apart if any want of one has the motion of any want of another" {
+  (doing, missing) = (each(Motion.all), each(Motion.all))
+  other = Habit {
+    doing: Want { motion: doing, longing: 4 },
+    missing: Want { motion: missing, longing: 3 },
+  }
+
+  is_shared = doing is :waiting | :dancing or missing is :waiting | :dancing
+  expect are_apart([at_the_gate, other]) == not is_shared
+}

@@ -1,5 +1,5 @@
 // One regular's hidden routine: their habits, what's on their feet, and everywhere they've been.
-import ./habit { Habit, is_fair_change }
+import ./habit { Habit, are_apart, is_fair_change }
 import ./motion { Motion }
 import ./pair { Pair }
 
@@ -19,14 +19,40 @@ pub type Life {
 }
   // Nobody passes over the thing that pulls harder.
   claim every habit in @habits { habit.is_settled(@pair) }
+  claim are_apart(@habits)
   // The diary is the owner's own, and has nothing in it that is yet to happen.
   claim every outing in @diary { outing.owner == @owner and outing.week < @week }
   // Each outing on the present soles was made in this pair, to keep one of the present habits.
   claim every outing in @diary {
     if outing.week >= @soled_in { outing.pair == @pair and @is_doing(outing.motion) }
   }
+  // None of those habits' outings is left out, and none is made up for a week spent at home.
+  claim every week in max(@soled_in, 0)..@week {
+    every habit in @habits {
+      @diary.has(Outing { owner: @owner, week, motion: habit.doing.motion, pair: @pair })
+        == not stays_home(@owner, week, habit.doing.motion)
+    }
+  }
+  // The diary is in order, and a habit makes at most one outing in a week.
+  claim every later in 0..@diary.size {
+    every earlier in 0..later { comes_before(@diary[earlier], @diary[later]) }
+  }
+  // Whatever happens, nothing in the diary is ever changed, and nothing is added to a past week.
+  claim every method { carries_on(old self, self) }
   // Whatever happens, a habit changes only when new shoes tip it toward something already wanted.
   claim every method { are_fair_changes(old self, self) }
+
+spec fn comes_before(one: Outing, other: Outing) -> Bool {
+  one.week < other.week or (one.week == other.week and one.motion != other.motion)
+}
+
+pub spec fn carries_on(was: Life, now: Life) -> Bool {
+  now.owner == was.owner
+    and now.week >= was.week
+    and now.diary.size >= was.diary.size
+    and now.diary[..was.diary.size] == was.diary
+    and every outing in now.diary[was.diary.size..] { outing.week >= was.week }
+}
 
 pub spec fn are_fair_changes(was: Life, now: Life) -> Bool {
   now.habits.size == was.habits.size and every hour in 0..was.habits.size {
@@ -35,13 +61,18 @@ pub spec fn are_fair_changes(was: Life, now: Life) -> Bool {
 }
 
 pub fn Life.new(owner: Regular, pair: Pair, habits: [Habit], soled_in: Int) -> Life {
+  require are_apart(habits)
   claim result.owner == owner and result.pair == pair and result.diary.is_empty()
+  claim result.week == 0 and result.soled_in == soled_in
+  claim result.habits == habits.map(habit => habit.in_shoes(pair))
 
   settled = habits.map(habit => habit.in_shoes(pair))
   Life { owner, pair, habits: settled, diary: [], week: 0, soled_in }
 }
 
 pub fn Life.is_doing(self, motion: Motion) -> Bool {
+  claim result == any hour in 0..@habits.size { @habits[hour].doing.motion == motion }
+
   @habits.any(habit => habit.doing.motion == motion)
 }
 
@@ -64,9 +95,25 @@ pub fn Life.wear(self) -> List<Outing> {
   @diary.filter(outing => outing.week >= @soled_in)
 }
 
-// Rain, colds and visitors keep everyone at home about one time in seven.
+// Rain, colds and visitors keep everyone at home about one time in seven, in a pattern that comes
+// round every 21 weeks.
 fn stays_home(owner: Regular, week: Int, motion: Motion) -> Bool {
-  (week * (week + 3) / 2 + 5 * Int(owner) + 11 * Int(motion) + week / 3).floor_mod(7) == 0
+  claim never panics
+
+  turn = week.floor_mod(21)
+  (turn * (turn + 3) / 2 + 5 * Int(owner) + 11 * Int(motion) + turn / 3).floor_mod(7) == 0
+}
+
+// Nobody stays home for long, so after four weeks the soles show every habit, and nothing else.
+pub proof fn soles_show_every_habit(life: Life, motion: Motion) {
+  require life.week >= max(life.soled_in, 0) + 4
+  claim life.wear().any(outing => outing.motion == motion) == life.is_doing(motion)
+
+  (owner, last) = (life.owner, life.week - 1)
+  prove not stays_home(owner, last, motion)
+    or not stays_home(owner, last - 1, motion)
+    or not stays_home(owner, last - 2, motion)
+    or not stays_home(owner, last - 3, motion)
 }
 
 pub fn Life.live_a_week(edit self) {
@@ -86,7 +133,7 @@ pub fn Life.live_a_week(edit self) {
 pub fn Life.put_on(edit self, pair: Pair) {
   claim @pair == pair and @owner == old @owner and @diary == old @diary and @week == old @week
   claim @habits == (old @habits).map(habit => habit.in_shoes(pair))
-  claim @wear().is_empty()
+  claim @wear().is_empty() and @soled_in == @week
 
   @habits = @habits.map(habit => habit.in_shoes(pair))
   @pair = pair
@@ -96,6 +143,7 @@ pub fn Life.put_on(edit self, pair: Pair) {
 pub fn Life.weeks_later(self, count: Size) -> Life {
   claim identical(result, Life { ..self, diary: result.diary, week: @week + count })
   claim every outing in @diary { result.diary.has(outing) }
+  claim carries_on(self, result)
 
   var later = copy self
   for weeks in 0..count {

@@ -36,3 +36,16 @@ test "any habit is kept most weeks of any two seasons, so it can be read from th
     }
   }
 }
+
+test "a week has one outing for each habit that's kept, and none for one that's rained off" {
+  on_the_stairs = Habit {
+    doing: Want { motion: :stairs, longing: 5 },
+    missing: Want { motion: :wading, longing: 3 },
+  }
+
+  life = Life(:edith, :sensibles, a_shy_dancer().habits + [on_the_stairs], 0).weeks_later(5)
+  expect life.wear().map(outing => (outing.week, outing.motion)) == [
+    (0, :waiting), (0, :stairs), (1, :waiting), (1, :stairs), (2, :stairs), (3, :waiting),
+    (4, :waiting), (4, :stairs),
+  ]
+}
