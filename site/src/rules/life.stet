@@ -54,6 +54,20 @@ pub spec fn carries_on(was: Life, now: Life) -> Bool {
     and every outing in now.diary[was.diary.size..] { outing.week >= was.week }
 }
 
+// Whether someone still has the pair, the soles and the habits that they had.
+pub spec fn is_undisturbed(was: Life, now: Life) -> Bool {
+  now.pair == was.pair and now.soled_in == was.soled_in and now.habits == was.habits
+}
+
+// Whether someone has just gone out in this pair, on fresh soles, with the habits that it leaves.
+pub spec fn is_fitted(was: Life, now: Life, pair: Pair) -> Bool {
+  now.pair == pair
+    and now.soled_in == was.week
+    and now.habits == was.habits.map(habit => habit.in_shoes(pair))
+    and now.week == was.week
+    and now.diary == was.diary
+}
+
 pub spec fn are_fair_changes(was: Life, now: Life) -> Bool {
   now.habits.size == was.habits.size and every hour in 0..was.habits.size {
     is_fair_change(was.habits[hour], was.pair, now.habits[hour], now.pair)
@@ -131,9 +145,8 @@ pub fn Life.live_a_week(edit self) {
 
 // The pair goes out with fresh soles, even if it's the one that came in.
 pub fn Life.put_on(edit self, pair: Pair) {
-  claim @pair == pair and @owner == old @owner and @diary == old @diary and @week == old @week
-  claim @habits == (old @habits).map(habit => habit.in_shoes(pair))
-  claim @wear().is_empty() and @soled_in == @week
+  claim is_fitted(old self, self, pair) and @owner == old @owner
+  claim @wear().is_empty()
 
   @habits = @habits.map(habit => habit.in_shoes(pair))
   @pair = pair

@@ -1,5 +1,5 @@
 // The shelves, and the people who are wearing the rest of the stock.
-import ./life { Life, Regular, are_fair_changes }
+import ./life { Life, Regular, are_fair_changes, carries_on, is_fitted, is_undisturbed }
 import ./pair { Pair }
 
 pub data NotInStock {}
@@ -11,6 +11,16 @@ pub type Shop { pub readonly shelves: List<Pair>, pub readonly lives: List<Life>
   claim every method {
     every regular: Regular { are_fair_changes(old @life(regular), @life(regular)) }
   }
+  claim every method {
+    every regular: Regular { carries_on(old @life(regular), @life(regular)) }
+  }
+
+// Whether the pair that was handed in has the place of the one that went out, and no other moved.
+pub spec fn is_exchanged(was: [Pair], now: [Pair], taken: Pair, handed_in: Pair) -> Bool {
+  now.size == was.size and every place in 0..was.size {
+    now[place] == if was[place] == taken { handed_in } else { was[place] }
+  }
+}
 
 spec fn places_of(pair: Pair, shelves: [Pair], lives: [Life]) -> Int {
   shelves.count(shelved => shelved == pair) + lives.count(life => life.pair == pair)
@@ -24,6 +34,10 @@ fn is_in_order(lives: [Life]) -> Bool {
 
 // Shelves every pair that nobody is wearing. This is none if two people have the same pair.
 pub fn Shop.stocked_for(take lives: List<Life>) -> Shop? {
+  claim (result is not none)
+    == (is_in_order(lives) and every pair: Pair { wearer_count(pair, lives) <= 1 })
+  claim if result is some(shop) { identical(shop.lives, lives) }
+
   if not is_in_order(lives) { return none }
   if Pair.all.any(pair => wearer_count(pair, lives) > 1) { return none }
 
@@ -59,11 +73,8 @@ pub fn Shop.fit(edit self, customer: Regular, pair: Pair) {
   spec handed_in = old @life(customer).pair
   claim succeeds == (pair == handed_in or old @shelves.has(pair))
   claim if fails { identical(self, old self) } else { @life(customer).pair == pair }
-  claim if succeeds {
-    @life(customer).habits == (old @life(customer).habits).map(habit => habit.in_shoes(pair))
-  }
-
-  claim @shelves.size == old @shelves.size
+  claim if succeeds { is_fitted(old @life(customer), @life(customer), pair) }
+  claim if succeeds { is_exchanged(old @shelves, @shelves, pair, handed_in) }
   claim every other: Regular {
     other == customer or identical(@life(other), old @life(other))
   }
@@ -79,10 +90,8 @@ pub fn Shop.fit(edit self, customer: Regular, pair: Pair) {
 
 pub fn Shop.pass_weeks(edit self, count: Size) {
   claim @shelves == old @shelves
-  claim every regular: Regular {
-    @life(regular).habits == old @life(regular).habits
-      and @life(regular).pair == old @life(regular).pair
-  }
+  claim every regular: Regular { is_undisturbed(old @life(regular), @life(regular)) }
+  claim every regular: Regular { @life(regular).week == old @life(regular).week + count }
 
   claim every regular: Regular {
     every outing in old @life(regular).diary { @life(regular).diary.has(outing) }

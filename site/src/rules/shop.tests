@@ -33,3 +33,15 @@ test "resoling someone's own pair leaves the shelves alone" {
 test "a shop can't open with two people in one pair" {
   expect Shop.stocked_for(lives_wearing(List.filled(6, Pair.clogs))) is none
 }
+
+test "time passes for everyone alike" {
+  var shop = a_shop()
+  shop.pass_weeks(13)
+  expect shop.lives.map(life => life.week) == List.filled(6, 13)
+}
+
+test "a shop can't open with a regular missing, or out of their place" {
+  lives = lives_wearing(first_pairs)
+  expect Shop.stocked_for(lives[..5]) is none
+  expect Shop.stocked_for(lives.reversed()) is none
+}
