@@ -18,7 +18,11 @@ pub const season_count = 8
 
 pub fn season_numbered(number: Int) -> Season { Season.all[number.floor_mod(4)] }
 
-pub fn first_week_of(number: Int) -> Int { weeks_worn + number * weeks_a_season }
+pub fn first_week_of(number: Int) -> Int {
+  claim result == 26 + 13 * number
+
+  weeks_worn + number * weeks_a_season
+}
 
 pub fn describe_season(number: Int) -> Text {
   year = if number < Season.all.size { "first" } else { "second" }

@@ -1,10 +1,10 @@
 // The course of the story, as the moves that a shopkeeper can make.
 import json { Json }
 import ./calendar
-import ./life { Regular, are_fair_changes }
+import ./life { Regular, are_fair_changes, carries_on, is_fitted, is_undisturbed }
 import ./motion { Motion }
 import ./pair { Pair }
-import ./shop { Shop }
+import ./shop { Shop, is_exchanged }
 import ./visit { Visit }
 
 pub type Stage = new_season | listening | examining | choosing | parting | ended
@@ -26,11 +26,52 @@ pub type Game {
   claim every past in @visits {
     every outing in past.life.diary { @shop.life(past.life.owner).diary.has(outing) }
   }
+  // There are eight seasons of 13 weeks. Everyone has lived those that are over, and two before.
+  claim 0 <= @season <= 8 and (@stage == :ended) == (@season == 8)
+  claim every regular: Regular { @shop.life(regular).week == 26 + 13 * @season }
+  // Until they're fitted, the customer at the counter is just as they walked in.
+  claim if @stage is :listening | :examining | :choosing {
+    @visits.last() is some(last) and identical(last.life, @shop.life(last.life.owner))
+  }
+  // Whatever happens, diaries only grow, and only a fitting resoles a pair, moves a pair or changes
+  // a habit. That's only for the customer at the counter.
+  claim every method {
+    every regular: Regular { carries_on(old @shop.life(regular), @shop.life(regular)) }
+  }
+  claim every method {
+    is_a_fitting(old self, self) or leaves_shoes_alone(old self, self)
+  }
+
+spec fn leaves_shoes_alone(was: Game, now: Game) -> Bool {
+  now.shop.shelves == was.shop.shelves and every regular: Regular {
+    is_undisturbed(was.shop.life(regular), now.shop.life(regular))
+  }
+}
+
+// Whether the customer who was waiting for a pair now has the one that their visit records.
+spec fn is_a_fitting(was: Game, now: Game) -> Bool {
+  customer = was.visits.last()?.life else return false
+  pair = now.visits.last()?.fitted else return false
+  was.stage == :choosing
+    and now.stage == :parting
+    and is_fitted(was.shop.life(customer.owner), now.shop.life(customer.owner), pair)
+    and is_exchanged(was.shop.shelves, now.shop.shelves, pair, customer.pair)
+    and every other: Regular {
+      other == customer.owner or identical(now.shop.life(other), was.shop.life(other))
+    }
+}
 
 pub fn Game.new(shop: Shop) -> Game {
-  var game = Game { shop }
-  game.shop.pass_weeks(calendar.weeks_worn)
-  game
+  require shop.lives.all(life => life.week == 0)
+  claim result.season == 0 and result.stage == :new_season and result.visits.is_empty()
+  claim result.shop.shelves == shop.shelves
+  claim every regular: Regular {
+    is_undisturbed(shop.life(regular), result.shop.life(regular))
+  }
+
+  var opening = copy shop
+  opening.pass_weeks(calendar.weeks_worn)
+  Game { shop: opening }
 }
 
 // The visit that's going on.
@@ -66,6 +107,24 @@ pub fn Game.play(edit self, move: Move) {
     are_fair_changes(old @shop.life(regular), @shop.life(regular))
   }
 
+  // The customer can have their own pair or, before their last call, any pair from the shelves.
+  claim if move is :fit(pair) {
+    succeeds
+      == (old @stage == :choosing
+        and old @visits.last() is some(last)
+        and (pair == last.life.pair or (last.call != :last and old @shop.shelves.has(pair))))
+  }
+
+  // They get the pair that was chosen, and no other move touches anyone's shoes.
+  claim if succeeds and move is :fit(pair) {
+    is_a_fitting(old self, self) and @visits.last()?.fitted == pair
+  } else {
+    leaves_shoes_alone(old self, self)
+  }
+
+  // Only locking up lets time pass, and that's by one season.
+  claim @season == old @season + if succeeds and move is :lock_up { 1 } else { 0 }
+
   // The soles on the counter are those of the life that the customer has been living.
   claim if succeeds and move is :welcome {
     @visits.last() is some(last) and identical(last.life, @shop.life(last.life.owner))
@@ -88,6 +147,8 @@ pub fn Game.play(edit self, move: Move) {
 }
 
 fn Game.welcome(edit self) {
+  proved require @stage is :new_season | :parting
+
   caller = @next_caller() else fail OutOfTurn {}
   call = visit.call_in(@season, caller) else fail OutOfTurn {}
   asked_before = @visits_by(caller).filter_map(past => past.asked)
@@ -96,6 +157,8 @@ fn Game.welcome(edit self) {
 }
 
 fn Game.ask(edit self, motion: Motion) {
+  proved require @stage == :examining
+
   edit current = @visits[@visits.size - 1]
   if not current.would_answer(motion) { fail OutOfTurn {} }
   current.asked = motion
@@ -105,6 +168,8 @@ fn Game.ask(edit self, motion: Motion) {
 // On a last call there are no seasons left to see what a new pair would do, so it's only a
 // resoling.
 fn Game.fit(edit self, pair: Pair) {
+  proved require @stage == :choosing
+
   edit current = @visits[@visits.size - 1]
   if current.call == :last and pair != current.life.pair { fail OutOfTurn {} }
   @shop.fit(current.life.owner, pair)
@@ -113,6 +178,8 @@ fn Game.fit(edit self, pair: Pair) {
 }
 
 fn Game.lock_up(edit self) {
+  proved require @stage == :parting
+
   if @next_caller() is not none { fail OutOfTurn {} }
   @shop.pass_weeks(calendar.weeks_a_season)
   @season += 1

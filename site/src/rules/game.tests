@@ -71,3 +71,25 @@ test "the story ends after eight seasons, and three calls from everyone" {
   expect game.stage == :ended and game.visits.size == 18
   expect game.play(:welcome) fails OutOfTurn {}
 }
+
+test "the customer leaves in the pair that was chosen, and nobody else's soles are touched" {
+  var game = a_game()
+  before = copy game.shop
+  game.serve(:waiting, :brogues)
+  expect game.shop.life(:edith).pair == :brogues and game.shop.life(:edith).wear().is_empty()
+  expect game.shop.lives[1..] == before.lives[1..]
+}
+
+test "a season passes for everyone, and adds to their marks without wiping any" {
+  var game = a_game()
+  game.resole_everyone()
+  before = copy game.shop.lives
+  game.resole_everyone()
+  expect game.shop.lives.map(life => life.week) == List.filled(6, 52)
+
+  // It was Mr Thorne's and Wren's season to be resoled.
+  for regular in [Regular.edith, :bram, :noor, :ivo] {
+    (was, now) = (before[Int(regular)].wear(), game.shop.life(regular).wear())
+    expect now.size > was.size > 0 and now[..was.size] == was
+  }
+}
