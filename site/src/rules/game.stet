@@ -1,7 +1,7 @@
 // The course of the story, as the moves that a shopkeeper can make.
 import json { Json }
 import ./calendar
-import ./life { Regular, are_fair_changes, carries_on, is_fitted, is_undisturbed }
+import ./life { Life, Regular, are_fair_changes, carries_on, is_fitted, is_undisturbed }
 import ./motion { Motion }
 import ./pair { Pair }
 import ./shop { Shop, is_exchanged }
@@ -33,6 +33,43 @@ pub type Game {
   claim if @stage is :listening | :examining | :choosing {
     @visits.last() is some(last) and identical(last.life, @shop.life(last.life.owner))
   }
+  // Each visit is one that was due, and nobody calls twice in a season or is passed over.
+  claim every past in @visits {
+    0 <= past.season <= @season
+      and past.life.week == 26 + 13 * past.season
+      and visit.call_in(past.season, past.life.owner) == past.call
+  }
+  claim every later in 0..@visits.size {
+    every earlier in 0..later { comes_before(@visits[earlier], @visits[later]) }
+  }
+  claim every season in 0..@season {
+    every regular: Regular {
+      visit.call_in(season, regular) is none or has_called(@visits, regular, season)
+    }
+  }
+  // Only the visit that's going on can lack its question or its fitting.
+  claim every i, past in @visits {
+    if i < @visits.size - 1 or @stage is :new_season | :parting | :ended {
+      past.asked is not none and past.fitted is not none
+    } else {
+      past.season == @season
+        and past.fitted is none
+        and (past.asked is not none) == (@stage == :choosing)
+    }
+  }
+  // A pair stays on its owner's feet, gathering marks, until they bring it back two seasons later.
+  claim every past in @visits {
+    if past.fitted is not none and not has_called(@visits, past.life.owner, past.season + 2) {
+      has_worn_since(past, @shop.life(past.life.owner))
+    }
+  }
+  claim every earlier in @visits {
+    every later in @visits {
+      if later.life.owner == earlier.life.owner and later.season == earlier.season + 2 {
+        has_worn_since(earlier, later.life)
+      }
+    }
+  }
   // Whatever happens, diaries only grow, and only a fitting resoles a pair, moves a pair or changes
   // a habit. That's only for the customer at the counter.
   claim every method {
@@ -41,6 +78,21 @@ pub type Game {
   claim every method {
     is_a_fitting(old self, self) or leaves_shoes_alone(old self, self)
   }
+
+spec fn comes_before(one: Visit, other: Visit) -> Bool {
+  one.season < other.season or (one.season == other.season and one.life.owner != other.life.owner)
+}
+
+spec fn has_called(visits: [Visit], regular: Regular, season: Int) -> Bool {
+  any past in visits { past.life.owner == regular and past.season == season }
+}
+
+// Whether `life` has the pair that was fitted at a visit, and the soles and habits that it left.
+spec fn has_worn_since(past: Visit, life: Life) -> Bool {
+  past.fitted == life.pair
+    and life.soled_in == past.life.week
+    and life.habits == past.life.habits.map(habit => habit.in_shoes(life.pair))
+}
 
 spec fn leaves_shoes_alone(was: Game, now: Game) -> Bool {
   now.shop.shelves == was.shop.shelves and every regular: Regular {
@@ -89,6 +141,14 @@ pub fn Game.call_before(self, later: Visit) -> Visit? {
 }
 
 pub fn Game.next_caller(self) -> Regular? {
+  claim if result is some(caller) {
+    visit.call_in(@season, caller) is not none and not has_called(@visits, caller, @season)
+  } else {
+    every regular: Regular {
+      visit.call_in(@season, regular) is none or has_called(@visits, regular, @season)
+    }
+  }
+
   visit.callers_in(@season).first_where(regular => {
     not @visits.any(past => past.season == @season and past.life.owner == regular)
   })

@@ -15,10 +15,18 @@ pub table first_season(regular: Regular) -> Int {
 }
 
 pub fn call_in(season: Int, regular: Regular) -> Call? {
+  claim (result == :first) == (season == first_season(regular))
+  claim (result == :second) == (season == first_season(regular) + 2)
+  claim (result == :last) == (season == first_season(regular) + 4)
+
   Call.all.first_where(call => season == first_season(regular) + 2 * Int(call))
 }
 
 pub fn callers_in(season: Int) -> List<Regular> {
+  claim every regular: Regular {
+    result.has(regular) == (call_in(season, regular) is not none)
+  }
+
   Regular.all.filter(regular => call_in(season, regular) is not none)
 }
 
