@@ -5,7 +5,7 @@ import ./life { Life, Regular, are_fair_changes, carries_on, is_fitted, is_undis
 import ./motion { Motion }
 import ./pair { Pair }
 import ./shop { Shop, is_exchanged }
-import ./visit { Visit }
+import ./visit { Visit, wants }
 
 pub type Stage = new_season | listening | examining | choosing | parting | ended
 
@@ -36,6 +36,7 @@ pub type Game {
   // Each visit is one that was due, and nobody calls twice in a season or is passed over.
   claim every past in @visits {
     0 <= past.season <= @season
+      and (@stage != :new_season or past.season < @season)
       and past.life.week == 26 + 13 * past.season
       and visit.call_in(past.season, past.life.owner) == past.call
   }
@@ -56,6 +57,16 @@ pub type Game {
         and past.fitted is none
         and (past.asked is not none) == (@stage == :choosing)
     }
+  }
+  // A customer remembers just what they were asked before, and no hour is asked about twice.
+  claim every i, past in @visits {
+    past.asked_before
+      == @visits[..i]
+        .filter(other => other.life.owner == past.life.owner)
+        .filter_map(other => other.asked)
+  }
+  claim every later in 0..@visits.size {
+    every earlier in 0..later { not repeats_an_hour(@visits[earlier], @visits[later]) }
   }
   // A pair stays on its owner's feet, gathering marks, until they bring it back two seasons later.
   claim every past in @visits {
@@ -85,6 +96,13 @@ spec fn comes_before(one: Visit, other: Visit) -> Bool {
 
 spec fn has_called(visits: [Visit], regular: Regular, season: Int) -> Bool {
   any past in visits { past.life.owner == regular and past.season == season }
+}
+
+spec fn repeats_an_hour(earlier: Visit, later: Visit) -> Bool {
+  first = earlier.asked else return false
+  second = later.asked else return false
+  earlier.life.owner == later.life.owner
+    and any habit in later.life.habits { wants(habit, first) and wants(habit, second) }
 }
 
 // Whether `life` has the pair that was fitted at a visit, and the soles and habits that it left.
@@ -128,15 +146,30 @@ pub fn Game.new(shop: Shop) -> Game {
 
 // The visit that's going on.
 pub fn Game.at_counter(self) -> read Visit? {
+  claim (result is none) == (@stage is :new_season | :ended)
+  claim if result is some(current) { identical(current, @visits[@visits.size - 1]) }
+
   if @stage is :new_season | :ended { none } else { @visits.last() }
 }
 
 pub fn Game.visits_by(self, regular: Regular) -> List<Visit> {
+  claim result == @visits.filter(past => past.life.owner == regular)
+
   @visits.filter(visit => visit.life.owner == regular)
 }
 
 // The same customer's call before this one.
 pub fn Game.call_before(self, later: Visit) -> Visit? {
+  claim if @visits.has(later) { (result is none) == (later.call == :first) }
+  claim if @visits.has(later) and result is some(earlier) {
+    @visits.has(earlier)
+      and earlier.life.owner == later.life.owner
+      and earlier.season == later.season - 2
+  }
+
+  spec (owner, due) = (later.life.owner, later.season - 2)
+  prove if @visits.has(later) and later.call != :first { visit.call_in(due, owner) is not none }
+  prove if @visits.has(later) and later.call != :first { has_called(@visits, owner, due) }
   @visits.last_where(past => past.life.owner == later.life.owner and past.season < later.season)
 }
 
@@ -166,6 +199,26 @@ pub fn Game.play(edit self, move: Move) {
   claim every regular: Regular {
     are_fair_changes(old @shop.life(regular), @shop.life(regular))
   }
+
+  // Each move is taken when it's that move's turn, and at no other time.
+  claim if move is :welcome {
+    succeeds == (old @stage is :new_season | :parting and old @next_caller() is not none)
+  }
+
+  claim if move is :turn_over { succeeds == (old @stage == :listening) }
+  claim if move is :ask(motion) {
+    succeeds
+      == (old @stage == :examining
+        and old @visits.last() is some(last)
+        and last.would_answer(motion))
+  }
+
+  claim if move is :lock_up {
+    succeeds == (old @stage == :parting and old @next_caller() is none)
+  }
+
+  // The question that's recorded is the one that was asked.
+  claim if succeeds and move is :ask(motion) { @visits.last()?.asked == motion }
 
   // The customer can have their own pair or, before their last call, any pair from the shelves.
   claim if move is :fit(pair) {

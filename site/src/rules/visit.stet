@@ -46,6 +46,10 @@ pub data Visit {
   fitted: Pair? = none,
 }
 
+pub spec fn wants(habit: Habit, motion: Motion) -> Bool {
+  motion == habit.doing.motion or motion == habit.missing.motion
+}
+
 pub fn Visit.all_asked(self) -> List<Motion> {
   if @asked is some(motion) { @asked_before + [motion] } else { @asked_before }
 }
@@ -60,5 +64,9 @@ pub fn Visit.has_confided(self, habit: Habit) -> Bool {
 
 // A question has to touch one of the customer's hours, and one that they haven't yet confided.
 pub fn Visit.would_answer(self, motion: Motion) -> Bool {
+  claim result == any habit in @life.habits {
+    wants(habit, motion) and every asked in @asked_before { not wants(habit, asked) }
+  }
+
   @life.habits.any(habit => habit.involves(motion) and not @had_confided(habit))
 }
