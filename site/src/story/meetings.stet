@@ -13,7 +13,7 @@ pub data Meeting {
   story: Text,
   // How it's told once either has given it up. Nothing in this may say that it goes on.
   past_story: Text,
-}
+} where not story.starts_with(past_story)
 
 pub const all: List<Meeting> = [
   Meeting {
@@ -71,8 +71,21 @@ fn went_out(life: Life, week: Int, motion: Motion) -> Bool {
   life.diary.any(outing => outing.week == week and outing.motion == motion)
 }
 
+spec fn both_went(meeting: Meeting, game: Game, week: Int) -> Bool {
+  every regular in [meeting.between.0, meeting.between.1] {
+    any outing in game.shop.life(regular).diary {
+      outing.week == week and outing.motion == meeting.motion
+    }
+  }
+}
+
 // The first week in which both of them really went.
 pub fn Meeting.week(self, game: Game) -> Int? {
+  claim if result is some(first) { both_went(self, game, first) }
+  claim every week: Int {
+    if both_went(self, game, week) { result is some(first) and first <= week }
+  }
+
   (one, other) = (game.shop.life(@between.0), game.shop.life(@between.1))
   one.diary.first_where(
     outing => outing.motion == @motion and went_out(other, outing.week, @motion)
@@ -81,6 +94,15 @@ pub fn Meeting.week(self, game: Game) -> Int? {
 
 // How a meeting that has happened is told, as things now stand.
 pub fn Meeting.story_now(self, game: Game) -> Text {
+  spec gone =
+    [@between.0, @between.1].filter(regular => not game.shop.life(regular).is_doing(@motion))
+  claim if gone.size == 0 { result == @story }
+  claim if gone.size == 1 {
+    result == "{@past_story} {cast.script_of(gone[0]).short_name} no longer goes."
+  }
+
+  claim if gone.size == 2 { result == "{@past_story} Neither of them goes now." }
+
   (one, other) = @between
   match (game.shop.life(one).is_doing(@motion), game.shop.life(other).is_doing(@motion)) {
     (true, true) => @story
@@ -90,9 +112,31 @@ pub fn Meeting.story_now(self, game: Game) -> Text {
   }
 }
 
-pub fn so_far(game: Game) -> List<Meeting> { all.filter(meeting => meeting.week(game) is not none) }
+// No meeting is ever told in the words for one that goes on, once either of them has given it up.
+pub proof fn a_lapsed_meeting_is_told_as_past(game: Game, meeting: Meeting, regular: Regular) {
+  require regular == meeting.between.0 or regular == meeting.between.1
+  require not game.shop.life(regular).is_doing(meeting.motion)
+  claim meeting.story_now(game).starts_with(meeting.past_story)
+  claim meeting.story_now(game) != meeting.story
+}
 
+pub fn so_far(game: Game) -> List<Meeting> {
+  claim every meeting in result { all.has(meeting) }
+  claim every meeting in all {
+    result.has(meeting) == any week: Int { both_went(meeting, game, week) }
+  }
+
+  all.filter(meeting => meeting.week(game) is not none)
+}
+
+// The meetings that first happened in the 13 weeks before this season.
 pub fn last_season(game: Game) -> List<Meeting> {
+  spec now = 26 + 13 * game.season
+  claim every meeting in result { all.has(meeting) }
+  claim every meeting in all {
+    result.has(meeting) == (meeting.week(game) is some(week) and now - 13 <= week < now)
+  }
+
   since = calendar.first_week_of(game.season - 1)
   all.filter(meeting => meeting.week(game) is some(week) and week >= since)
 }

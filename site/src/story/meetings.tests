@@ -46,3 +46,11 @@ test "a meeting is still going on when the lane hears of it" (seed: u16) {
     for meeting in last_season(game) { expect meeting.story_now(game) == meeting.story }
   }
 }
+
+test "a meeting is told as past whichever of the two gives it up, and names that one" {
+  dancers: List<(Regular, Pair)> = [(:edith, :satin_straps), (:bram, :brogues)]
+  (quitter, pair, name) = each((Regular.edith, Pair.runners, "Edith"), (:bram, :clogs, "Bram"))
+  game = playing.game_through(18, dancers + [(quitter, pair)])
+  expect so_far(game).has(all[0])
+  expect all[0].story_now(game) == "{all[0].past_story} {name} no longer goes."
+}
