@@ -44,3 +44,10 @@ claim every pair: Pair {
     and pair.ease(pair.poor) == -1
     and pair.ease(pair.worst) == -2
 }
+
+// A pair makes no difference to anything that isn't on its ticket.
+claim every pair: Pair {
+  every motion: Motion {
+    pair.ease(motion) == 0 or [pair.best, pair.good, pair.poor, pair.worst].has(motion)
+  }
+}

@@ -23,5 +23,14 @@ fn first_life(regular: Regular) -> Life {
 }
 
 pub fn new_game() -> Game {
+  // Everyone begins with their own part's pair and wants, and first calls on soles 26 weeks old.
+  claim every regular: Regular {
+    life = result.shop.life(regular)
+    part = script_of(regular)
+    life.pair == part.first_pair
+      and life.habits == part.hours.map(hour => hour.first_habit().in_shoes(part.first_pair))
+      and life.soled_in == 13 * visit.first_season(regular)
+  }
+
   Game(Shop.stocked_for(Regular.all.map(first_life)) else panic("two regulars share a pair"))
 }

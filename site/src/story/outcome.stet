@@ -3,6 +3,7 @@ import ../art/marks
 import ../rules/game { Game }
 import ../rules/life { Life, Regular }
 import ./cast
+import ./script { Hour }
 
 pub table Turn | label: Str {
   secret_kept  | "Secret kept"
@@ -22,6 +23,23 @@ table turn_for(began_as_a_fib: Bool, was_ever_a_fib: Bool, is_as_told: Bool) -> 
 
 pub data Outcome { key when: Text, turn: Turn, ending: Text, is_sore: Bool }
 
+// What each label means, and which errand the hour's last words are about.
+spec fn is_true_of(outcome: Outcome, hour: Hour, life: Life) -> Bool {
+  began_true = hour.told.longing >= hour.untold.longing
+  ends_true = life.is_doing(hour.told.motion)
+  has_strayed = any outing in life.diary { outing.motion == hour.untold.motion }
+  is_labeled_rightly = match outcome.turn {
+    :secret_kept => not began_true and not ends_true
+    :made_true => not began_true and ends_true
+    :always_true => began_true and ends_true and not has_strayed
+    :true_again => began_true and ends_true and has_strayed
+    :wish_granted => began_true and not ends_true
+  }
+
+  is_labeled_rightly
+    and outcome.ending == if ends_true { hour.told.ending } else { hour.untold.ending }
+}
+
 pub fn outcomes(life: Life) -> List<Outcome> {
   claim result.size == cast.script_of(life.owner).hours.size
   claim every i, hour in cast.script_of(life.owner).hours {
@@ -29,6 +47,8 @@ pub fn outcomes(life: Life) -> List<Outcome> {
       every outing in life.diary { outing.motion != hour.untold.motion }
     }
   }
+
+  claim every i, hour in cast.script_of(life.owner).hours { is_true_of(result[i], hour, life) }
 
   cast.script_of(life.owner).hours.map(hour => {
     is_as_told = life.is_doing(hour.told.motion)

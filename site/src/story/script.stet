@@ -23,6 +23,15 @@ pub data Hour { when: Text, told: Errand, untold: Errand }
 pub fn Hour.began_as_a_fib(self) -> Bool { @untold.longing > @told.longing }
 
 pub fn Hour.first_habit(self) -> Habit {
+  // The two wants are the hour's own two errands, and it begins with the one that's wanted more.
+  spec as_told = Habit {
+    doing: Want { motion: @told.motion, longing: @told.longing },
+    missing: Want { motion: @untold.motion, longing: @untold.longing },
+  }
+
+  claim result == as_told or result == Habit { doing: as_told.missing, missing: as_told.doing }
+  claim result.doing.longing >= result.missing.longing
+
   told = Want { motion: @told.motion, longing: @told.longing }
   untold = Want { motion: @untold.motion, longing: @untold.longing }
   (doing, missing) = if @began_as_a_fib() { (untold, told) } else { (told, untold) }

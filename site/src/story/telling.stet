@@ -1,4 +1,5 @@
 // What a customer says across the counter, and how it squares with their soles.
+import ../art/marks { marks_on }
 import ../rules/calendar
 import ../rules/habit { Habit }
 import ../rules/life { Outing }
@@ -44,6 +45,8 @@ pub fn news(earlier: Visit, visit: Visit) -> List<Text> {
 }
 
 pub fn mark_count(visit: Visit, motion: Motion) -> Int {
+  claim result == marks_on(visit.life).count(mark => mark.outing.motion == motion)
+
   visit.life.wear().count(outing => outing.motion == motion)
 }
 
@@ -57,6 +60,12 @@ table finding_for(is_told: Bool, is_marked: Bool) -> Finding {
 }
 
 pub fn finding(visit: Visit, motion: Motion) -> Finding {
+  // The card finds marks just when the soles have some, and talk just when the customer said so.
+  claim (result is :borne_out | :unmentioned)
+    == any mark in marks_on(visit.life) { mark.outing.motion == motion }
+  claim (result is :borne_out | :not_there)
+    == any errand in week_as_told(visit) { errand.motion == motion }
+
   is_told = week_as_told(visit).any(errand => errand.motion == motion)
   finding_for(is_told, mark_count(visit, motion) > 0)
 }
