@@ -11,8 +11,9 @@ import ./views/ledger { Ledger }
 import ./views/season { NewSeason, Progress }
 import ./views/talk { Talk }
 
-// A story is never wiped unless the player has said yes.
+// A story is never wiped unless the player has said yes, and nothing but a move saves otherwise.
 claim before state.forget_story() { dialog.confirm returned true }
+claim never uses Storage.set except [state.play, state.forget_story]
 
 view Page() {
   var is_ledger_open = false
