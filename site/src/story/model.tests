@@ -7,13 +7,46 @@ import ./cast
 import ./script { Errand }
 import ./telling
 
+// What a shopkeeper would jot down. It's kept from the choices alone, and never read from a game.
+pub data Notes {
+  shelves: List<Pair>,
+  // For each regular, the pairs that they've worn in turn, and what they've been asked about.
+  worn: List<List<Pair>>,
+  asked: List<List<Motion>>,
+}
+
+pub fn first_notes() -> Notes {
+  firsts = Regular.all.map(regular => cast.script_of(regular).first_pair)
+  Notes {
+    shelves: Pair.all.filter(pair => not firsts.has(pair)),
+    worn: firsts.map(pair => List.filled(1, pair)),
+    asked: List.filled(6, List<Motion>()),
+  }
+}
+
+pub fn Notes.wearing(self, regular: Regular) -> Pair {
+  @worn[Int(regular)].last() else panic("nobody is barefoot")
+}
+
+pub fn Notes.fit(edit self, regular: Regular, pair: Pair) {
+  handed_in = @wearing(regular)
+  @shelves = @shelves.map(shelved => if shelved == pair { handed_in } else { shelved })
+  @worn[Int(regular)].push(pair)
+}
+
+// The eighteen calls, in order.
+pub const callers: List<Regular> = [
+  :edith, :bram, :thorne, :wren, :edith, :bram, :noor, :thorne, :wren, :ivo, :edith, :bram, :noor,
+  :thorne, :wren, :ivo, :noor, :ivo,
+]
+
 fn worth(errand: Errand, pair: Pair) -> Int {
   ticket = [(pair.best, 2), (pair.good, 1), (pair.poor, -1), (pair.worst, -2)]
   errand.longing + ticket.sum(((motion, ease)) => if motion == errand.motion { ease } else { 0 })
 }
 
 // What someone does in each hour, after wearing these pairs in turn.
-fn model_week(regular: Regular, pairs: [Pair]) -> List<Motion> {
+pub fn model_week(regular: Regular, pairs: [Pair]) -> List<Motion> {
   cast.script_of(regular).hours.map(hour => {
     var is_as_told = hour.told.longing > hour.untold.longing
     for pair in pairs {
@@ -25,35 +58,55 @@ fn model_week(regular: Regular, pairs: [Pair]) -> List<Motion> {
   })
 }
 
-// Serves the next caller, and checks what's on their soles.
-fn serve(edit town: Game, choice: u8) {
+// Serves the next caller, and checks what's on their soles and what they say.
+fn serve(edit town: Game, edit notes: Notes, caller: Regular, choice: u8) {
   town.play(:welcome)
   town.play(:turn_over)
   visit = copy town.visits[town.visits.size - 1]
-  week = model_week(visit.life.owner, town.visits_by(visit.life.owner).map(past => past.life.pair))
+  expect visit.life.owner == caller and visit.life.pair == notes.wearing(caller)
+  week = model_week(caller, notes.worn[Int(caller)])
   for motion in Motion.all {
     count = telling.mark_count(visit, motion)
     expect if week.has(motion) { 18 <= count <= 26 } else { count == 0 }
   }
 
-  // There's always something left to ask, and its answer is about what they really do.
+  // They keep to their story about an hour until they're asked, and then they tell the truth.
+  hours = cast.script_of(caller).hours
+  asked = copy notes.asked[Int(caller)]
   questions = Motion.all.filter(motion => telling.question(visit, motion) is not none)
-  question = questions[choice % questions.size]
-  answer = telling.answer(visit, question)
-  expect week.any(motion => telling.part_of(visit).errand(motion).answer == answer)
-  town.play(:ask(question))
+  var on_the_card = List<Motion>()
+  for i, hour in hours {
+    is_confided = asked.has(hour.told.motion) or asked.has(hour.untold.motion)
+    told = telling.week_as_told(visit)[i].motion
+    expect told == if is_confided { week[i] } else { hour.told.motion }
+    if not is_confided { on_the_card.extend([told, week[i]]) }
+  }
 
-  on_offer = [visit.life.pair] + if visit.call == :last { [] } else { town.shop.shelves }
-  town.play(:fit(on_offer[choice % on_offer.size]))
+  // There's always something left to ask, and its answer is what they really do in that hour.
+  expect questions == Motion.all.filter(motion => on_the_card.has(motion))
+  question = questions[choice % questions.size]
+  at = hours.find_where(hour => [hour.told.motion, hour.untold.motion].has(question))
+    else panic("a question is about an hour")
+  errand = if week[at] == hours[at].told.motion { hours[at].told } else { hours[at].untold }
+  expect telling.answer(visit, question) == errand.answer
+  town.play(:ask(question))
+  notes.asked[Int(caller)].push(question)
+
+  on_offer = [notes.wearing(caller)] + if asked.size == 2 { [] } else { notes.shelves }
+  pair = on_offer[choice % on_offer.size]
+  town.play(:fit(pair))
+  notes.fit(caller, pair)
+  expect town.shop.shelves == notes.shelves
+  expect town.shop.lives.all(life => life.pair == notes.wearing(life.owner))
 }
 
 test "whatever is asked and fitted, the soles show the week that the model predicts" (
   choices: [u8; 18],
 ) {
   set_time_limit(120s)
-  var town = cast.new_game()
-  for choice in choices {
-    serve(edit town, choice)
+  var town = cast.new_game(), notes = first_notes()
+  for call, choice in choices {
+    serve(edit town, edit notes, callers[call], choice)
     if town.next_caller() is none { town.play(:lock_up) }
   }
 
