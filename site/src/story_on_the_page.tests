@@ -1,0 +1,106 @@
+// Whole stories, played by pressing the page's own buttons, with each screen read back.
+import random
+import test_tabs { BrowserTab, css, open_tab }
+import ./rules/life { Life, Regular }
+import ./rules/motion { Motion }
+import ./rules/pair { Pair }
+import ./story/cast
+import ./story/model { Notes, model_week }
+
+with test_tabs
+
+// The soles in `picture` have as many marks of each motion as the diary has outings on them.
+fn expect_soles(tab: BrowserTab, picture: Str, life: Life) {
+  for motion in Motion.all {
+    made = life.diary.count(outing => outing.motion == motion and outing.week >= life.week - 26)
+    expect tab.count(css("{picture} .mark .shape[data-motion={motion.name}]")) == made
+  }
+}
+
+fn expect_stock_book(tab: BrowserTab, notes: Notes) {
+  places = Pair.all.map(pair => {
+    owner = Regular.all.first_where(regular => notes.wearing(regular) == pair)
+      else return Text("On the shelves")
+    "With {cast.script_of(owner).short_name}"
+  })
+
+  tab.click("Stock")
+  expect tab.texts(css(".ledger tbody tr > :nth-child(1)"))
+    == Pair.all.map(pair => Text(pair.label))
+  expect tab.texts(css(".ledger tbody tr > :nth-child(4)")) == places
+}
+
+// The scales of each hour that's been asked about say what the pair that's down will really do.
+fn expect_verdicts(tab: BrowserTab, worn: [Pair], caller: Regular, pair: Pair, hours_asked: Int) {
+  (now, next) = (model_week(caller, worn), model_week(caller, worn + [pair]))
+  verdicts = tab.texts(css(".hours .verdict:not(.hint)"))
+  expect verdicts.size == hours_asked
+  for hour, verdict in verdicts {
+    expect verdict.ends_with(" {next[hour].name}.")
+    expect verdict.starts_with("These would tip it") == (next[hour] != now[hour])
+  }
+}
+
+test "the soles, the wall, the scales and the ledger keep in step with a whole story" {
+  set_time_limit(120s)
+  var luck = random.new(each(1, 2, 3))
+  var notes = model.first_notes(), game = cast.new_game()
+  tab = open_tab("/")
+  for caller in model.callers {
+    if tab.is_visible("Open the shop") { tab.click("Open the shop") }
+    game.play(:welcome)
+    worn = copy notes.worn[Int(caller)]
+    expect tab.texts(css("#speaker")) == [cast.script_of(caller).name]
+    expect tab.texts(css(".ticket strong")) == [notes.wearing(caller).label]
+
+    // The first call asks about the first hour, and so on.
+    call = worn.size
+    question = model_week(caller, worn)[call - 1]
+    tab.click("Turn them over")
+    expect_soles(tab, ".upturned", game.shop.life(caller))
+    tab.click("Look for {question.name}")
+    tab.click(css(".note button"))
+
+    var pair = notes.wearing(caller)
+    if call < 3 {
+      expect tab.texts(css(".place strong")) == notes.shelves.map(shelved => Text(shelved.label))
+      place = luck.below(15)
+      pair = notes.shelves[place]
+      tab.click(css("#place-{place}"))
+      expect_verdicts(tab, worn, caller, pair, call)
+    }
+
+    tab.click(if call < 3 { "Fit them" } else { "Resole them for good" })
+    game.play(:turn_over)
+    game.play(:ask(question))
+    game.play(:fit(pair))
+    notes.fit(caller, pair)
+    expect tab.texts(css(".ticket strong")) == [pair.label]
+
+    tab.click("Ledger")
+    tab.click("Regulars")
+    entry = ".entry:nth-of-type({Int(caller) + 1})"
+    expect tab.texts(css("{entry} small")) == ["Now in: {pair.label}"]
+    for i, visit in game.visits_by(caller) {
+      expect_soles(tab, "{entry} figure:nth-child({i + 1})", visit.life)
+    }
+
+    expect_stock_book(tab, notes)
+    tab.click("Close")
+    if game.next_caller() is none {
+      game.play(:lock_up)
+      tab.click("Let the season turn")
+    } else {
+      tab.click("Next customer")
+    }
+  }
+
+  for regular in Regular.all {
+    epilogue = ".epilogues article:nth-child({Int(regular) + 1})"
+    expect tab.texts(css("{epilogue} figcaption strong"))
+      == notes.worn[Int(regular)][..3].map(pair => Text(pair.label))
+    for i, visit in game.visits_by(regular) {
+      expect_soles(tab, "{epilogue} figure:nth-child({i + 1})", visit.life)
+    }
+  }
+}
