@@ -1,5 +1,6 @@
 import test_tabs { css, open_tab }
 import ./shopkeeper
+import ./story/playing
 
 with test_tabs
 
@@ -49,4 +50,11 @@ test "the story goes on in a browser that can't save" {
   tab.click("Open the shop")
   shopkeeper.ask_about(tab, :waiting)
   expect tab.count(css(".place")) == 15
+}
+
+test "a save in which two tabs both made every move leads to the same story" {
+  moves = playing.moves_through(18, playing.random_fittings(each(1, 2, 3)))
+  once = replay(moves)
+  expect once.stage == :ended
+  expect replay(moves.flat_map(move => [move, move])) == once
 }

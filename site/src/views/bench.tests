@@ -1,4 +1,5 @@
 import test_tabs { BrowserTab, css }
+import ../art/marks { marks_on }
 import ../shopkeeper
 import ../story/playing
 
@@ -128,4 +129,25 @@ test "a last call is compared with the second, and not with the first" {
   for motion in [Motion.stairs, :waiting] { tab.click("Look for {motion.name}") }
   expect tab.texts(css(".tally")) == ["18 was 21", "0 was 0"]
   expect tab.is_visible("News? None. I am a creature of timetable.")
+}
+
+test "each mark is drawn at its own place, and the glass traces it to its own week" {
+  set_time_limit(120s)
+
+  // Bram's second call has the first spring and summer on its soles, which are weeks 26 to 51.
+  fittings = playing.random_fittings(1)
+  tab = shopkeeper.open_after(5, fittings, then: [:welcome, :turn_over])
+  for i, mark in marks_on(playing.game_through(5, fittings).shop.life(:bram)) {
+    drawn = css(".mark:nth-child({i + 3})")
+    expect tab.attribute(drawn, "data-motion") == mark.outing.motion.name
+    expect (tab.attribute(drawn, "transform") else "").starts_with(
+      "translate({mark.x.to_fixed(1)} {mark.y.to_fixed(1)})"
+    )
+
+    week = mark.outing.week
+    when = if week < 39 { "week {week - 25} of spring" } else { "week {week - 38} of summer" }
+    tab.click("Later mark")
+    expect caption(tab)[0].ends_with(", in {when}.")
+    expect tab.attribute("Look for {mark.outing.motion.name}", "aria-pressed") == "true"
+  }
 }
