@@ -37,7 +37,8 @@ pub type Life {
   claim every later in 0..@diary.size {
     every earlier in 0..later { comes_before(@diary[earlier], @diary[later]) }
   }
-  // Whatever happens, nothing in the diary is ever changed, and nothing is added to a past week.
+  // Whatever happens, nothing in the diary is changed, and nothing is added to a past week. What's
+  // added was done in the pair that they had on, to keep a habit that they had.
   claim every method { carries_on(old self, self) }
   // Whatever happens, a habit changes only when new shoes tip it toward something already wanted.
   claim every method { are_fair_changes(old self, self) }
@@ -51,7 +52,9 @@ pub spec fn carries_on(was: Life, now: Life) -> Bool {
     and now.week >= was.week
     and now.diary.size >= was.diary.size
     and now.diary[..was.diary.size] == was.diary
-    and every outing in now.diary[was.diary.size..] { outing.week >= was.week }
+    and every outing in now.diary[was.diary.size..] {
+      outing.week >= was.week and outing.pair == was.pair and was.is_doing(outing.motion)
+    }
 }
 
 // Whether someone still has the pair, the soles and the habits that they had.
