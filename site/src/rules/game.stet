@@ -168,7 +168,6 @@ pub fn Game.call_before(self, later: Visit) -> Visit? {
   }
 
   spec (owner, due) = (later.life.owner, later.season - 2)
-  prove if @visits.has(later) and later.call != :first { visit.call_in(due, owner) is not none }
   prove if @visits.has(later) and later.call != :first { has_called(@visits, owner, due) }
   @visits.last_where(past => past.life.owner == later.life.owner and past.season < later.season)
 }
