@@ -89,6 +89,11 @@ pub type Game {
   claim every method {
     is_a_fitting(old self, self) or leaves_shoes_alone(old self, self)
   }
+  // Whatever happens, the soles that were put on the counter stay as they were.
+  claim every method {
+    @visits.size >= old @visits.size
+      and every i, was in old @visits { identical(@visits[i].life, was.life) }
+  }
 
 spec fn comes_before(one: Visit, other: Visit) -> Bool {
   one.season < other.season or (one.season == other.season and one.life.owner != other.life.owner)
@@ -167,6 +172,7 @@ pub fn Game.call_before(self, later: Visit) -> Visit? {
       and earlier.season == later.season - 2
   }
 
+  // Nobody is passed over, so the call that was due two seasons earlier was made.
   spec (owner, due) = (later.life.owner, later.season - 2)
   prove if @visits.has(later) and later.call != :first { has_called(@visits, owner, due) }
   @visits.last_where(past => past.life.owner == later.life.owner and past.season < later.season)
@@ -214,6 +220,17 @@ pub fn Game.play(edit self, move: Move) {
 
   claim if move is :lock_up {
     succeeds == (old @stage == :parting and old @next_caller() is none)
+  }
+
+  // A move that's taken moves the story on.
+  claim if succeeds {
+    match move {
+      :welcome => @stage == :listening
+      :turn_over => @stage == :examining
+      :ask(_) => @stage == :choosing
+      :fit(_) => @stage == :parting
+      :lock_up => @stage is :new_season | :ended
+    }
   }
 
   // The question that's recorded is the one that was asked.

@@ -19,6 +19,7 @@ pub type Life {
 }
   // Nobody passes over the thing that pulls harder.
   claim every habit in @habits { habit.is_settled(@pair) }
+  // A motion belongs to just one of their hours.
   claim are_apart(@habits)
   // The diary is the owner's own, and has nothing in it that is yet to happen.
   claim every outing in @diary { outing.owner == @owner and outing.week < @week }
