@@ -14,6 +14,9 @@ pub table first_season(regular: Regular) -> Int {
   :ivo             => 3
 }
 
+// All three of everyone's calls fall within the story's eight seasons.
+claim every regular: Regular { 0 <= first_season(regular) and first_season(regular) + 4 < 8 }
+
 pub fn call_in(season: Int, regular: Regular) -> Call? {
   claim (result == :first) == (season == first_season(regular))
   claim (result == :second) == (season == first_season(regular) + 2)
