@@ -9,6 +9,8 @@ import ./story/playing
 
 pub const save_key = "what-the-soles-say"
 
+pub fn save_of(moves: List<Move>) -> Text { "\{\"moves\":{json.encode(moves)}}" }
+
 // Opens a saved game in which `call_count` calls are over, and then the moves in `then` were made.
 pub fn open_after(
   call_count: Int,
@@ -17,7 +19,7 @@ pub fn open_after(
 ) -> BrowserTab {
   moves = playing.moves_through(call_count, fittings) + then
   tab = open_tab("/")
-  tab.store(:local, save_key, "\{\"moves\":{json.encode(moves)}}")
+  tab.store(:local, save_key, save_of(moves))
   tab
 }
 

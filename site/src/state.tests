@@ -31,6 +31,33 @@ test "two tabs can't each fit a pair to the same customer" {
   expect shelved.has("Two-tone brogues") and not shelved.has("Cork clogs")
 }
 
+test "a tab that has fallen behind doesn't fit Bram with the pair that was chosen for Edith" {
+  tab = shopkeeper.open_after(0, then: [:welcome, :turn_over, :ask(:waiting)])
+  shopkeeper.take_down(tab, :brogues)
+  ahead = playing.moves_through(1, []) + [:welcome, :turn_over, :ask(:waiting)]
+  tab.store(:local, shopkeeper.save_key, shopkeeper.save_of(ahead), is_heard: false)
+  tab.click("Fit them")
+  expect tab.texts(css("#speaker")) == ["Bram Okafor"] and tab.is_visible("Nothing down yet")
+}
+
+test "a tab that has fallen behind doesn't spend Bram's question on what was asked of Edith" {
+  tab = shopkeeper.open_after(0, then: [:welcome, :turn_over])
+  tab.click("Look for waiting")
+  ahead = playing.moves_through(1, []) + [:welcome, :turn_over]
+  tab.store(:local, shopkeeper.save_key, shopkeeper.save_of(ahead), is_heard: false)
+  tab.click("Ask: “Whose gate do you wait at?”")
+  expect tab.texts(css("#speaker")) == ["Bram Okafor"] and tab.count(css(".clue")) == 7
+}
+
+test "a pair isn't left down once another tab's story has put it on someone's feet" {
+  to_the_wall: List<Move> = [:welcome, :turn_over, :ask(:waiting)]
+  tab = shopkeeper.open_after(1, then: to_the_wall)
+  shopkeeper.take_down(tab, :brogues)
+  begun_again = playing.moves_through(1, [(:edith, :brogues)]) + to_the_wall
+  tab.store(:local, shopkeeper.save_key, shopkeeper.save_of(begun_again))
+  expect tab.texts(css(".tray h2")) == ["Nothing down yet"]
+}
+
 test "a saved game can't take a pair off someone else's feet" {
   tab = shopkeeper.open_after(0, then: [:welcome, :turn_over, :ask(:waiting), :fit(:loafers)])
   expect tab.is_visible("Nothing down yet")
