@@ -1,4 +1,6 @@
-import test_tabs { css, open_tab }
+import random
+import test_tabs { BrowserTab, css, open_tab }
+import ./rules/game { Stage }
 import ./shopkeeper
 import ./story/playing
 
@@ -56,6 +58,60 @@ test "a pair isn't left down once another tab's story has put it on someone's fe
   begun_again = playing.moves_through(1, [(:edith, :brogues)]) + to_the_wall
   tab.store(:local, shopkeeper.save_key, shopkeeper.save_of(begun_again))
   expect tab.texts(css(".tray h2")) == ["Nothing down yet"]
+}
+
+fn open_at(moves: List<Move>) -> BrowserTab { shopkeeper.open_after(0, then: moves) }
+
+fn saved_in(tab: BrowserTab) -> Text? { tab.stored(:local, shopkeeper.save_key) }
+
+// Does all that leads up to a move, and returns the button that makes it.
+fn get_ready(tab: BrowserTab, move: Move) -> Text {
+  if move is :ask(motion) { tab.click("Look for {motion.name}") }
+  if move is :fit(pair) and tab.count(css(".wall")) == 1 {
+    tab.click("Keep the old pair")
+    if tab.texts(css(".tray h2")) != [pair.label] { shopkeeper.take_down(tab, pair) }
+  }
+
+  css("main .brass")
+}
+
+// The moves that lead to a drawn moment at this stage of a random story, and the one that's next.
+fn moment_at(stage: Stage, seed: Int) -> (List<Move>, Move) {
+  story = playing.moves_through(18, playing.random_fittings(seed))
+  var luck = random.new(seed), played = cast.new_game(), moments = List<Int>()
+  for at, move in story {
+    if played.stage == stage { moments.push(at) }
+    played.play(move)
+  }
+
+  at = moments[luck.below(moments.size)]
+  (story[..at], story[at])
+}
+
+test "a tab that's up to date adds its move to the save, and nothing else" {
+  set_time_limit(120s)
+  stage = each(Stage.new_season, :listening, :examining, :choosing, :parting)
+  (moves, next) = moment_at(stage, each(1..=4))
+  tab = open_at(moves)
+  tab.click(get_ready(tab, next))
+  expect saved_in(tab) == shopkeeper.save_of(moves + [next])
+}
+
+// The other tab is at the same stage, since that's where the rules would take the move.
+test "whatever was under way in a tab that's behind, it catches up and leaves the story alone" {
+  set_time_limit(120s)
+  stage = each(Stage.new_season, :listening, :examining, :choosing, :parting)
+  (seed, is_heard) = (each(1..=4), each(false, true))
+  (behind, next) = moment_at(stage, seed)
+  ahead = moment_at(stage, seed + 10).0
+  expect behind != ahead
+
+  tab = open_at(behind)
+  button = get_ready(tab, next)
+  tab.store(:local, shopkeeper.save_key, shopkeeper.save_of(ahead), is_heard: is_heard)
+  if not is_heard { tab.click(button) }
+  expect saved_in(tab) == shopkeeper.save_of(ahead)
+  expect tab.screen() == open_tab("/").screen()
 }
 
 test "a saved game can't take a pair off someone else's feet" {
