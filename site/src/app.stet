@@ -28,7 +28,7 @@ view Page() {
   <main class="shop" data-season={@season.name}>
     if state.game.at_counter() is some(visit) {
       <Talk visit={visit} earlier={state.game.call_before(visit)}/>
-      <CounterTop visit={visit} key={state.game.visits.size}/>
+      <CounterTop visit={visit} key={state.moves_made}/>
     } else if state.game.stage == :new_season {
       <NewSeason game={state.game}/>
     } else {

@@ -11,9 +11,10 @@ Saved is Json
 
 live store = storage.slot("what-the-soles-say", Saved {})
 
-pub live game = replay(@store.value.moves)
+pub live moves_made = @store.value.moves
+pub live game = replay(@moves_made)
 
-// A move can be out of turn if two tabs both made it. It counts once.
+// An older save can have a move that's out of turn, if two tabs both made it. It counts once.
 fn replay(moves: [Move]) -> Game {
   var replayed = cast.new_game()
   for move in moves {
@@ -23,9 +24,22 @@ fn replay(moves: [Move]) -> Game {
   replayed
 }
 
-// The button that was pressed goes away, so the focus moves to whatever should be read next.
+data FellBehind {}
+
+// A move is meant for the moment that's on the screen. If another tab has left that moment, this
+// one catches up instead.
 pub fn play(move: Move) {
-  @store.change(saved => saved.moves.push(move))
+  shown = copy @moves_made
+  @store.change(saved => {
+    if saved.moves != shown { fail FellBehind {} }
+    saved.moves.push(move)
+  }) catch _ {
+    @store.read_again()
+    return_to_story()
+    return
+  }
+
+  // The button that was pressed goes away, so the focus moves to whatever should be read next.
   if move == :turn_over { Window.focus("soles") } else { return_to_story() }
 }
 
