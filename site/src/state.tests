@@ -127,6 +127,15 @@ test "a save that can't be read gives a new story" {
   expect tab.texts(css("#speaker")) == ["Edith Marlow"] and tab.count(css(".news")) == 0
 }
 
+test "a story with one word that can't be read isn't replaced until the player says yes" {
+  damaged = shopkeeper.save_of(playing.moves_through(9, [])).replace("oxfords", "oxford")
+  tab = open_tab("/")
+  tab.store(:local, shopkeeper.save_key, damaged)
+  tab.reload()
+  tab.click(css("main .brass"))
+  expect saved_in(tab) == damaged
+}
+
 test "the story goes on in a browser that can't save" {
   tab = open_tab("/")
   tab.set_storage_full(true)
