@@ -136,6 +136,41 @@ test "a story with one word that can't be read isn't replaced until the player s
   expect saved_in(tab) == damaged
 }
 
+// Ways that a save can be spoiled, at a place that's counted from its start.
+type Damage = cut_short | byte_lost | unknown_move
+
+fn spoil(save: Str, damage: Damage, at: Size) -> Text {
+  match damage {
+    :cut_short => Text(save[..at])
+    :byte_lost => save[..at] + save[at + 1..]
+    :unknown_move => save.replace("[", `["polish",`)
+  }
+}
+
+test "however a save is spoiled, and whenever the tab learns of it, only a yes replaces it" {
+  set_time_limit(120s)
+  moves = playing.moves_through(each(0, 3), []) + [:welcome]
+  save = shopkeeper.save_of(moves)
+  spoiled = spoil(save, each(Damage.all), each(1, 12, save.size - 1))
+
+  // The tab was at the moment before, which may be the first morning with nothing saved.
+  tab = open_at(moves[..moves.size - 1])
+  is_heard = each(false, true)
+  tab.store(:local, shopkeeper.save_key, spoiled, is_heard: is_heard)
+  if not is_heard { tab.click(css("main .brass")) }
+  expect saved_in(tab) == spoiled
+  expect tab.texts(css("#story h2")) == ["The ledger can’t be read"]
+
+  tab.click("Begin again")
+  tab.click("Cancel")
+  expect saved_in(tab) == spoiled
+
+  tab.click("Begin again")
+  tab.click("Wipe the ledger")
+  tab.click("Open the shop")
+  expect saved_in(tab) == shopkeeper.save_of([:welcome])
+}
+
 test "the story goes on in a browser that can't save" {
   tab = open_tab("/")
   tab.set_storage_full(true)
