@@ -8,7 +8,7 @@ import ./views/counter { LastResoling, OldShoes, Wrapped }
 import ./views/ending { Ending }
 import ./views/fitting { Fitting }
 import ./views/ledger { Ledger }
-import ./views/season { NewSeason, Progress }
+import ./views/season { NewSeason, Progress, Unreadable }
 import ./views/talk { Talk }
 
 // A story is never wiped unless the player has said yes, and nothing but a move saves otherwise.
@@ -23,10 +23,12 @@ view Page() {
 
   <header id="top" class="fascia">
     <h1>"What the Soles Say"</h1><Progress season={state.game.season}/>
-    <button class="quiet" on.click={@is_ledger_open = true}>"Ledger"</button>
+    <button class="quiet" disabled={state.is_unreadable} on.click={@is_ledger_open = true}>"Ledger"</button>
   </header>
   <main class="shop" data-season={@season.name}>
-    if state.game.at_counter() is some(visit) {
+    if state.is_unreadable {
+      <Unreadable/>
+    } else if state.game.at_counter() is some(visit) {
       <Talk visit={visit} earlier={state.game.call_before(visit)}/>
       <CounterTop visit={visit} key={state.moves_made}/>
     } else if state.game.stage == :new_season {

@@ -9,8 +9,11 @@ import ./story/cast
 data Saved { moves: List<Move> = [] }
 Saved is Json
 
-live store = storage.slot("what-the-soles-say", Saved {})
+const save_key = "what-the-soles-say"
 
+live store = storage.slot(save_key, Saved {})
+
+pub live is_unreadable = @store.is_unreadable
 pub live moves_made = @store.value.moves
 pub live game = replay(@moves_made)
 
@@ -26,21 +29,27 @@ fn replay(moves: [Move]) -> Game {
 
 data FellBehind {}
 
-// A move is meant for the moment that's on the screen. If another tab has left that moment, this
-// one catches up instead.
+// The button that was pressed goes away, so the focus moves to whatever should be read next.
 pub fn play(move: Move) {
+  is_made = add_to_save(move)
+  if is_made and move == :turn_over { Window.focus("soles") } else { return_to_story() }
+}
+
+// A move is meant for the moment that's on the screen. If the save has left that moment, as it
+// does when another tab plays on, this tab catches up instead.
+fn add_to_save(move: Move) -> Bool {
   shown = copy @moves_made
+  @store.read_again()
+  if @is_unreadable { return false }
+
   @store.change(saved => {
     if saved.moves != shown { fail FellBehind {} }
     saved.moves.push(move)
   }) catch _ {
-    @store.read_again()
-    return_to_story()
-    return
+    return false
   }
 
-  // The button that was pressed goes away, so the focus moves to whatever should be read next.
-  if move == :turn_over { Window.focus("soles") } else { return_to_story() }
+  true
 }
 
 fn return_to_story() {
@@ -63,4 +72,8 @@ pub action ask_to_start_again() {
   return_to_story()
 }
 
-pub fn forget_story() { @store.set(Saved {}) }
+pub fn forget_story() {
+  // The slot would leave text that it can't read, since an empty story is no change to its value.
+  if @is_unreadable { _ = Storage.set(:local, save_key, none) }
+  @store.set(Saved {})
+}

@@ -119,10 +119,13 @@ test "a saved game can't take a pair off someone else's feet" {
   expect tab.is_visible("Nothing down yet")
 }
 
-test "a save that can't be read gives a new story" {
+test "a save that can't be read gives a new story after a yes, even if that can't be saved" {
   tab = shopkeeper.open_after(4)
   tab.store(:local, shopkeeper.save_key, "not a ledger")
   tab.reload()
+  tab.set_storage_full(each(false, true))
+  tab.click("Begin again")
+  tab.click("Wipe the ledger")
   tab.click("Open the shop")
   expect tab.texts(css("#speaker")) == ["Edith Marlow"] and tab.count(css(".news")) == 0
 }
@@ -159,7 +162,7 @@ test "however a save is spoiled, and whenever the tab learns of it, only a yes r
   tab.store(:local, shopkeeper.save_key, spoiled, is_heard: is_heard)
   if not is_heard { tab.click(css("main .brass")) }
   expect saved_in(tab) == spoiled
-  expect tab.texts(css("#story h2")) == ["The ledger can’t be read"]
+  expect tab.texts(css("#story h2")) == ["The ledger can’t be read"] and tab.is_disabled("Ledger")
 
   tab.click("Begin again")
   tab.click("Cancel")

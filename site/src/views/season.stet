@@ -5,6 +5,7 @@ import ../rules/calendar
 import ../rules/game { Game }
 import ../rules/life { Regular }
 import ../rules/visit
+import ../state
 import ../story/cast
 import ../story/meetings
 import ./gossip { Gossip }
@@ -39,6 +40,18 @@ pub view NewSeason(game: Game) {
     <MoveButton move={:welcome}>"Open the shop"</MoveButton>
   </section>
   <Street stock={game.shop.shelves}/>
+}
+
+// This takes the place of the first morning while there's a save that a new story would replace.
+pub view Unreadable() {
+  <section id="story" tabindex="-1" class="paper season">
+    <h2>"The ledger can’t be read"</h2>
+    <p>
+      "A story is saved in this browser, but it’s damaged, or it was written by another version of this page. It’s left as it is until you begin again."
+    </p>
+    <button class="brass" on.click={state.ask_to_start_again()}>"Begin again"</button>
+  </section>
+  <Street stock={state.game.shop.shelves} is_evening={true}/>
 }
 
 view HowToServe() {
