@@ -43,3 +43,14 @@ test "a story can be started over from the middle of a visit" {
   tab.click("Wipe the ledger")
   expect tab.texts(css(".season h2")) == ["Spring, first year"]
 }
+
+const is_saved = "Your story is saved in this browser as you go."
+
+test "the ledger doesn't say that the story is saved when it isn't" {
+  tab = shopkeeper.open_after(1)
+  tab.set_storage_full(true)
+  tab.click("Next customer")
+  tab.click("Dismiss")
+  tab.click("Ledger")
+  expect tab.texts(css(".ledger footer p")) != [is_saved]
+}
