@@ -1,4 +1,4 @@
-import test_tabs { css }
+import test_tabs { css, open_tab }
 import ../shopkeeper
 
 with test_tabs
@@ -53,4 +53,28 @@ test "the ledger doesn't say that the story is saved when it isn't" {
   tab.click("Dismiss")
   tab.click("Ledger")
   expect tab.texts(css(".ledger footer p")) != [is_saved]
+}
+
+const is_not_saved =
+  "This browser couldn’t save your story. If you close the page now, your latest moves are lost."
+
+test "whichever moves find the storage full, the ledger says saved just when a new tab agrees" {
+  set_time_limit(120s)
+  tab = shopkeeper.open_after(1)
+  steps = ["Next customer", "Turn them over", css(".note button")]
+  for step in steps {
+    is_full = each(false, true)
+    tab.set_storage_full(is_full)
+    if step == steps[2] { tab.click("Look for waiting") }
+    tab.click(step)
+
+    // No move is lost from the page itself, and one that's saved brings the earlier ones with it.
+    expect tab.texts(css("#speaker")) == ["Bram Okafor"]
+    would_come_back = open_tab("/").texts(css("main")) == tab.texts(css("main"))
+    expect would_come_back == not is_full
+
+    tab.click("Ledger")
+    expect tab.texts(css(".ledger footer p")) == [if is_full { is_not_saved } else { is_saved }]
+    tab.click("Close")
+  }
 }
