@@ -14,6 +14,7 @@ const save_key = "what-the-soles-say"
 live store = storage.slot(save_key, Saved {})
 
 pub live is_unreadable = @store.is_unreadable
+pub live has_failed_to_save = @store.has_failed
 pub live moves_made = @store.value.moves
 pub live game = replay(@moves_made)
 

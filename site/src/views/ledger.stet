@@ -43,7 +43,13 @@ pub view Ledger(game: Game, on.close) {
       }
     </tabs.Panel>
     <footer>
-      <p class="hint">"Your story is saved in this browser as you go."</p>
+      if state.has_failed_to_save {
+        <p class="pains">
+          "This browser couldn’t save your story. If you close the page now, your latest moves are lost."
+        </p>
+      } else {
+        <p class="hint">"Your story is saved in this browser as you go."</p>
+      }
       <button
         class="quiet"
         on.click={
