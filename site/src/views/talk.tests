@@ -25,3 +25,11 @@ test "a customer comes back with news of what the shoes changed" {
   expect feet == "And not one blister. I looked."
   expect tab.texts(css(".ticket strong")) == ["Marsh boots"]
 }
+
+// The card doesn't offer this question, but a save may have it.
+test "a question about a wish that's still secret has words, and gets no blush" {
+  tab = shopkeeper.open_after(1, then: [:welcome, :turn_over, :ask(:kneeling)])
+  expect tab.has_text(css(".speech"), "That one’s true!")
+  expect tab.texts(css(".asked q")) == ["Do you really, on Saturday mornings?"]
+  expect tab.attribute(css(".portrait"), "data-mood") == "glad"
+}
