@@ -1,5 +1,9 @@
 import test_tabs { css }
+import ../rules/life { Regular }
+import ../rules/motion { Motion }
+import ../rules/pair { Pair }
 import ../shopkeeper
+import ../story/playing
 
 with test_tabs
 
@@ -32,4 +36,26 @@ test "a question about a wish that's still secret has words, and gets no blush" 
   expect tab.has_text(css(".speech"), "That one’s true!")
   expect tab.texts(css(".asked q")) == ["Do you really, on Saturday mornings?"]
   expect tab.attribute(css(".portrait"), "data-mood") == "glad"
+}
+
+test "any question that the rules take is worded, and gets a blush just when a fib is struck out" {
+  set_time_limit(120s)
+
+  // Edith's second call has a fib that was made true and a truth that was made a fib.
+  fittings: List<(Regular, Pair)> = [(:edith, :brogues)]
+  (calls_over, motion) = (each(0, 1, 4, 10), each(Motion.all))
+  var game = playing.game_through(calls_over, fittings)
+  game.play(:welcome)
+  game.play(:turn_over)
+  game.play(:ask(motion)) catch _ { return }
+
+  tab = shopkeeper.open_after(calls_over, fittings, then: [:welcome, :turn_over, :ask(motion)])
+  asked = tab.texts(css(".asked q"))[0]
+  expect asked.ends_with("?")
+  expect (tab.attribute(css(".portrait"), "data-mood") == "caught_out")
+    == (tab.count(css(".retracted")) == 1)
+
+  tab.click("Ledger")
+  owner = game.visits[calls_over].life.owner
+  expect tab.texts(css(".entry:nth-of-type({Int(owner) + 1}) dt")).last() == asked
 }
