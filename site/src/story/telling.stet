@@ -122,15 +122,19 @@ table about_no_marks(motion: Motion) -> Str {
   :walking  => "When did you last take that walk?"
 }
 
-// A question has to come from something that was said or seen.
+// The question that the card offers, which has to come from something that was said or seen.
 pub fn question(visit: Visit, motion: Motion) -> Text? {
-  if not visit.would_answer(motion) { return none }
-  hour = try part_of(visit).hour_of(motion)
+  if not visit.would_answer(motion) or finding(visit, motion) == :nothing { return none }
+  wording(visit, motion)
+}
+
+// The words for any question that the rules take. A save may have one that the card wouldn't offer.
+pub fn wording(visit: Visit, motion: Motion) -> Text {
+  hour = part_of(visit).hour_of(motion) else panic("the rules allow no question about that")
   match finding(visit, motion) {
-    :borne_out => "Do you really, on {hour.when}?"
+    :borne_out | :nothing => "Do you really, on {hour.when}?"
     :unmentioned => Text(about_marks(motion))
     :not_there => Text(about_no_marks(motion))
-    :nothing => none
   }
 }
 

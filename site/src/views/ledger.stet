@@ -88,7 +88,7 @@ view Entry(regular: Regular, visits: [Visit], wearing: Pair) {
       <dl>
         for visit in visits key visit.season {
           motion = visit.asked else continue
-          <dt>{telling.question(visit, motion) else ""}</dt>
+          <dt>{telling.wording(visit, motion)}</dt>
           <dd><q>{telling.answer(visit, motion)}</q></dd>
         }
       </dl>

@@ -17,7 +17,7 @@ pub view Talk(visit: Visit, earlier: Visit?) {
       if visit.fitted is not none {
         <p class="speech"><q>{@part.partings[Int(visit.call)]}</q></p>
       } else if visit.asked is some(motion) {
-        <p class="asked">"You ask: " <q>{telling.question(visit, motion) else ""}</q></p>
+        <p class="asked">"You ask: " <q>{telling.wording(visit, motion)}</q></p>
         <p class="speech"><q>{telling.answer(visit, motion)}</q></p>
         <Week visit={visit}/>
       } else {
@@ -32,7 +32,7 @@ pub view Talk(visit: Visit, earlier: Visit?) {
 fn mood_of(visit: Visit) -> Mood {
   if visit.fitted is not none { return :glad }
   motion = visit.asked else return :polite
-  if telling.finding(visit, motion) == :borne_out { :glad } else { :caught_out }
+  if telling.finding(visit, motion) is :unmentioned | :not_there { :caught_out } else { :glad }
 }
 
 view News(lines: [Text]) {
