@@ -23,7 +23,9 @@ view Page() {
 
   <header id="top" class="fascia">
     <h1>"What the Soles Say"</h1><Progress season={state.game.season}/>
-    <button class="quiet" disabled={state.is_unreadable} on.click={@is_ledger_open = true}>"Ledger"</button>
+    <button class="quiet" disabled={state.is_unreadable} on.click={@is_ledger_open = true}>
+      "Ledger"
+    </button>
   </header>
   <main class="shop" data-season={@season.name}>
     if state.is_unreadable {
