@@ -16,6 +16,14 @@ const scripts: List<Script> = [edith.part, bram.part, thorne.part, wren.part, no
 
 pub fn script_of(regular: Regular) -> read Script { scripts[Int(regular)] }
 
+// Nobody's first pair tips a habit, or the closing labels would credit the player with the change.
+claim every regular: Regular {
+  part = script_of(regular)
+  every hour in part.hours {
+    hour.first_habit().in_shoes(part.first_pair) == hour.first_habit()
+  }
+}
+
 fn first_life(regular: Regular) -> Life {
   part = script_of(regular)
   soled_in = calendar.first_week_of(visit.first_season(regular)) - calendar.weeks_worn
