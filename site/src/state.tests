@@ -188,3 +188,45 @@ test "a save in which two tabs both made every move leads to the same story" {
   expect once.stage == :ended
   expect replay(moves.flat_map(move => [move, move])) == once
 }
+
+// A whole story as a player's browser has it, a call to a line. Two tabs both welcomed Bram.
+const a_real_save: List<Text> = [
+  `"welcome","turn_over",{"ask":"stairs"},{"fit":"fell_boots"},`,
+  `"welcome","welcome","turn_over",{"ask":"cycling"},{"fit":"wellingtons"},"lock_up",`,
+  `"welcome","turn_over",{"ask":"dancing"},{"fit":"lace_ups"},`,
+  `"welcome","turn_over",{"ask":"walking"},{"fit":"loafers"},"lock_up",`,
+  `"welcome","turn_over",{"ask":"kneeling"},{"fit":"oxfords"},`,
+  `"welcome","turn_over",{"ask":"stairs"},{"fit":"satin_straps"},`,
+  `"welcome","turn_over",{"ask":"waiting"},{"fit":"garden_boots"},"lock_up",`,
+  `"welcome","turn_over",{"ask":"stairs"},{"fit":"runners"},`,
+  `"welcome","turn_over",{"ask":"wading"},{"fit":"wellingtons"},`,
+  `"welcome","turn_over",{"ask":"kneeling"},{"fit":"galoshes"},"lock_up",`,
+  `"welcome","turn_over",{"ask":"walking"},{"fit":"oxfords"},`,
+  `"welcome","turn_over",{"ask":"dancing"},{"fit":"satin_straps"},`,
+  `"welcome","turn_over",{"ask":"kneeling"},{"fit":"crepe_soles"},"lock_up",`,
+  `"welcome","turn_over",{"ask":"cycling"},{"fit":"runners"},`,
+  `"welcome","turn_over",{"ask":"waiting"},{"fit":"wellingtons"},`,
+  `"welcome","turn_over",{"ask":"stairs"},{"fit":"sea_boots"},"lock_up",`,
+  `"welcome","turn_over",{"ask":"stairs"},{"fit":"crepe_soles"},"lock_up",`,
+  `"welcome","turn_over",{"ask":"waiting"},{"fit":"sea_boots"},"lock_up"`,
+]
+
+// A save is only moves, so a change to a longing, a ticket or the callers would quietly rewrite it.
+test "a story that's already saved leads to the same shoes, habits and meetings" {
+  tab = open_tab("/")
+  tab.store(:local, shopkeeper.save_key, "\{\"moves\":[{a_real_save.join("")}]}")
+  expect tab.is_visible("Paths that crossed: 7 of 7")
+  last_rubbings = List.filled_by(6, i => "article:nth-child({i + 1}) figure:nth-child(3)")
+  expect last_rubbings.flat_map(figure => tab.texts(css("{figure} strong"))) == [
+    "Black Oxfords", "Satin straps", "Blue runners", "Yellow wellies", "Crepe soles", "Sea boots",
+  ]
+
+  expect last_rubbings.map(figure => tab.name_of(css("{figure} svg"))) == [
+    "Soles marked by walking, dancing, kneeling",
+    "Soles marked by dancing, kneeling, stairs",
+    "Soles marked by cycling, dancing, stairs",
+    "Soles marked by waiting, walking, wading",
+    "Soles marked by stairs, waiting, kneeling",
+    "Soles marked by waiting, kneeling, stairs",
+  ]
+}
