@@ -23,6 +23,11 @@ pub fn open_after(
   tab
 }
 
+// Opens a saved game as a regular walks in, after a question and a fitting at each earlier call.
+pub fn open_at_call_after(regular: Regular, calls: List<(Motion, Pair)>) -> BrowserTab {
+  open_after(0, then: playing.moves_to_call_after(regular, calls))
+}
+
 pub fn ask_about(tab: BrowserTab, motion: Motion) {
   tab.click("Turn them over")
   tab.click("Look for {motion.name}")

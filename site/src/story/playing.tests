@@ -2,12 +2,13 @@
 import random
 import ../rules/game { Game, Move }
 import ../rules/life { Regular }
+import ../rules/motion { Motion }
 import ../rules/pair { Pair }
 import ./cast
 
 // Plays one call, and locks up if it's the season's last. Returns the moves that it made.
-fn serve(edit game: Game, caller: Regular, pair: Pair) -> List<Move> {
-  motion = game.shop.life(caller).habits[game.visits_by(caller).size].doing.motion
+fn serve(edit game: Game, caller: Regular, pair: Pair, question: Motion? = none) -> List<Move> {
+  motion = question else game.shop.life(caller).habits[game.visits_by(caller).size].doing.motion
   var moves: List<Move> = [:welcome, :turn_over, :ask(motion), :fit(pair)]
   for move in moves { game.play(move) }
   if game.next_caller() is none {
@@ -39,6 +40,24 @@ pub fn game_through(call_count: Int, take fittings: List<(Regular, Pair)>) -> Ga
   var game = cast.new_game()
   for move in moves_through(call_count, fittings) { game.play(move) }
   game
+}
+
+// Plays a question and a fitting at each of a regular's first calls, and stops as they walk in for
+// the next. Everyone else is resoled.
+pub fn moves_to_call_after(regular: Regular, take calls: List<(Motion, Pair)>) -> List<Move> {
+  var game = cast.new_game(), moves = List<Move>()
+  loop {
+    caller = game.next_caller() else panic("the story is over")
+    if caller != regular {
+      own = game.shop.life(caller).pair
+      moves.append(serve(edit game, caller, own))
+      continue
+    }
+
+    if calls.is_empty() { return moves + [:welcome] }
+    (question, pair) = calls.remove(0)
+    moves.append(serve(edit game, caller, pair, question: question))
+  }
 }
 
 // Fittings for a whole story, in which each call but a last one gets any pair that's on offer.

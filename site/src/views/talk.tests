@@ -1,4 +1,4 @@
-import test_tabs { css }
+import test_tabs { BrowserTab, css }
 import ../rules/life { Regular }
 import ../rules/motion { Motion }
 import ../rules/pair { Pair }
@@ -58,4 +58,48 @@ test "any question that the rules take is worded, and gets a blush just when a f
   tab.click("Ledger")
   owner = game.visits[calls_over].life.owner
   expect tab.texts(css(".entry:nth-of-type({Int(owner) + 1}) dt")).last() == asked
+}
+
+fn speech(tab: BrowserTab) -> Text { tab.texts(css(".speech"))[0] }
+
+fn answers_in_ledger(tab: BrowserTab, regular: Regular) -> List<Text> {
+  tab.click("Ledger")
+  tab.texts(css(".entry:nth-of-type({Int(regular) + 1}) dd"))
+}
+
+test "Bram, back on his round, owns to his spell on the allotment, and the ledger has it too" {
+  tab = shopkeeper.open_at_call_after(:bram, [(:waiting, :wellingtons), (:stairs, :fell_boots)])
+  shopkeeper.ask_about(tab, :cycling)
+  answer = speech(tab)
+  expect answer.contains("on my round again") and answer.contains("I did work Dad’s allotment")
+  expect answers_in_ledger(tab, :bram)[2] == answer
+}
+
+test "Bram, back at the gate, owns to having danced, and still blushes" {
+  tab = shopkeeper.open_at_call_after(:bram, [(:stairs, :brogues), (:cycling, :runners)])
+  shopkeeper.ask_about(tab, :waiting)
+  expect speech(tab).contains("I did go in! I danced") and speech(tab).contains("back at the gate")
+  expect tab.attribute(css(".portrait"), "data-mood") == "caught_out"
+}
+
+test "Captain Lind, back up the tower, owns to having ridden out to Greta's" {
+  tab = shopkeeper.open_at_call_after(:ivo, [(:waiting, :sandals), (:wading, :fell_boots)])
+  shopkeeper.ask_about(tab, :stairs)
+  expect speech(tab).contains("I did ride out to Greta’s")
+  expect speech(tab).contains("up the tower again")
+}
+
+test "a spell changes neither another hour's answer nor one that was given before it" {
+  tab = shopkeeper.open_at_call_after(:bram, [(:cycling, :wellingtons), (:stairs, :fell_boots)])
+  shopkeeper.ask_about(tab, :waiting)
+  expect speech(tab)
+    == "I get as far as the gate. You can hear the band beautifully from there. Every week I buy a ticket, and every week I nearly go in."
+  expect answers_in_ledger(tab, :bram)[0].ends_with("It’s all brambles. I keep thinking I’ll stop.")
+}
+
+test "a spell that's still going on is answered for as it's spent now" {
+  tab = shopkeeper.open_at_call_after(:bram, [(:waiting, :wellingtons)])
+  shopkeeper.ask_about(tab, :kneeling)
+  expect speech(tab)
+    == "I stopped at Dad’s allotment. His labels were still there under the brambles, in his writing. I do miss the ride, though."
 }
