@@ -40,6 +40,7 @@ pub const part = Script {
         news: "The dances are, um, sounding very good this year. From a range of distances.",
         ending: "On Thursdays he listens from the gate. The band has taken to propping the door open for him.",
       },
+      answer_after_a_spell: "I did go in! I danced for half a year, on hardly anybody. Now I’m back at the gate, listening. It sounds different when you know the steps.",
     },
     Hour {
       when: "Saturday mornings",
@@ -61,6 +62,7 @@ pub const part = Script {
         news: "The farm clocks are all running a bit slow. No idea why. Would you like some radishes?",
         ending: "On Saturdays he kneels on his father’s allotment. The rhubarb had been waiting all along.",
       },
+      answer_after_a_spell: "I’m on my round again, yes! I did work Dad’s allotment, for half a year. I got the brambles off all his labels. Now I ring my bell, going past.",
     },
     Hour {
       when: "Sunday afternoons",
@@ -82,6 +84,7 @@ pub const part = Script {
         news: "The training’s in a more, um, vertical phase. Unrelated: I owe my nan nine pounds.",
         ending: "On Sundays he climbs to Nan with the coal. They do the coast together, on the map, and she cheats at that.",
       },
+      answer_after_a_spell: "I did do the twenty miles, for half a year! Now I’m carrying Nan’s coal up again. She says the lodger was no good. He noticed her cheating.",
     },
   ],
 }

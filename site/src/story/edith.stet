@@ -40,6 +40,7 @@ pub const part = Script {
         news: "The cliff path has been rather… distant, lately. One hears the school bell from the foot of it.",
         ending: "On Mondays she is at the school gate. The child whose father is always late has learned to read there.",
       },
+      answer_after_a_spell: "I did walk out to the light, for two whole terms, and I met the seals. But one hears the bell even there. I am back at the school gate.",
     },
     Hour {
       when: "Thursday evenings",
@@ -61,6 +62,7 @@ pub const part = Script {
         news: "The library has sent a card to ask if I am ill. I can’t think why. I have never felt better.",
         ending: "On Thursdays she dances at the Corn Exchange, and corrects the band.",
       },
+      answer_after_a_spell: "I do again. I played truant for half a year, dear, and foxtrotted at the Corn Exchange. Now I am back in my gallery, shelving in strict tempo.",
     },
     Hour {
       when: "Sunday mornings",
@@ -82,6 +84,7 @@ pub const part = Script {
         news: "I may have missed a dip or two. Somebody’s forget-me-nots wanted thinning.",
         ending: "On Sundays she tells Arthur the week. His is the best-kept plot in the churchyard, and the best informed.",
       },
+      answer_after_a_spell: "I did paddle with the Dippers, for half a year, and I shrieked. Now I am back weeding Arthur’s grave. There was such a lot to tell him.",
     },
   ],
 }

@@ -40,6 +40,7 @@ pub const part = Script {
         news: "Mrs Quill’s gate has been getting a rest. Her name is Dorothy, it turns out.",
         ending: "On Wednesdays he steers Dorothy Quill round the net loft, dead slow, and has never touched the sides.",
       },
+      answer_after_a_spell: "Aye, again. I did go to the tango with her, half a year of it. Now I’m moored at her gate once more. At eight we both tap a foot, and say nothing.",
     },
     Hour {
       when: "Saturday mornings",
@@ -61,6 +62,7 @@ pub const part = Script {
         news: "Not much bait about. If you hear hammering from my house, it’s the pipes.",
         ending: "He finishes the boat. Half the street turns out to help take the parlor window off.",
       },
+      answer_after_a_spell: "I did dig bait on the flats, half a year, and good company it was. Now I’m back in the parlor with the boat. The door’s no wider. I measured.",
     },
     Hour {
       when: "Sunday mornings",
@@ -82,6 +84,7 @@ pub const part = Script {
         news: "I’ve not been out to Greta’s so much. That new man is taking the sandbar too fine. So I’m told.",
         ending: "On Sundays he watches from the tower. The new ferryman looks up for his nod before he ties off.",
       },
+      answer_after_a_spell: "I did ride out to Greta’s, for half a year, and we made it up. Now I’m up the tower again, watching the ferry. She’s knitted me a scarf for it.",
     },
   ],
 }

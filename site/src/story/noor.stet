@@ -40,6 +40,7 @@ pub const part = Script {
         news: "There was a lot of coughing in the Ropewalk, I hear. It has cleared up. By itself.",
         ending: "On Mondays she happens to be passing every floor of the Ropewalk. Three babies there are called Noor.",
       },
+      answer_after_a_spell: "I did walk the cliffs, for six months. It works; I was astonished. Now I’m back on the Ropewalk stairs. I kept hearing coughs in the gulls.",
     },
     Hour {
       when: "Friday evenings",
@@ -61,6 +62,7 @@ pub const part = Script {
         news: "The boats have been getting in quite safely, I’m told. Do I smell of shrimp? No reason.",
         ending: "On Fridays hers is the farthest lantern out. She has yet to catch enough for a sandwich.",
       },
+      answer_after_a_spell: "True again. I had a six-month episode of shrimping, with a lantern. Now I’m back at the gate, counting boats. I’ve kept the net, in case of relapse.",
     },
     Hour {
       when: "Saturday mornings",
@@ -82,6 +84,7 @@ pub const part = Script {
         news: "The allotment is having a fallow period. They do a very good bun in the next county, I’ve read.",
         ending: "On Saturdays she rides over the county line and eats a bun. They think there that she is a poet.",
       },
+      answer_after_a_spell: "I did work the allotment, for six months. Now I ride to the next county again, and am nobody. The asparagus is stable, and needs no visitors.",
     },
   ],
 }

@@ -9,7 +9,8 @@ pub data Errand {
   label: Text,
   // How they put it when they describe their week.
   says: Text,
-  // Their answer to a question about this hour, while this is how they spend it.
+  // Their answer to a question about this hour, while this is how they spend it, unless they've
+  // left it and come back.
   answer: Text,
   // What they report after taking it up. If it isn't what they tell people, they only hint.
   news: Text,
@@ -17,8 +18,15 @@ pub data Errand {
   ending: Text,
 }
 
-// `told` is what they say that they do, whether or not they do it.
-pub data Hour { when: Text, told: Errand, untold: Errand }
+pub data Hour {
+  when: Text,
+  // What they say that they do, whether or not they do it.
+  told: Errand,
+  untold: Errand,
+  // Their answer once the hour is spent as it began, after a spell of its other errand. It owns to
+  // that spell, and says what they do now.
+  answer_after_a_spell: Text,
+} where answer_after_a_spell.char_count() <= 160
 
 pub fn Hour.began_as_a_fib(self) -> Bool { @untold.longing > @told.longing }
 

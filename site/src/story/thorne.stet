@@ -40,6 +40,7 @@ pub const part = Script {
         news: "The night school has been managing without me. Pay no attention to the bucket.",
         ending: "On Tuesdays he stands in the ford with a bucket. He has 4,112 toads on the books, and no losses.",
       },
+      answer_after_a_spell: "I did teach at the night school, for two quarters. I have since returned to the ford, and the toads. The pupils were quicker, but in less danger.",
     },
     Hour {
       when: "Wednesday evenings",
@@ -61,6 +62,7 @@ pub const part = Script {
         news: "The vicar has remarked on an empty pew. I have had a… recurrence of an old complaint. In the hips.",
         ending: "On Wednesdays he is El Contador. The whole town has always known, and would not dream of saying.",
       },
+      answer_after_a_spell: "I did attend evensong, for two quarters, and was much rested. I am now back at the tango. One could hear the accordion from the third pew.",
     },
     Hour {
       when: "Sunday mornings",
@@ -82,6 +84,7 @@ pub const part = Script {
         news: "You may have noticed that the bells no longer have a gap in them. I could not comment.",
         ending: "On Sundays he climbs the tower and makes, by permutation, the loudest noise in the county.",
       },
+      answer_after_a_spell: "Correct, with one amendment. For two quarters I rang the number five bell. I now walk the bounds again. One can hear the gap, and it is mine.",
     },
   ],
 }

@@ -40,6 +40,7 @@ pub const part = Script {
         news: "I’ve missed a few classes. So? The trains have been interesting.",
         ending: "On Tuesdays she meets the 6:40. She carries people’s bags now, and has become the first thing they like about the town.",
       },
+      answer_after_a_spell: "I did go to night school. Half a year, and I was good. Now I’m back meeting the 6:40. I still know he’s not on it. I bring the textbook.",
     },
     Hour {
       when: "Friday evenings",
@@ -61,6 +62,7 @@ pub const part = Script {
         news: "My ears are ringing a bit. From the dog. He’s a loud dog.",
         ending: "On Fridays she is at the boathouse, right at the front, with five people who save her a place.",
       },
+      answer_after_a_spell: "Yeah, again. I ditched Biscuit for half a year and went dancing at the boathouse. Now I walk him past it, and people wave. Like, at me.",
     },
     Hour {
       when: "Saturday mornings",
@@ -82,6 +84,7 @@ pub const part = Script {
         news: "Piano’s sort of on pause. Do you want to see a medieval spoon? I was given it. Indoors.",
         ending: "On Saturdays she is out on the mud. The county museum has a shelf with her name on the card.",
       },
+      answer_after_a_spell: "I did go to piano. Half a year! I nearly had the hard bit. Now I’m back out on the mud. My left hand keeps practicing on the bucket.",
     },
   ],
 }
