@@ -5,7 +5,7 @@ import ./rules/life { Life, Regular }
 import ./rules/motion { Motion }
 import ./rules/pair { Pair }
 import ./story/cast
-import ./story/model { Notes, model_week }
+import ./story/model { Notes, model_answer, model_week }
 
 with test_tabs
 
@@ -44,7 +44,7 @@ fn expect_verdicts(tab: BrowserTab, worn: [Pair], caller: Regular, pair: Pair, h
 test "the soles, the wall, the scales and the ledger keep in step with a whole story" {
   set_time_limit(120s)
   var luck = random.new(each(1, 2, 3))
-  var notes = model.first_notes(), game = cast.new_game()
+  var notes = model.first_notes(), game = cast.new_game(), answers = List.filled(6, List<Text>())
   tab = open_tab("/")
   for caller in model.callers {
     if tab.is_visible("Open the shop") { tab.click("Open the shop") }
@@ -60,6 +60,9 @@ test "the soles, the wall, the scales and the ledger keep in step with a whole s
     expect_soles(tab, ".upturned", game.shop.life(caller))
     tab.click("Look for {question.name}")
     tab.click(css(".note button"))
+    answer = model_answer(caller, worn, question)
+    expect tab.texts(css(".speech")) == [answer]
+    answers[Int(caller)].push(answer)
 
     var pair = notes.wearing(caller)
     if call < 3 {
@@ -84,6 +87,9 @@ test "the soles, the wall, the scales and the ledger keep in step with a whole s
     for i, visit in game.visits_by(caller) {
       expect_soles(tab, "{entry} figure:nth-child({i + 1})", visit.life)
     }
+
+    // Every answer so far stands as it was given, whatever has been fitted since.
+    expect tab.texts(css(".entry dd")) == answers.flat_map(given => given)
 
     expect_stock_book(tab, notes)
     tab.click("Close")

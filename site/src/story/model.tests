@@ -58,6 +58,20 @@ pub fn model_week(regular: Regular, pairs: [Pair]) -> List<Motion> {
   })
 }
 
+// What someone answers about the hour that has this motion, after wearing these pairs in turn.
+pub fn model_answer(regular: Regular, pairs: [Pair], motion: Motion) -> Text {
+  hours = cast.script_of(regular).hours
+  at = hours.find_where(hour => [hour.told.motion, hour.untold.motion].has(motion))
+    else panic("a question is about an hour")
+  spells = List.filled_by(pairs.size, i => model_week(regular, pairs[..i + 1])[at])
+  now = spells[spells.size - 1]
+  if now == spells[0] and spells.any(spell => spell != now) {
+    return hours[at].answer_after_a_spell
+  }
+
+  if now == hours[at].told.motion { hours[at].told.answer } else { hours[at].untold.answer }
+}
+
 // Serves the next caller, and checks what's on their soles and what they say.
 fn serve(edit town: Game, edit notes: Notes, caller: Regular, choice: u8) {
   town.play(:welcome)
@@ -82,13 +96,10 @@ fn serve(edit town: Game, edit notes: Notes, caller: Regular, choice: u8) {
     if not is_confided { on_the_card.extend([told, week[i]]) }
   }
 
-  // There's always something left to ask, and its answer is what they really do in that hour.
+  // There's always something left to ask, and its answer is how that hour has really been spent.
   expect questions == Motion.all.filter(motion => on_the_card.has(motion))
   question = questions[choice % questions.size]
-  at = hours.find_where(hour => [hour.told.motion, hour.untold.motion].has(question))
-    else panic("a question is about an hour")
-  errand = if week[at] == hours[at].told.motion { hours[at].told } else { hours[at].untold }
-  expect telling.answer(visit, question) == errand.answer
+  expect telling.answer(visit, question) == model_answer(caller, notes.worn[Int(caller)], question)
   town.play(:ask(question))
   notes.asked[Int(caller)].push(question)
 

@@ -26,7 +26,11 @@ pub data Hour {
   // Their answer once the hour is spent as it began, after a spell of its other errand. It owns to
   // that spell, and says what they do now.
   answer_after_a_spell: Text,
-} where answer_after_a_spell.char_count() <= 160
+}
+  where answer_after_a_spell.char_count() <= 160
+    and answer_after_a_spell != told.answer
+    and answer_after_a_spell != untold.answer
+    and told.answer != untold.answer
 
 pub fn Hour.began_as_a_fib(self) -> Bool { @untold.longing > @told.longing }
 

@@ -1,8 +1,9 @@
 // What a customer says across the counter, and how it squares with their soles.
 import ../art/marks { marks_on }
 import ../rules/calendar
+import ../rules/game { Game }
 import ../rules/habit { Habit }
-import ../rules/life { Outing }
+import ../rules/life { Life, Outing }
 import ../rules/motion { Motion }
 import ../rules/visit { Visit }
 import ./cast
@@ -138,9 +139,57 @@ pub fn wording(visit: Visit, motion: Motion) -> Text {
   }
 }
 
-// The answer is always the truth about the hour that was asked after.
+// The errand that an hour began with, and then its other one.
+spec fn in_turn(hour: Hour) -> (Errand, Errand) {
+  began_true = hour.told.longing >= hour.untold.longing
+  if began_true { (hour.told, hour.untold) } else { (hour.untold, hour.told) }
+}
+
+// What each of an hour's three answers says of its speaker's life.
+spec fn is_true_answer(words: Str, hour: Hour, life: Life) -> Bool {
+  (first, other) = in_turn(hour)
+  is_as_it_began = life.is_doing(first.motion)
+  has_strayed = any outing in life.diary { outing.motion == other.motion }
+  (words == first.answer and is_as_it_began and not has_strayed)
+    or (words == hour.answer_after_a_spell and is_as_it_began and has_strayed)
+    or (words == other.answer and not is_as_it_began)
+}
+
+// The answer is always the truth about the hour that was asked after, as of this visit.
 pub fn answer(visit: Visit, motion: Motion) -> Text {
+  claim part_of(visit).hour_of(motion) is some(hour) and is_true_answer(result, hour, visit.life)
+
   habit = visit.life.habits.first_where(habit => habit.involves(motion))
     else panic("the rules allow no question about that")
   part_of(visit).errand(habit.doing.motion).answer
+}
+
+// Nobody answers as though an hour had never changed, if one of their rubbings shows that it did.
+pub proof fn an_answer_fits_the_rubbings(game: Game, visit: Visit, motion: Motion, hour: Hour) {
+  require game.stage == :choosing and identical(visit, game.visits[game.visits.size - 1])
+  require part_of(visit).hour_of(motion) == hour
+
+  first = in_turn(hour).0
+  other = in_turn(hour).1
+  claim if answer(visit, motion) == first.answer {
+    every past in game.visits_by(visit.life.owner) {
+      every mark in marks_on(past.life) { mark.outing.motion != other.motion }
+    }
+  }
+
+  prove identical(visit.life, game.shop.life(visit.life.owner))
+  prove if answer(visit, motion) == first.answer {
+    every outing in visit.life.diary { outing.motion != other.motion }
+  }
+
+  prove every past in game.visits_by(visit.life.owner) {
+    every mark in marks_on(past.life) { visit.life.diary.has(mark.outing) }
+  }
+}
+
+// Game never alters the life that a visit began with, or its question. So the ledger's answers
+// stay.
+pub proof fn an_answer_never_changes(then: Visit, now: Visit, motion: Motion) {
+  require identical(now.life, then.life)
+  claim answer(now, motion) == answer(then, motion)
 }

@@ -3,6 +3,8 @@ import ../rules/life { Regular }
 import ../rules/motion { Motion }
 import ../rules/pair { Pair }
 import ../shopkeeper
+import ../story/cast
+import ../story/model { model_week }
 import ../story/playing
 
 with test_tabs
@@ -102,4 +104,27 @@ test "a spell that's still going on is answered for as it's spent now" {
   shopkeeper.ask_about(tab, :kneeling)
   expect speech(tab)
     == "I stopped at Dad’s allotment. His labels were still there under the brambles, in his writing. I do miss the ride, though."
+}
+
+// Two calls that leave an hour unasked, and whose pairs tip it and then tip it back.
+fn there_and_back(regular: Regular, hour: Int) -> List<(Motion, Pair)> {
+  part = cast.script_of(regular)
+  questions = [1, 2].map(step => part.hours[(hour + step) % 3].told.motion)
+  began = model_week(regular, [])[hour]
+  shelves = model.first_notes().shelves
+  there = shelves.first_where(pair => model_week(regular, [pair])[hour] != began)
+    else panic("nothing tips this hour")
+  back = shelves.first_where(pair => model_week(regular, [there, pair])[hour] == began)
+    else panic("nothing tips this hour back")
+  [(questions[0], there), (questions[1], back)]
+}
+
+test "each of the 18 hours can come and go, and is owned to at the counter and in the ledger" {
+  set_time_limit(120s)
+  (regular, at) = (each(Regular.all), each(0..3))
+  hour = cast.script_of(regular).hours[at]
+  tab = shopkeeper.open_at_call_after(regular, there_and_back(regular, at))
+  shopkeeper.ask_about(tab, hour.told.motion)
+  expect speech(tab) == hour.answer_after_a_spell
+  expect answers_in_ledger(tab, regular)[2] == hour.answer_after_a_spell
 }

@@ -1,0 +1,49 @@
+// Every way that a regular can be shod, and what's said of it, checked against the plain model.
+import ../rules/life { Regular }
+import ../rules/pair { Pair }
+import ../rules/visit { Call, Visit }
+import ./cast
+import ./model
+import ./telling
+
+// A regular's calls, and the pairs that they had worn by the last of them.
+data History { worn: List<Pair>, calls: List<Visit> }
+
+// One for any two fittings, whether or not the shelves could have supplied them.
+fn histories_of(regular: Regular) -> List<History> {
+  season = visit.first_season(regular)
+  opening = cast.new_game().shop.life(regular).weeks_later(13 * season)
+  first = Visit { season, call: :first, life: opening, asked_before: [] }
+  Pair.all.flat_map(one => {
+    second = call_after(first, one)
+    Pair.all.map(other => History {
+      worn: [opening.pair, one, other],
+      calls: [first, second, call_after(second, other)],
+    })
+  })
+}
+
+fn call_after(earlier: Visit, pair: Pair) -> Visit {
+  var fitted = copy earlier.life
+  fitted.put_on(pair)
+  call = Call.all[Int(earlier.call) + 1]
+  Visit { season: earlier.season + 2, call, life: fitted.weeks_later(26), asked_before: [] }
+}
+
+test "however a regular was shod, each answer tells of just the spells that they've had" {
+  regular = each(Regular.all)
+  hours = cast.script_of(regular).hours
+  var heard = Set<Text>()
+  for history in histories_of(regular) {
+    for i, call in history.calls {
+      for motion in hours.flat_map(hour => [hour.told.motion, hour.untold.motion]) {
+        answer = telling.answer(call, motion)
+        expect answer == model.model_answer(regular, history.worn[..i + 1], motion)
+        heard.add(answer)
+      }
+    }
+  }
+
+  // Each of the three hours has three answers, and none goes unheard.
+  expect heard.size == 9
+}
