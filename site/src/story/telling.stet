@@ -159,9 +159,16 @@ spec fn is_true_answer(words: Str, hour: Hour, life: Life) -> Bool {
 pub fn answer(visit: Visit, motion: Motion) -> Text {
   claim part_of(visit).hour_of(motion) is some(hour) and is_true_answer(result, hour, visit.life)
 
-  habit = visit.life.habits.first_where(habit => habit.involves(motion))
-    else panic("the rules allow no question about that")
-  part_of(visit).errand(habit.doing.motion).answer
+  hour = part_of(visit).hour_of(motion) else panic("the rules allow no question about that")
+  (first, other) = if hour.began_as_a_fib() {
+    (hour.untold, hour.told)
+  } else {
+    (hour.told, hour.untold)
+  }
+
+  if not visit.life.is_doing(first.motion) { return other.answer }
+  has_strayed = visit.life.diary.any(outing => outing.motion == other.motion)
+  if has_strayed { hour.answer_after_a_spell } else { first.answer }
 }
 
 // Nobody answers as though an hour had never changed, if one of their rubbings shows that it did.
