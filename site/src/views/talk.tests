@@ -1,4 +1,5 @@
 import test_tabs { BrowserTab, css }
+import ../rules/game { Move }
 import ../rules/life { Regular }
 import ../rules/motion { Motion }
 import ../rules/pair { Pair }
@@ -127,4 +128,13 @@ test "each of the 18 hours can come and go, and is owned to at the counter and i
   shopkeeper.ask_about(tab, hour.told.motion)
   expect speech(tab) == hour.answer_after_a_spell
   expect answers_in_ledger(tab, regular)[2] == hour.answer_after_a_spell
+}
+
+test "Bram speaks of keeping his old pair when it's resoled, and admires only a new one" {
+  asked: List<Move> = [:welcome, :turn_over, :ask(:waiting)]
+  resoled = shopkeeper.open_after(1, then: asked + [:fit(:loafers)])
+  expect speech(resoled).contains("keep my old pair")
+
+  fitted = shopkeeper.open_after(1, then: asked + [:fit(:fell_boots)])
+  expect speech(fitted) == "Oh, these are… I look like somebody. Thank you. Sorry. Thank you."
 }
