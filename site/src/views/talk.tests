@@ -138,3 +138,23 @@ test "Bram speaks of keeping his old pair when it's resoled, and admires only a 
   fitted = shopkeeper.open_after(1, then: asked + [:fit(:fell_boots)])
   expect speech(fitted) == "Oh, these are… I look like somebody. Thank you. Sorry. Thank you."
 }
+
+test "everyone speaks of keeping the old pair just when their first call ends in a resoling" {
+  set_time_limit(120s)
+  regular = each(Regular.all)
+  part = cast.script_of(regular)
+  (own, new) = (part.first_pair, Pair.fell_boots)
+
+  // The pairs fitted at each call so far. The first pair can also come back off the shelf.
+  pairs: List<Pair> =
+    each([own], [new], [own, own], [own, new], [new, new], [new, own], [own, own, own])
+  calls = List.filled_by(pairs.size, call => (part.hours[call].told.motion, pairs[call]))
+  (question, pair) = calls[calls.size - 1]
+  moves = playing.moves_to_call_after(regular, calls[..calls.size - 1])
+  tab = shopkeeper.open_after(0, then: moves + [:turn_over, :ask(question), :fit(pair)])
+  if pairs == [own] {
+    expect speech(tab).contains("keep") and speech(tab).contains("old pair")
+  } else {
+    expect speech(tab) == part.partings[pairs.size - 1]
+  }
+}
