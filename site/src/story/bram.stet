@@ -16,6 +16,7 @@ pub const part = Script {
     "Your clock’s a minute slow, by the way. I’ve always rather liked it.",
     "I’ve left your clock a minute slow. It suits the place.",
   ],
+  first_parting_if_resoled: "Oh, I get to keep my old pair! Same case, new movement. Thank you. I’d only have apologized to new ones.",
   when_unchanged: "No news, really. Everything’s ticking along.",
   when_comfortable: "I forget I’ve got them on, which is the best you can say of any mechanism.",
   when_sore: "They do rub a bit. It’s probably my feet’s fault.",

@@ -16,6 +16,7 @@ pub const part = Script {
     "You notice things. I always liked a child who noticed things.",
     "A gold star, dear. I don’t give many.",
   ],
+  first_parting_if_resoled: "I shall keep my old pair, then. There is no shame in repeating a year, dear.",
   when_unchanged: "News? None. I am a creature of timetable.",
   when_comfortable: "And not one blister. I looked.",
   when_sore: "They pinch, at times. I shan’t say at which.",

@@ -16,6 +16,7 @@ pub const part = Script {
     "You’d have made a pilot. You read the bottom.",
     "Fair winds. Put the lamp out when you go; you’ve done a good two years’ work.",
   ],
+  first_parting_if_resoled: "I’ll keep the old pair, then. Scraped, caulked and back in the water. I know which way these pull.",
   when_unchanged: "Nothing for the log. Wind steady, same heading.",
   when_comfortable: "And they ride easy in all weathers.",
   when_sore: "They chafe like a new rope, on one tack.",

@@ -16,6 +16,7 @@ pub const part = Script {
     "You have a decent bedside manner, for someone who only sees the feet.",
     "Nobody else ever asks me how I am, you know. Keep doing it.",
   ],
+  first_parting_if_resoled: "So I keep the old pair, and come back in six months. Conservative treatment. It’s what I’d have prescribed.",
   when_unchanged: "No change in the patient’s condition.",
   when_comfortable: "No pain on weight-bearing. I’m impressed.",
   when_sore: "There is some localized pain. I’m ignoring it, as I tell people not to.",

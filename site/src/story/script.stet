@@ -64,6 +64,8 @@ pub data Script {
   // There's one greeting and one parting for each call.
   greetings: List<Text>,
   partings: List<Text>,
+  // The first of those greets a new pair, so this takes its place if they keep the old one.
+  first_parting_if_resoled: Text,
   when_unchanged: Text,
   when_comfortable: Text,
   when_sore: Text,

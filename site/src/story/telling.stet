@@ -45,6 +45,12 @@ pub fn news(earlier: Visit, visit: Visit) -> List<Text> {
   lines
 }
 
+pub fn parting(visit: Visit) -> Text {
+  part = part_of(visit)
+  is_first_resoling = visit.call == :first and visit.fitted == visit.life.pair
+  if is_first_resoling { part.first_parting_if_resoled } else { part.partings[Int(visit.call)] }
+}
+
 pub fn mark_count(visit: Visit, motion: Motion) -> Int {
   claim result == marks_on(visit.life).count(mark => mark.outing.motion == motion)
 

@@ -16,6 +16,7 @@ pub const part = Script {
     "You would have made an alarming auditor.",
     "I find that I am in your debt. It is a novel sensation. Good day.",
   ],
+  first_parting_if_resoled: "I am to keep the old pair. Prudent. I trust that the former soles will be filed in confidence.",
   when_unchanged: "I have no movements to report. The position is unchanged.",
   when_comfortable: "The shoes have given a sound return.",
   when_sore: "There has been a certain amount of pain. I have written it off.",

@@ -16,6 +16,7 @@ pub const part = Script {
     "You never tell anyone, do you? Huh.",
     "If you ever want a Saturday girl. I’m just saying. I notice stuff too.",
   ],
+  first_parting_if_resoled: "So I keep my old pair? Mum’s going to go spare. …Good, though. I’d only just got them how I like them.",
   when_unchanged: "Nothing’s happened. Nothing ever happens here.",
   when_comfortable: "Shoes are comfy. Don’t make a thing of it.",
   when_sore: "Also these kill my feet. Only sometimes. Never mind when.",

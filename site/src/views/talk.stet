@@ -15,7 +15,7 @@ pub view Talk(visit: Visit, earlier: Visit?) {
         <p>{@part.about}</p>
       </hgroup>
       if visit.fitted is not none {
-        <p class="speech"><q>{@part.partings[Int(visit.call)]}</q></p>
+        <p class="speech"><q>{telling.parting(visit)}</q></p>
       } else if visit.asked is some(motion) {
         <p class="asked">"You ask: " <q>{telling.wording(visit, motion)}</q></p>
         <p class="speech"><q>{telling.answer(visit, motion)}</q></p>
