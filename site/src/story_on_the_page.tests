@@ -5,7 +5,7 @@ import ./rules/life { Life, Regular }
 import ./rules/motion { Motion }
 import ./rules/pair { Pair }
 import ./story/cast
-import ./story/model { Notes, model_answer, model_week }
+import ./story/model { Notes, model_answer, model_news, model_week }
 
 with test_tabs
 
@@ -52,6 +52,7 @@ test "the soles, the wall, the scales and the ledger keep in step with a whole s
     worn = copy notes.worn[Int(caller)]
     expect tab.texts(css("#speaker")) == [cast.script_of(caller).name]
     expect tab.texts(css(".ticket strong")) == [notes.wearing(caller).label]
+    expect tab.texts(css(".news p")) == if worn.size == 1 { [] } else { model_news(caller, worn) }
 
     // The first call asks about the first hour, and so on.
     call = worn.size

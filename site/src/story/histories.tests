@@ -1,5 +1,6 @@
 // Every way that a regular can be shod, and what's said of it, checked against the plain model.
 import ../rules/life { Regular }
+import ../rules/motion { Motion }
 import ../rules/pair { Pair }
 import ../rules/visit { Call, Visit }
 import ./cast
@@ -46,4 +47,23 @@ test "however a regular was shod, each answer tells of just the spells that they
 
   // Each of the three hours has three answers, and none goes unheard.
   expect heard.size == 9
+}
+
+fn motions_marked(call: Visit) -> List<Motion> {
+  Motion.all.filter(motion => telling.mark_count(call, motion) > 0)
+}
+
+test "however a regular was shod, the news has just what has changed since the call before" {
+  regular = each(Regular.all)
+  for history in histories_of(regular) {
+    for i in 1..3 {
+      (earlier, later) = (history.calls[i - 1], history.calls[i])
+      news = telling.news(earlier, later)
+      expect news == model.model_news(regular, history.worn[..i + 1])
+
+      // Nobody says that nothing has changed, when the two rubbings show that something has.
+      expect news.has(cast.script_of(regular).when_unchanged)
+        == (motions_marked(earlier) == motions_marked(later))
+    }
+  }
 }

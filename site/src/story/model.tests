@@ -72,6 +72,24 @@ pub fn model_answer(regular: Regular, pairs: [Pair], motion: Motion) -> Text {
   if now == hours[at].told.motion { hours[at].told.answer } else { hours[at].untold.answer }
 }
 
+// Whether a pair's ticket lists this motion as painful.
+pub fn hurts(pair: Pair, motion: Motion) -> Bool { motion == pair.poor or motion == pair.worst }
+
+// What someone reports on bringing back the last of these pairs.
+pub fn model_news(regular: Regular, pairs: [Pair]) -> List<Text> {
+  part = cast.script_of(regular)
+  (was, now) = (model_week(regular, pairs[..pairs.size - 1]), model_week(regular, pairs))
+  var lines = List<Text>()
+  for i, hour in part.hours {
+    if now[i] == was[i] { continue }
+    lines.push(if now[i] == hour.told.motion { hour.told.news } else { hour.untold.news })
+  }
+
+  if now == was { lines.push(part.when_unchanged) }
+  is_sore = now.any(motion => hurts(pairs[pairs.size - 1], motion))
+  lines + [if is_sore { part.when_sore } else { part.when_comfortable }]
+}
+
 // Serves the next caller, and checks what's on their soles and what they say.
 fn serve(edit town: Game, edit notes: Notes, caller: Regular, choice: u8) {
   town.play(:welcome)

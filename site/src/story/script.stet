@@ -78,6 +78,9 @@ pub fn Script.hour_of(self, motion: Motion) -> read Hour? {
 }
 
 pub fn Script.errand(self, motion: Motion) -> Errand {
+  claim result.motion == motion
+  claim any hour in @hours { result == hour.told or result == hour.untold }
+
   hour = @hour_of(motion) else panic("none of this regular's hours has that motion")
   if hour.told.motion == motion { hour.told } else { hour.untold }
 }

@@ -35,6 +35,19 @@ pub fn is_retracted(visit: Visit, errand: Errand) -> Bool {
 
 // What has changed since the `earlier` call, and then how the shoes have felt.
 pub fn news(earlier: Visit, visit: Visit) -> List<Text> {
+  // Every habit that differs from the call before is reported, even an old one, and no other is.
+  spec changed = visit.life.habits
+    .map(habit => habit.doing.motion)
+    .filter(motion => every was in earlier.life.habits { was.doing.motion != motion })
+  claim result.size == max(changed.size, 1) + 1
+  claim every i, motion in changed { result[i] == part_of(visit).errand(motion).news }
+  claim if changed.is_empty() { result[0] == part_of(visit).when_unchanged }
+
+  // The last line complains just when the pair hurts for something that they now do.
+  spec hurts = any habit in visit.life.habits { visit.life.pair.ease(habit.doing.motion) < 0 }
+  claim result.last()
+    == if hurts { part_of(visit).when_sore } else { part_of(visit).when_comfortable }
+
   part = part_of(visit)
   motions = visit.life.habits.map(habit => habit.doing.motion)
   taken_up = motions.filter(motion => not earlier.life.is_doing(motion))

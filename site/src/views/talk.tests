@@ -5,7 +5,7 @@ import ../rules/motion { Motion }
 import ../rules/pair { Pair }
 import ../shopkeeper
 import ../story/cast
-import ../story/model { model_week }
+import ../story/model { model_news, model_week }
 import ../story/playing
 
 with test_tabs
@@ -31,6 +31,14 @@ test "a customer comes back with news of what the shoes changed" {
   expect monday.contains("There are seals") and sunday.contains("I went in the sea!")
   expect feet == "And not one blister. I looked."
   expect tab.texts(css(".ticket strong")) == ["Marsh boots"]
+}
+
+test "going back to an old habit is news too" {
+  tab = shopkeeper.open_after(10, [(:edith, :satin_straps), (:edith, :runners)], then: [:welcome])
+  expect tab.texts(css(".news p")) == [
+    "I am back at the library. They had put Fossils under Fiction.",
+    "They pinch, at times. I shan’t say at which.",
+  ]
 }
 
 // The card doesn't offer this question, but a save may have it.
@@ -120,11 +128,13 @@ fn there_and_back(regular: Regular, hour: Int) -> List<(Motion, Pair)> {
   [(questions[0], there), (questions[1], back)]
 }
 
-test "each of the 18 hours can come and go, and is owned to at the counter and in the ledger" {
+test "each of the 18 hours can come and go, and the news, the answer and the ledger all tell of it" {
   set_time_limit(120s)
   (regular, at) = (each(Regular.all), each(0..3))
   hour = cast.script_of(regular).hours[at]
-  tab = shopkeeper.open_at_call_after(regular, there_and_back(regular, at))
+  calls = there_and_back(regular, at)
+  tab = shopkeeper.open_at_call_after(regular, calls)
+  expect tab.texts(css(".news p")) == model_news(regular, calls.map(((_, pair)) => pair))
   shopkeeper.ask_about(tab, hour.told.motion)
   expect speech(tab) == hour.answer_after_a_spell
   expect answers_in_ledger(tab, regular)[2] == hour.answer_after_a_spell
