@@ -5,6 +5,7 @@ import ../rules/pair { Pair }
 import ../rules/visit { Call, Visit }
 import ./cast
 import ./model
+import ./outcome
 import ./telling
 
 // A regular's calls, and the pairs that they had worn by the last of them.
@@ -65,5 +66,14 @@ test "however a regular was shod, the news has just what has changed since the c
       expect news.has(cast.script_of(regular).when_unchanged)
         == (motions_marked(earlier) == motions_marked(later))
     }
+  }
+}
+
+test "however a regular was shod, an errand ends sore just when the last pair's ticket says so" {
+  regular = each(Regular.all)
+  for history in histories_of(regular) {
+    week = model.model_week(regular, history.worn)
+    expect outcome.outcomes(history.calls[2].life).map(hour => hour.is_sore)
+      == week.map(motion => model.hurts(history.worn[2], motion))
   }
 }

@@ -23,7 +23,7 @@ table turn_for(began_as_a_fib: Bool, was_ever_a_fib: Bool, is_as_told: Bool) -> 
 
 pub data Outcome { key when: Text, turn: Turn, ending: Text, is_sore: Bool }
 
-// What each label means, and which errand the hour's last words are about.
+// What each label means, which errand the hour's last words are about, and when it's said to hurt.
 spec fn is_true_of(outcome: Outcome, hour: Hour, life: Life) -> Bool {
   began_true = hour.told.longing >= hour.untold.longing
   ends_true = life.is_doing(hour.told.motion)
@@ -36,8 +36,10 @@ spec fn is_true_of(outcome: Outcome, hour: Hour, life: Life) -> Bool {
     :wish_granted => began_true and not ends_true
   }
 
+  last = if ends_true { hour.told } else { hour.untold }
   is_labeled_rightly
-    and outcome.ending == if ends_true { hour.told.ending } else { hour.untold.ending }
+    and outcome.ending == last.ending
+    and outcome.is_sore == (life.pair.ease(last.motion) < 0)
 }
 
 pub fn outcomes(life: Life) -> List<Outcome> {

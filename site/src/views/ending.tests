@@ -3,6 +3,7 @@ import ../rules/life { Regular }
 import ../rules/motion { Motion }
 import ../rules/pair { Pair }
 import ../shopkeeper
+import ../story/model
 import ../story/playing
 
 with test_tabs
@@ -40,6 +41,29 @@ test "the ending says which errands are still made in pain" {
   thorne = "article:nth-child(3)"
   expect tab.count(css("{thorne} .pains")) == 1
   expect tab.texts(css("{thorne} li:nth-child(2) .pains")) == ["The shoes hurt for it."]
+}
+
+// Whether each line of a regular's epilogue ends by saying that the shoes hurt.
+fn said_to_hurt(tab: BrowserTab, regular: Regular) -> List<Bool> {
+  tab.texts(css("{epilogue_of(regular)} li")).map(line => line.ends_with("The shoes hurt for it."))
+}
+
+test "Edith's own sensibles hurt a little on Sundays, and that's enough to be said" {
+  expect said_to_hurt(shopkeeper.open_after(18), :edith) == [false, false, true]
+}
+
+// Not everyone can end at -2, since such a pair tends to tip the hour. Mr Thorne does, above.
+test "anyone's epilogue says that the last pair hurts at an ease of -1, and not at 0" {
+  set_time_limit(120s)
+  (regular, ease) = (each(Regular.all), each(-1, 0))
+  last = model.first_notes().shelves.first_where(pair => {
+    model.model_week(regular, [pair]).any(motion => pair.ease(motion) == ease)
+  }) else panic("no pair leaves them an errand with that ease")
+
+  own = cast.script_of(regular).first_pair
+  tab = shopkeeper.open_after(18, [(regular, own), (regular, last)])
+  expect said_to_hurt(tab, regular)
+    == model.model_week(regular, [last]).map(motion => model.hurts(last, motion))
 }
 
 test "the ending's figures are those of its drawings and its meetings" {
