@@ -203,7 +203,6 @@ pub proof fn an_answer_fits_the_rubbings(game: Game, visit: Visit, motion: Motio
     }
   }
 
-  prove identical(visit.life, game.shop.life(visit.life.owner))
   prove if answer(visit, motion) == first.answer {
     every outing in visit.life.diary { outing.motion != other.motion }
   }
