@@ -1,6 +1,7 @@
 // The course of the story, as the moves that a shopkeeper can make.
 import json { Json }
 import ./calendar
+import ./letter { Letter, season_due }
 import ./life { Life, Regular, are_fair_changes, carries_on, is_fitted, is_undisturbed }
 import ./motion { Motion }
 import ./pair { Pair }
@@ -19,6 +20,7 @@ pub type Game {
   pub readonly season: Int = 0,
   pub readonly stage: Stage = :new_season,
   pub readonly visits: List<Visit> = [],
+  pub readonly letters: List<Letter> = [],
 }
   claim @stage == :new_season or @stage == :ended or not @visits.is_empty()
   claim if @stage is :listening | :examining { @visits[@visits.size - 1].asked is none }
@@ -81,6 +83,31 @@ pub type Game {
       }
     }
   }
+  // Everyone writes once, and there's no letter until it's due.
+  claim every regular: Regular {
+    (any sent in @letters { sent.writer() == regular }) == (season_due(regular) <= @season)
+  }
+  claim every later in 0..@letters.size {
+    every earlier in 0..later { @letters[earlier].writer() != @letters[later].writer() }
+  }
+  // A letter follows its writer's last call, and is about the pair that they left it in.
+  claim every sent in @letters {
+    @visits.has(sent.last_call)
+      and sent.last_call.call == :last
+      and has_worn_since(sent.last_call, sent.life())
+  }
+  // It knows everyone's diary up to the week when it came, and nothing else.
+  claim every sent in @letters {
+    every regular: Regular {
+      sent.town.life(regular).week == 26 + 13 * sent.season()
+        and is_the_past_of(sent.town.life(regular), @shop.life(regular))
+    }
+  }
+  // Whatever happens, a letter that has come stays as it was.
+  claim every method {
+    @letters.size >= old @letters.size
+      and every i, was in old @letters { identical(@letters[i], was) }
+  }
   // Whatever happens, diaries only grow, and only a fitting resoles a pair, moves a pair or changes
   // a habit. That's only for the customer at the counter.
   claim every method {
@@ -115,6 +142,12 @@ spec fn has_worn_since(past: Visit, life: Life) -> Bool {
   past.fitted == life.pair
     and life.soled_in == past.life.week
     and life.habits == past.life.habits.map(habit => habit.in_shoes(life.pair))
+}
+
+// Whether `then` has just those of the outings in `now` that had been made by its week.
+spec fn is_the_past_of(then: Life, now: Life) -> Bool {
+  (every outing in then.diary { now.diary.has(outing) })
+    and every outing in now.diary { outing.week >= then.week or then.diary.has(outing) }
 }
 
 spec fn leaves_shoes_alone(was: Game, now: Game) -> Bool {
@@ -161,6 +194,13 @@ pub fn Game.visits_by(self, regular: Regular) -> List<Visit> {
   claim result == @visits.filter(past => past.life.owner == regular)
 
   @visits.filter(visit => visit.life.owner == regular)
+}
+
+pub fn Game.letter_from(self, regular: Regular) -> read Letter? {
+  claim (result is none) == (@season < season_due(regular))
+  claim if result is some(sent) { @letters.has(sent) and sent.writer() == regular }
+
+  @letters.first_where(sent => sent.writer() == regular)
 }
 
 // The same customer's call before this one.
@@ -265,6 +305,11 @@ pub fn Game.play(edit self, move: Move) {
     identical(@visits[i].life, was.life) and (was.asked is none or @visits[i].asked == was.asked)
   }
 
+  // A letter comes as a season turns, and has the town as that season left it.
+  claim every sent in @letters[old @letters.size..] {
+    move is :lock_up and identical(sent.town, @shop)
+  }
+
   match (@stage, move) {
     (:new_season | :parting, :welcome) => @welcome()
     (:listening, :turn_over) => @stage = :examining
@@ -312,5 +357,7 @@ fn Game.lock_up(edit self) {
   if @next_caller() is not none { fail OutOfTurn {} }
   @shop.pass_weeks(calendar.weeks_a_season)
   @season += 1
+  due = @visits.filter(past => past.call == :last and season_due(past.life.owner) == @season)
+  @letters.append(due.map(last_call => Letter { last_call, town: @shop }))
   @stage = if @season < calendar.season_count { :new_season } else { :ended }
 }

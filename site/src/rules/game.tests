@@ -93,3 +93,27 @@ test "a season passes for everyone, and adds to their marks without wiping any" 
     expect now.size > was.size > 0 and now[..was.size] == was
   }
 }
+
+test "two letters come in the second autumn, two in winter and two at closing time" {
+  var game = a_game(), counts = List<Int>()
+  for _ in 0..8 {
+    game.resole_everyone()
+    counts.push(game.letters.size)
+  }
+
+  expect counts == [0, 0, 0, 0, 0, 2, 4, 6]
+  expect game.letters.map(sent => sent.writer()) == Regular.all
+}
+
+test "a letter's soles run from the last call until it comes, though its writer lives on" {
+  var game = a_game()
+  for _ in 0..6 { game.resole_everyone() }
+  as_they_came = copy game.letters
+  expect game.letter_from(:bram) == as_they_came[1] and game.letter_from(:wren) is none
+  for _ in 0..2 { game.resole_everyone() }
+  expect game.letters[..2] == as_they_came
+
+  weeks = game.letters.map(sent => sent.life().wear().map(outing => outing.week))
+  expect weeks.map(marked => (marked.min(), marked.max()))
+    == [(78, 103), (78, 103), (91, 116), (91, 116), (104, 129), (117, 129)]
+}
