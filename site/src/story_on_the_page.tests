@@ -105,7 +105,7 @@ test "the soles, the wall, the scales and the ledger keep in step with a whole s
   for regular in Regular.all {
     epilogue = ".epilogues article:nth-child({Int(regular) + 1})"
     expect tab.texts(css("{epilogue} figcaption strong"))
-      == notes.worn[Int(regular)][..3].map(pair => Text(pair.label))
+      == notes.worn[Int(regular)].map(pair => Text(pair.label))
     for i, visit in game.visits_by(regular) {
       expect_soles(tab, "{epilogue} figure:nth-child({i + 1})", visit.life)
     }

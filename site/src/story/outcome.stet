@@ -74,6 +74,14 @@ pub proof fn true_all_along_fits_the_rubbings(game: Game, regular: Regular) {
       }
     }
   }
+
+  // The fourth rubbing is the one that came by post.
+  claim every i, hour in cast.script_of(regular).hours {
+    if outcomes(game.shop.life(regular))[i].turn == :always_true
+        and game.letter_from(regular) is some(letter) {
+      every mark in marks.marks_on(letter.life()) { mark.outing.motion != hour.untold.motion }
+    }
+  }
 }
 
 pub fn verdict(life: Life) -> Text {

@@ -13,6 +13,7 @@ import ./rubbings { Rubbings }
 pub view Ending(game: Game) {
   live met = meetings.so_far(game)
   live mark_count = game.visits.sum(visit => visit.life.wear().size)
+    + game.letters.sum(letter => letter.life().wear().size)
 
   <section id="story" tabindex="-1" class="paper closing">
     <h2>"Closing time"</h2>
@@ -48,7 +49,7 @@ view Epilogue(game: Game, life: Life) {
         <p class="verdict">{outcome.verdict(life)}</p>
       </div>
     </header>
-    <Rubbings visits={game.visits_by(life.owner)}/>
+    <Rubbings visits={game.visits_by(life.owner)} letter={game.letter_from(life.owner)}/>
     <ul>
       for hour in outcome.outcomes(life) {
         <li>

@@ -30,7 +30,9 @@ test "the ending says which life each regular was fitted for" {
   expect tab.has_text(css(bram), "never once off the beat")
   expect tab.has_text(css(bram), "he climbs to Nan")
   expect tab.texts(css("{bram} figcaption strong"))
-    == ["Suede loafers", "Tan tourers", "Tan tourers"]
+    == ["Suede loafers", "Tan tourers", "Tan tourers", "Tan tourers"]
+  expect tab.texts(css("{bram} figcaption span"))
+    == ["Spring, first year", "Autumn, first year", "Spring, second year", "Came by post"]
 }
 
 test "the ending says which errands are still made in pain" {
@@ -72,6 +74,11 @@ test "the ending's figures are those of its drawings and its meetings" {
   expect tab.has_text(css(".summary"), "you read {drawn} marks and asked 18 questions")
   expect tab.is_visible("Paths that crossed: 2 of 7")
   expect tab.texts(css(".gossip strong")) == ["On the cliff path.", "Up the church tower."]
+}
+
+test "the count of marks includes all six letters, though none was opened" {
+  tab = shopkeeper.open_after(18)
+  expect tab.has_text(css(".summary"), "you read 1,529 marks and asked 18 questions")
 }
 
 test "an hour that was given up and taken up again is true again, and not true all along" {
@@ -130,17 +137,17 @@ test "a meeting that stopped and began again is told as going on" {
 
 fn epilogue_of(regular: Regular) -> Text { "article:nth-child({Int(regular) + 1})" }
 
-// Whether each of a regular's three rubbings has marks of this motion, oldest first.
+// Whether each of a regular's four rubbings has marks of this motion, oldest first.
 fn rubbings_show(tab: BrowserTab, regular: Regular, motion: Motion) -> List<Bool> {
-  [1, 2, 3].map(call => {
-    rubbing = "{epilogue_of(regular)} figure:nth-child({call})"
+  [1, 2, 3, 4].map(place => {
+    rubbing = "{epilogue_of(regular)} figure:nth-child({place})"
     tab.count(css("{rubbing} .mark[data-motion={motion.name}]")) > 0
   })
 }
 
-// A last call is only a resoling, so the last rubbing shows the week as it ends.
+// The rubbing that came by post shows the week as it ends.
 fn still_goes(tab: BrowserTab, regular: Regular, motion: Motion) -> Bool {
-  rubbings_show(tab, regular, motion)[2]
+  rubbings_show(tab, regular, motion)[3]
 }
 
 const present_tense: List<Text> = [
@@ -186,13 +193,13 @@ test "whatever is fitted, the ending says that people still do only what their l
   }
 }
 
-// An hour's label, from whether each of the three rubbings shows it spent as told.
-table label_for(first: Bool, second: Bool, last: Bool) -> Str {
-  true  | true  | true  => "True all along"
-  true  | false | true  => "True again"
-  true  | _     | false => "Wish granted"
-  false | _     | true  => "Fib made true"
-  false | _     | false => "Secret kept"
+// An hour's label, from whether each of the four rubbings shows it spent as told.
+table label_for(first: Bool, second: Bool, third: Bool, last: Bool) -> Str {
+  true  | true | true | true  => "True all along"
+  true  | _    | _    | true  => "True again"
+  true  | _    | _    | false => "Wish granted"
+  false | _    | _    | true  => "Fib made true"
+  false | _    | _    | false => "Secret kept"
 }
 
 test "whatever is fitted, each hour's label is what the rubbings above it show" (seed: u16) {
@@ -201,7 +208,7 @@ test "whatever is fitted, each hour's label is what the rubbings above it show" 
   for regular in Regular.all {
     labels = cast.script_of(regular).hours.map(hour => {
       as_told = rubbings_show(tab, regular, hour.told.motion)
-      Text(label_for(as_told[0], as_told[1], as_told[2]))
+      Text(label_for(as_told[0], as_told[1], as_told[2], as_told[3]))
     })
 
     expect tab.texts(css("{epilogue_of(regular)} .turn")) == labels

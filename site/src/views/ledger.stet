@@ -5,6 +5,7 @@ import widgets/dialog
 import widgets/tabs
 import ../art/portraits { Cameo }
 import ../rules/game { Game }
+import ../rules/letter { Letter }
 import ../rules/life { Regular }
 import ../rules/pair { Pair }
 import ../rules/shop { Shop }
@@ -73,12 +74,17 @@ view Regulars(game: Game) {
   for regular in Regular.all {
     visits = game.visits_by(regular).filter(visit => visit.asked is not none)
     if not visits.is_empty() {
-      <Entry regular={regular} visits={visits} wearing={game.shop.life(regular).pair}/>
+      <Entry
+        regular={regular}
+        visits={visits}
+        wearing={game.shop.life(regular).pair}
+        letter={game.letter_from(regular)}
+      />
     }
   }
 }
 
-view Entry(regular: Regular, visits: [Visit], wearing: Pair) {
+view Entry(regular: Regular, visits: [Visit], wearing: Pair, letter: Letter?) {
   <article class="entry">
     <div>
       <header>
@@ -93,7 +99,7 @@ view Entry(regular: Regular, visits: [Visit], wearing: Pair) {
         }
       </dl>
     </div>
-    <Rubbings visits={visits}/>
+    <Rubbings visits={visits} letter={letter}/>
   </article>
 }
 

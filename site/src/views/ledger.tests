@@ -24,6 +24,19 @@ test "the ledger has each question with its answer, and a rubbing from each call
   expect ["1", "2"].map(n => tab.count(css("{edith} figure:nth-child({n}) .mark"))) == [62, 65]
 }
 
+test "a letter's rubbing stands fourth in the ledger once it has come, and stays as it came" {
+  (calls_over, posted) = each((13, 0), (16, 2), (17, 4), (18, 6))
+  tab = shopkeeper.open_after(calls_over)
+  tab.click("Ledger")
+  expect tab.texts(css(".entry figure:nth-child(4) span")) == List.filled(posted, "Came by post")
+
+  edith = ".entry:nth-of-type(1) figure:nth-child(4)"
+  marks = ["waiting", "stairs", "kneeling"].map(
+    motion => tab.count(css("{edith} .mark[data-motion={motion}]"))
+  )
+  expect marks == if posted == 0 { [0, 0, 0] } else { [21, 20, 20] }
+}
+
 test "the stock book has every pair once, with where it is" {
   tab = shopkeeper.open_after(1, [(:edith, :fell_boots)])
   tab.click("Ledger")
