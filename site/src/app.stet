@@ -4,7 +4,7 @@ import ./rules/calendar
 import ./rules/visit { Visit }
 import ./state
 import ./views/bench { Bench }
-import ./views/counter { LastResoling, OldShoes, Wrapped }
+import ./views/counter { OldShoes, Wrapped }
 import ./views/ending { Ending }
 import ./views/fitting { Fitting }
 import ./views/ledger { Ledger }
@@ -54,8 +54,6 @@ view CounterTop(visit: Visit) {
     <OldShoes visit={visit}/>
   } else if state.game.stage == :examining {
     <Bench visit={visit} earlier={state.game.call_before(visit)}/>
-  } else if visit.call == :last {
-    <LastResoling visit={visit}/>
   } else {
     <Fitting visit={visit}/>
   }

@@ -44,12 +44,15 @@ test "a customer who is taller than the window is shown from the top" {
   expect tab.bounding_box(css("#top")).y == 0.0
 }
 
+// On a phone, the button that sees a customer out can come just where the fitting's was.
 test "a double click doesn't skip a farewell" {
   tab = shopkeeper.open_after(10, then: [:welcome, :turn_over, :ask(:kneeling)])
-  button = tab.bounding_box("Resole them for good")
-  tab.double_click("Resole them for good")
+  tab.resize(390, 790)
+  tab.click("Keep the old pair")
+  button = tab.bounding_box("Resole them")
+  tab.double_click("Resole them")
   expect tab.bounding_box("Next customer").overlaps(button)
-  expect tab.is_visible("These are Edith’s to keep.")
+  expect tab.is_visible("These are Edith’s to keep, and she’ll write.")
 }
 
 test "every screen fits a phone, a tablet and a small laptop" {
@@ -81,9 +84,9 @@ test "the whole story can be played by taking whatever comes to hand" {
     }
 
     tab.click(css(".note button"))
-    if tab.count(css(".wall")) == 1 { tab.click(css("#place-{call * 4 % 15}")) }
+    tab.click(css("#place-{call * 4 % 15}"))
 
-    // The first of these fits or resoles, and the second sees the customer out.
+    // The first of these fits them, and the second sees the customer out.
     for _ in 0..2 { tab.click(css("main .brass")) }
   }
 

@@ -67,7 +67,7 @@ fn saved_in(tab: BrowserTab) -> Text? { tab.stored(:local, shopkeeper.save_key) 
 // Does all that leads up to a move, and returns the button that makes it.
 fn get_ready(tab: BrowserTab, move: Move) -> Text {
   if move is :ask(motion) { tab.click("Look for {motion.name}") }
-  if move is :fit(pair) and tab.count(css(".wall")) == 1 {
+  if move is :fit(pair) {
     tab.click("Keep the old pair")
     if tab.texts(css(".tray h2")) != [pair.label] { shopkeeper.take_down(tab, pair) }
   }
@@ -117,6 +117,13 @@ test "whatever was under way in a tab that's behind, it catches up and leaves th
 test "a saved game can't take a pair off someone else's feet" {
   tab = shopkeeper.open_after(0, then: [:welcome, :turn_over, :ask(:waiting), :fit(:loafers)])
   expect tab.is_visible("Nothing down yet")
+}
+
+test "a saved last fitting that used to be refused now counts, and the resoling after it doesn't" {
+  tab = shopkeeper.open_after(10, then: [
+    :welcome, :turn_over, :ask(:kneeling), :fit(:marsh_boots), :fit(:sensibles),
+  ])
+  expect tab.texts(css(".ticket strong")) == ["Marsh boots"]
 }
 
 test "a save that can't be read gives a new story after a yes, even if that can't be saved" {

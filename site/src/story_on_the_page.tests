@@ -65,16 +65,13 @@ test "the soles, the wall, the scales and the ledger keep in step with a whole s
     expect tab.texts(css(".speech")) == [answer]
     answers[Int(caller)].push(answer)
 
-    var pair = notes.wearing(caller)
-    if call < 3 {
-      expect tab.texts(css(".place strong")) == notes.shelves.map(shelved => Text(shelved.label))
-      place = luck.below(15)
-      pair = notes.shelves[place]
-      tab.click(css("#place-{place}"))
-      expect_verdicts(tab, worn, caller, pair, call)
-    }
+    expect tab.texts(css(".place strong")) == notes.shelves.map(shelved => Text(shelved.label))
+    place = luck.below(15)
+    pair = notes.shelves[place]
+    tab.click(css("#place-{place}"))
+    expect_verdicts(tab, worn, caller, pair, call)
 
-    tab.click(if call < 3 { "Fit them" } else { "Resole them for good" })
+    tab.click("Fit them")
     game.play(:turn_over)
     game.play(:ask(question))
     game.play(:fit(pair))

@@ -276,12 +276,12 @@ pub fn Game.play(edit self, move: Move) {
   // The question that's recorded is the one that was asked.
   claim if succeeds and move is :ask(motion) { @visits.last()?.asked == motion }
 
-  // The customer can have their own pair or, before their last call, any pair from the shelves.
+  // The customer can have their own pair, or any pair from the shelves.
   claim if move is :fit(pair) {
     succeeds
       == (old @stage == :choosing
         and old @visits.last() is some(last)
-        and (pair == last.life.pair or (last.call != :last and old @shop.shelves.has(pair))))
+        and (pair == last.life.pair or old @shop.shelves.has(pair)))
   }
 
   // They get the pair that was chosen, and no other move touches anyone's shoes.
@@ -339,13 +339,10 @@ fn Game.ask(edit self, motion: Motion) {
   @stage = :choosing
 }
 
-// On a last call there are no seasons left to see what a new pair would do, so it's only a
-// resoling.
 fn Game.fit(edit self, pair: Pair) {
   proved require @stage == :choosing
 
   edit current = @visits[@visits.size - 1]
-  if current.call == :last and pair != current.life.pair { fail OutOfTurn {} }
   @shop.fit(current.life.owner, pair)
   current.fitted = pair
   @stage = :parting
@@ -360,4 +357,14 @@ fn Game.lock_up(edit self) {
   due = @visits.filter(past => past.call == :last and season_due(past.life.owner) == @season)
   @letters.append(due.map(last_call => Letter { last_call, town: @shop }))
   @stage = if @season < calendar.season_count { :new_season } else { :ended }
+}
+
+// However the story goes on, a pair that left at a last call is on that owner's feet, and no shelf.
+pub proof fn a_last_pair_is_for_good(game: Game, past: Visit, pair: Pair) {
+  require game.visits.has(past) and past.call == :last and past.fitted == pair
+  claim every regular: Regular {
+    (game.shop.life(regular).pair == pair) == (regular == past.life.owner)
+  }
+
+  claim not game.shop.shelves.has(pair)
 }

@@ -58,11 +58,15 @@ test "the shoes come back two seasons later, marked by the new habit" {
   expect game.play(:ask(:dancing)) fails OutOfTurn {}
 }
 
-test "a last call is only for resoling" {
+test "a pair that leaves at a last call can't be had again, and the one handed in can" {
   var game = a_game()
   for _ in 0..4 { game.resole_everyone() }
-  expect game.serve(:cycling, :brogues) fails OutOfTurn {}
+  game.serve(:cycling, :brogues)
+  expect game.shop.life(:edith).is_doing(:dancing)
+  expect game.serve(:cycling, :brogues) fails NotInStock {}
   game.play(:fit(:sensibles))
+  for _ in 0..4 { game.resole_everyone() }
+  expect game.shop.wearer_of(:brogues) == :edith and game.shop.wearer_of(:sensibles) == :bram
 }
 
 test "the story ends after eight seasons, and three calls from everyone" {

@@ -121,7 +121,7 @@ fn serve(edit town: Game, edit notes: Notes, caller: Regular, choice: u8) {
   town.play(:ask(question))
   notes.asked[Int(caller)].push(question)
 
-  on_offer = [notes.wearing(caller)] + if asked.size == 2 { [] } else { notes.shelves }
+  on_offer = [notes.wearing(caller)] + notes.shelves
   pair = on_offer[choice % on_offer.size]
   town.play(:fit(pair))
   notes.fit(caller, pair)

@@ -60,12 +60,11 @@ pub fn moves_to_call_after(regular: Regular, take calls: List<(Motion, Pair)>) -
   }
 }
 
-// Fittings for a whole story, in which each call but a last one gets any pair that's on offer.
+// Fittings for a whole story, in which each call gets any pair that's on offer.
 pub fn random_fittings(seed: Int) -> List<(Regular, Pair)> {
   var game = cast.new_game(), luck = random.new(seed), fittings = List<(Regular, Pair)>()
   while game.next_caller() is some(caller) {
-    is_last = game.visits_by(caller).size == 2
-    on_offer = [game.shop.life(caller).pair] + if is_last { [] } else { game.shop.shelves }
+    on_offer = [game.shop.life(caller).pair] + game.shop.shelves
     pair = on_offer[luck.below(on_offer.size)]
     fittings.push((caller, pair))
     _ = serve(edit game, caller, pair)

@@ -17,23 +17,13 @@ pub view OldShoes(visit: Visit) {
   </section>
 }
 
-// The last call ends with a resoling, and no choice of pair.
-pub view LastResoling(visit: Visit) {
-  <section class="mat display" aria-label="The counter">
-    <p class="chalk">"You know the whole week now, and these are worn to the shape of it."</p>
-    <div class="on-show"><Shoes pair={visit.life.pair}/></div>
-    <Ticket pair={visit.life.pair}/>
-    <MoveButton move={:fit(visit.life.pair)}>"Resole them for good"</MoveButton>
-  </section>
-}
-
 pub view Wrapped(visit: Visit, fitted: Pair) {
   live name = telling.part_of(visit).short_name
 
   <section class="mat display" aria-label="The counter">
     <p class="chalk">
       if visit.call == :last {
-        "These are {@name}’s to keep."
+        "These are {@name}’s to keep, and {telling.part_of(visit).pronouns.they}’ll write."
       } else if fitted == visit.life.pair {
         "{@name} walks out on fresh soles, and will be back in two seasons."
       } else {

@@ -94,6 +94,47 @@ test "an hour that never changed is true all along, though the others changed an
     == ["Secret kept", "True all along", "Secret kept"]
 }
 
+// Both of a regular's earlier calls end in a resoling, and the last in this pair.
+fn at_last_call(regular: Regular, pair: Pair) -> List<(Regular, Pair)> {
+  own = cast.script_of(regular).first_pair
+  [(regular, own), (regular, own), (regular, pair)]
+}
+
+test "a last fitting can make the life that was claimed come true" {
+  fittings = at_last_call(:edith, :marsh_boots) + at_last_call(:wren, :sensibles)
+  tab = shopkeeper.open_after(18, fittings)
+  edith = epilogue_of(:edith)
+  expect tab.texts(css("{edith} .turn")) == ["Fib made true", "True all along", "Fib made true"]
+  expect tab.texts(css("{edith} .verdict")) == ["You fitted the life she claimed."]
+  expect said_to_hurt(tab, :edith) == [false, false, false]
+  expect tab.texts(css("{epilogue_of(:wren)} figure:nth-child(4) strong")) == ["Brown sensibles"]
+}
+
+test "a last fitting can make an hour true again, and leaves the answers as they were given" {
+  tab = shopkeeper.open_after(18, [
+    (:edith, :satin_straps), (:edith, :satin_straps), (:edith, :runners),
+  ])
+  expect tab.texts(css("{epilogue_of(:edith)} .turn"))[1] == "True again"
+  expect said_to_hurt(tab, :edith) == [false, false, true]
+
+  tab.click("Ledger")
+  expect tab.texts(css(".entry:nth-of-type(1) dd")) == [Motion.waiting, :dancing, :kneeling].map(
+    motion => cast.script_of(:edith).errand(motion).answer
+  )
+}
+
+test "a last fitting can grant a wish and bring two people together" {
+  dancers = at_last_call(:edith, :satin_straps) + at_last_call(:bram, :brogues)
+  summer = shopkeeper.open_after(13, dancers)
+  expect summer.texts(css(".season h2")) == ["Summer, second year"]
+  expect summer.texts(css(".gossip strong")) == ["At the Corn Exchange."]
+
+  tab = shopkeeper.open_after(18, dancers)
+  expect tab.texts(css("{epilogue_of(:edith)} .turn"))[1] == "Wish granted"
+  expect rubbings_show(tab, :edith, :dancing) == [false, false, false, true]
+  expect tab.count(css("{epilogue_of(:edith)} .mark[data-motion=dancing]")) == 24
+}
+
 fn gossip(tab: BrowserTab) -> List<Text> { tab.texts(css(".gossip p")) }
 
 const cyclists: List<(Regular, Pair)> = [

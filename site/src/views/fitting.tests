@@ -64,6 +64,24 @@ test "the old pair can be resoled instead, even after another was taken down" {
   expect tab.texts(css(".ticket strong")) == ["Brown sensibles"]
 }
 
+test "a last call has the wall and all three scales, and the pair is theirs to keep" {
+  tab = shopkeeper.open_after(10, then: [:welcome, :turn_over, :ask(:kneeling)])
+  shopkeeper.take_down(tab, :marsh_boots)
+  expect tab.texts(css(".hours .verdict"))
+    == ["These would tip it to walking.", "Still stairs.", "These would tip it to wading."]
+  tab.click("Fit them")
+  expect tab.is_visible("These are Edith’s to keep, and she’ll write.")
+  expect tab.texts(css(".ticket strong")) == ["Marsh boots"]
+
+  tab.click("Next customer")
+  shopkeeper.ask_about(tab, :stairs)
+  expect tab.texts(css("#place-8 strong")) == ["Brown sensibles"]
+  tab.click("Keep the old pair")
+  tab.click("Resole them")
+  expect tab.is_visible("These are Bram’s to keep, and he’ll write.")
+  expect tab.texts(css(".ticket strong")) == ["Suede loafers"]
+}
+
 test "on a phone, the wall follows the ladder" {
   tab = fitting_edith()
   tab.resize(360, 740)
@@ -117,10 +135,21 @@ fn fitting_after(calls_over: Int, hour: Int) -> BrowserTab {
   shopkeeper.open_after(calls_over, then: [:welcome, :turn_over, :ask(motion)])
 }
 
-// A second call has two hours weighed, so these have the tallest scales that each regular gets.
+// These are everyone's second calls, which have two hours weighed.
 test "in the smallest such window, every pair is in view with every regular's verdicts" {
   set_time_limit(120s)
   tab = fitting_after(each(4, 5, 7, 8, 12, 15), each(1, 2))
+  tab.resize(1280, 650)
+  for place in 0..15 {
+    tab.click(css("#place-{place}"))
+    expect_choice_in_view(tab, 1280, 650)
+  }
+}
+
+// A last call has all three weighed, so these have the tallest scales that each regular gets.
+test "in the smallest such window, every pair is in view at every regular's last call" {
+  set_time_limit(120s)
+  tab = fitting_after(each(10, 11, 13, 14, 16, 17), 2)
   tab.resize(1280, 650)
   for place in 0..15 {
     tab.click(css("#place-{place}"))
