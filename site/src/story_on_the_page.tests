@@ -41,6 +41,14 @@ fn expect_verdicts(tab: BrowserTab, worn: [Pair], caller: Regular, pair: Pair, h
   }
 }
 
+fn expect_company(tab: BrowserTab, notes: Notes, caller: Regular) {
+  for i, hour in cast.script_of(caller).hours {
+    named = notes.company(caller, hour.told.motion) + notes.company(caller, hour.untold.motion)
+    expect tab.texts(css(".hours li:nth-child({i + 1}) .company"))
+      == named.map(other => "{cast.script_of(other).short_name} wants this too")
+  }
+}
+
 test "the soles, the wall, the scales and the ledger keep in step with a whole story" {
   set_time_limit(120s)
   var luck = random.new(each(1, 2, 3))
@@ -64,12 +72,14 @@ test "the soles, the wall, the scales and the ledger keep in step with a whole s
     answer = model_answer(caller, worn, question)
     expect tab.texts(css(".speech")) == [answer]
     answers[Int(caller)].push(answer)
+    notes.asked[Int(caller)].push(question)
 
     expect tab.texts(css(".place strong")) == notes.shelves.map(shelved => Text(shelved.label))
     place = luck.below(15)
     pair = notes.shelves[place]
     tab.click(css("#place-{place}"))
     expect_verdicts(tab, worn, caller, pair, call)
+    expect_company(tab, notes, caller)
 
     tab.click("Fit them")
     game.play(:turn_over)

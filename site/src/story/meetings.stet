@@ -67,6 +67,54 @@ pub const all: List<Meeting> = [
   },
 ]
 
+// Whom this regular meets there, if it's a meeting of theirs.
+pub fn Meeting.partner_of(self, regular: Regular) -> Regular? {
+  if @between.0 == regular { return @between.1 }
+  if @between.1 == regular { return @between.0 }
+  none
+}
+
+spec fn could_meet(one: Regular, other: Regular, motion: Motion) -> Bool {
+  any meeting in all {
+    meeting.motion == motion and (meeting.between == (one, other) or meeting.between == (other, one))
+  }
+}
+
+// Whether someone has answered a question about the hour that has this errand, from either side.
+spec fn has_answered(game: Game, regular: Regular, motion: Motion) -> Bool {
+  any visit in game.visits {
+    visit.life.owner == regular and any hour in cast.script_of(regular).hours {
+      (motion == hour.told.motion or motion == hour.untold.motion)
+        and (visit.asked == hour.told.motion or visit.asked == hour.untold.motion)
+    }
+  }
+}
+
+fn has_confided(game: Game, regular: Regular, motion: Motion) -> Bool {
+  hour = cast.script_of(regular).hour_of(motion) else return false
+  game.visits.any(visit => {
+    visit.life.owner == regular
+      and (visit.asked == hour.told.motion or visit.asked == hour.untold.motion)
+  })
+}
+
+// Who is known to want this errand too.
+pub fn company_for(game: Game, regular: Regular, motion: Motion) -> List<Regular> {
+  // Only the questions come into this, so it can't give away whether the other one goes.
+  claim every other: Regular {
+    result.has(other)
+      == (could_meet(regular, other, motion)
+        and has_answered(game, regular, motion)
+        and has_answered(game, other, motion))
+  }
+
+  if not has_confided(game, regular, motion) { return [] }
+  all
+    .filter(meeting => meeting.motion == motion)
+    .filter_map(meeting => meeting.partner_of(regular))
+    .filter(other => has_confided(game, other, motion))
+}
+
 fn went_out(life: Life, week: Int, motion: Motion) -> Bool {
   life.diary.any(outing => outing.week == week and outing.motion == motion)
 }

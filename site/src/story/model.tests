@@ -4,6 +4,7 @@ import ../rules/life { Regular }
 import ../rules/motion { Motion }
 import ../rules/pair { Pair }
 import ./cast
+import ./meetings
 import ./script { Errand }
 import ./telling
 
@@ -90,6 +91,32 @@ pub fn model_news(regular: Regular, pairs: [Pair]) -> List<Text> {
   lines + [if is_sore { part.when_sore } else { part.when_comfortable }]
 }
 
+// The seven meetings, in the closing screen's order.
+const couples: List<(Regular, Regular, Motion)> = [
+  (:edith, :bram, :dancing), (:edith, :noor, :walking), (:bram, :noor, :kneeling),
+  (:thorne, :wren, :cycling), (:wren, :ivo, :wading), (:thorne, :ivo, :stairs),
+  (:thorne, :ivo, :dancing),
+]
+
+// Whom a regular could meet, and at what.
+fn partners_of(regular: Regular) -> List<(Regular, Motion)> {
+  couples
+    .filter(((one, other, _)) => regular == one or regular == other)
+    .map(((one, other, motion)) => (if regular == one { other } else { one }, motion))
+}
+
+fn Notes.has_asked(self, regular: Regular, motion: Motion) -> Bool {
+  part = cast.script_of(regular)
+  @asked[Int(regular)].any(asked => part.hour_of(asked)?.when == part.hour_of(motion)?.when)
+}
+
+// Who is named beside this errand on a regular's scales.
+pub fn Notes.company(self, regular: Regular, motion: Motion) -> List<Regular> {
+  partners_of(regular)
+    .filter(((other, at)) => at == motion and @has_asked(regular, at) and @has_asked(other, at))
+    .map(((other, _)) => other)
+}
+
 // Serves the next caller, and checks what's on their soles and what they say.
 fn serve(edit town: Game, edit notes: Notes, caller: Regular, choice: u8) {
   town.play(:welcome)
@@ -120,6 +147,9 @@ fn serve(edit town: Game, edit notes: Notes, caller: Regular, choice: u8) {
   expect telling.answer(visit, question) == model_answer(caller, notes.worn[Int(caller)], question)
   town.play(:ask(question))
   notes.asked[Int(caller)].push(question)
+  for motion in Motion.all {
+    expect meetings.company_for(town, caller, motion) == notes.company(caller, motion)
+  }
 
   on_offer = [notes.wearing(caller)] + notes.shelves
   pair = on_offer[choice % on_offer.size]

@@ -60,6 +60,23 @@ pub fn moves_to_call_after(regular: Regular, take calls: List<(Motion, Pair)>) -
   }
 }
 
+// Resoles everyone for `calls_over` calls, and stops once the next caller has answered. Those in
+// `first_questions` are asked that at their first call. Any other is about the first hour left.
+pub fn moves_to_fitting(calls_over: Int, first_questions: [(Regular, Motion)]) -> List<Move> {
+  var game = cast.new_game(), moves = List<Move>()
+  loop {
+    caller = game.next_caller() else panic("the story is over")
+    life = copy game.shop.life(caller)
+    asked = game.visits_by(caller).filter_map(visit => visit.asked)
+    hour_left = life.habits.first_where(habit => not asked.any(motion => habit.involves(motion)))
+      else panic("there's an hour for each call")
+    question = first_questions.first_where(((regular, _)) => regular == caller and asked.is_empty())?.1
+      else hour_left.doing.motion
+    if game.visits.size == calls_over { return moves + [:welcome, :turn_over, :ask(question)] }
+    moves.append(serve(edit game, caller, life.pair, question: question))
+  }
+}
+
 // Fittings for a whole story, in which each call gets any pair that's on offer.
 pub fn random_fittings(seed: Int) -> List<(Regular, Pair)> {
   var game = cast.new_game(), luck = random.new(seed), fittings = List<(Regular, Pair)>()

@@ -29,7 +29,7 @@ pub view Fitting(visit: Visit) {
           if @held == @own { "Resole them" } else { "Fit them" }
         </MoveButton>
       </header>
-      <Hours visit={visit} pair={@held else @own}/>
+      <Hours game={state.game} visit={visit} pair={@held else @own}/>
       <p class="hint key">
         "♥ is how much a thing is wanted. Shoes add to that or take from it, and the heavier side gets the hour."
       </p>

@@ -149,8 +149,12 @@ test "in the smallest such window, every pair is in view with every regular's ve
 // A last call has all three weighed, so these have the tallest scales that each regular gets.
 test "in the smallest such window, every pair is in view at every regular's last call" {
   set_time_limit(120s)
-  tab = fitting_after(each(10, 11, 13, 14, 16, 17), 2)
+  (calls_over, named) = each((10, 2), (11, 1), (13, 2), (14, 1), (16, 2), (17, 3))
+  tab = fitting_after(calls_over, 2)
   tab.resize(1280, 650)
+  marks = tab.bounding_boxes(css(".company"))
+  hours = tab.bounding_boxes(css(".hours li"))
+  expect marks.size == named and marks.all(mark => hours.any(hour => is_inside(mark, hour)))
   for place in 0..15 {
     tab.click(css("#place-{place}"))
     expect_choice_in_view(tab, 1280, 650)
@@ -164,7 +168,7 @@ fn ticket_sizes(tab: BrowserTab) -> List<(F64, F64)> {
 
 test "any window from 1280 by 650 up shows the whole choice, with tickets at their full size" {
   set_time_limit(120s)
-  tab = fitting_after(7, 2)
+  tab = fitting_after(each(7, 13), 2)
   width = each(1280, 1920)
   tab.resize(width, 1200)
   full_size = ticket_sizes(tab)

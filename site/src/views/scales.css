@@ -36,9 +36,23 @@ p { margin: 0; font-size: 0.82rem; line-height: 1.2; }
 .cloth { fill: #d8c59c; stroke: #bda678; }
 .query { fill: var(--faded); font-size: 24px; font-style: italic; text-anchor: middle; }
 
-.sides { display: grid; grid-template-columns: 1fr 1fr; gap: 0.5rem; }
-.sides p { display: grid; align-content: space-between; }
+.sides { display: grid; grid-template-columns: repeat(2, minmax(0, 1fr)); gap: 0 0.5rem; }
+.sides p { display: grid; grid-row: span 3; grid-template: subgrid / 100%; }
 .sides small { color: var(--faded); font-size: 1em; }
+
+/* A long name runs on toward the middle, since a second line would come out of the wall's height. */
+.company {
+  justify-self: start;
+  min-width: 100%;
+  margin-top: 0.1rem;
+  padding-inline: 0.3rem;
+  background: #d3dbe6;
+  border-radius: 3px;
+  font-style: italic;
+  white-space: nowrap;
+}
+
+.sides p:last-child .company { justify-self: end; }
 .verdict { margin-top: auto; padding-top: 0.25rem; }
 .verdict:not(.hint) { font-weight: 600; }
 .tipped { color: var(--oxblood); }

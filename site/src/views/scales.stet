@@ -1,20 +1,23 @@
 // Each hour of a customer's week as a pair of scales, which shows what a pair of shoes would tip.
+import ../rules/game { Game }
 import ../rules/habit { Habit, Want }
 import ../rules/pair { Pair }
 import ../rules/visit { Visit }
+import ../story/cast
+import ../story/meetings
 import ../story/telling
 
 const arm_length = 58.0
 const degrees_a_weight = 4.0
 
 // Only the hours that have been confided can be weighed.
-pub view Hours(visit: Visit, pair: Pair) {
+pub view Hours(game: Game, visit: Visit, pair: Pair) {
   <ul class="hours">
     for i, habit in visit.life.habits key i {
       <li>
         <h3>{telling.hour_of(visit, habit).when}</h3>
         if visit.has_confided(habit) {
-          <Weighed visit={visit} habit={habit} pair={pair}/>
+          <Weighed game={game} visit={visit} habit={habit} pair={pair}/>
         } else {
           <Unasked claimed={telling.hour_of(visit, habit).told.label}/>
         }
@@ -36,7 +39,7 @@ view Unasked(claimed: Str) {
   <p class="hint verdict">"Not asked. Shoes may tip it unseen."</p>
 }
 
-view Weighed(visit: Visit, habit: Habit, pair: Pair) {
+view Weighed(game: Game, visit: Visit, habit: Habit, pair: Pair) {
   live lead = habit.missing.pull(pair) - habit.doing.pull(pair)
   live tilt = (F64(@lead) * degrees_a_weight).clamp(-16.0, 16.0)
   live would_tip = habit.in_shoes(pair) != habit
@@ -55,6 +58,9 @@ view Weighed(visit: Visit, habit: Habit, pair: Pair) {
       <p>
         {telling.part_of(visit).errand(want.motion).label}
         <small>{sum_for(want, pair)}</small>
+        for other in meetings.company_for(game, visit.life.owner, want.motion) {
+          <span class="company">"{cast.script_of(other).short_name} wants this too"</span>
+        }
       </p>
     }
   </div>

@@ -1,5 +1,9 @@
 import test_tabs { BrowserTab, css }
+import ../rules/life { Regular }
+import ../rules/motion { Motion }
+import ../rules/pair { Pair }
 import ../shopkeeper
+import ../story/playing
 
 with test_tabs
 
@@ -47,4 +51,48 @@ test "shoes that suit the habit weigh it down further" {
   shopkeeper.take_down(tab, :clogs)
   expect weights(tab) == [6, 1] and is_tilted(tab, -16)
   expect verdict(tab) == ["Still waiting."]
+}
+
+// Each errand that has company, as its motion and then its mark.
+fn company(tab: BrowserTab) -> List<Text> {
+  marks = tab.texts(css(".company"))
+  sums = tab.texts(css(".sides p:has(.company) small"))
+  List.filled_by(marks.size, i => "{sums[i].cut(' ').0}: {marks[i]}")
+}
+
+fn fitting_after(calls_over: Int, first_questions: List<(Regular, Motion)>) -> BrowserTab {
+  shopkeeper.open_after(0, then: playing.moves_to_fitting(calls_over, first_questions))
+}
+
+test "an errand names the other regular once both have confided that hour, whichever pair is down" {
+  tab = fitting_after(0, [(:edith, :stairs)])
+  expect company(tab).is_empty()
+
+  // The Satin straps take her dancing, and the scales mustn't say so.
+  ediths = each(Pair.fell_boots, :satin_straps)
+  shopkeeper.take_down(tab, ediths)
+  tab.click("Fit them")
+  tab.click("Next customer")
+  shopkeeper.ask_about(tab, :waiting)
+  expect company(tab) == ["dancing: Edith wants this too"]
+  for place in 0..15 {
+    tab.click(css("#place-{place}"))
+    expect company(tab) == ["dancing: Edith wants this too"]
+  }
+}
+
+test "nobody is named while either of the two has yet to confide that hour" {
+  (ediths, brams) = each((Motion.waiting, Motion.waiting), (:stairs, :cycling))
+  tab = fitting_after(1, [(:edith, ediths), (:bram, brams)])
+  expect tab.count(css(".beam")) == 1 and company(tab).is_empty()
+}
+
+test "doing the same thing isn't company, unless it's one of the seven meetings" {
+  questions: List<(Regular, Motion)> = [(:bram, :cycling), (:noor, :cycling), (:ivo, :kneeling)]
+  doctor = fitting_after(6, questions)
+  expect doctor.texts(css("#speaker")) == ["Dr Noor Haddad"]
+  expect company(doctor) == ["kneeling: Bram wants this too"]
+
+  captain = fitting_after(9, questions)
+  expect captain.has_text(css(".sides"), "Building a boat") and company(captain).is_empty()
 }
