@@ -94,6 +94,13 @@ pub fn Life.is_doing(self, motion: Motion) -> Bool {
   @habits.any(habit => habit.doing.motion == motion)
 }
 
+// What they do now and didn't do then, in the week's order.
+pub fn Life.taken_up_since(self, earlier: Life) -> List<Motion> {
+  @habits.map(habit => habit.doing.motion).filter(motion => not earlier.is_doing(motion))
+}
+
+pub fn Life.is_sore(self) -> Bool { @habits.any(habit => @pair.ease(habit.doing.motion) < 0) }
+
 // The outings that have marked the present soles, oldest first.
 pub fn Life.wear(self) -> List<Outing> {
   claim every outing in result {

@@ -7,6 +7,7 @@ import ./cast
 import ./meetings
 import ./script { Errand }
 import ./telling
+import ./writing
 
 // What a shopkeeper would jot down. It's kept from the choices alone, and never read from a game.
 pub data Notes {
@@ -91,6 +92,21 @@ pub fn model_news(regular: Regular, pairs: [Pair]) -> List<Text> {
   lines + [if is_sore { part.when_sore } else { part.when_comfortable }]
 }
 
+// What someone writes, between the greeting and the signature, about the last of these pairs.
+pub fn model_letter(regular: Regular, pairs: [Pair]) -> List<Text> {
+  part = cast.script_of(regular)
+  (was, now) = (model_week(regular, pairs[..pairs.size - 1]), model_week(regular, pairs))
+  var lines = List<Text>()
+  for i, hour in part.hours {
+    if now[i] == was[i] { continue }
+    lines.push(if now[i] == hour.told.motion { hour.told.written } else { hour.untold.written })
+  }
+
+  if now == was { lines.push(part.letter.when_unchanged) }
+  is_sore = now.any(motion => hurts(pairs[pairs.size - 1], motion))
+  lines + [if is_sore { part.letter.when_sore } else { part.letter.when_comfortable }]
+}
+
 // The seven meetings, in the closing screen's order.
 const couples: List<(Regular, Regular, Motion)> = [
   (:edith, :bram, :dancing), (:edith, :noor, :walking), (:bram, :noor, :kneeling),
@@ -170,4 +186,6 @@ test "whatever is asked and fitted, the soles show the week that the model predi
   }
 
   expect town.stage == :ended and town.shop.shelves.size == 15
+  expect town.letters.map(writing.lines)
+    == Regular.all.map(regular => model_letter(regular, notes.worn[Int(regular)]))
 }

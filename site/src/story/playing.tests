@@ -36,6 +36,12 @@ pub fn moves_through(call_count: Int, take fittings: List<(Regular, Pair)>) -> L
   moves
 }
 
+// Fittings in which a regular's earlier calls end in a resoling, and the last in this pair.
+pub fn at_last_call(regular: Regular, pair: Pair) -> List<(Regular, Pair)> {
+  own = cast.script_of(regular).first_pair
+  [(regular, own), (regular, own), (regular, pair)]
+}
+
 pub fn game_through(call_count: Int, take fittings: List<(Regular, Pair)>) -> Game {
   var game = cast.new_game()
   for move in moves_through(call_count, fittings) { game.play(move) }

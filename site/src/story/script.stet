@@ -14,6 +14,9 @@ pub data Errand {
   answer: Text,
   // What they report after taking it up. If it isn't what they tell people, they only hint.
   news: Text,
+  // What their letter says, plainly, if the last fitting tipped the hour to this. It has to be true
+  // whether this is new to them or taken up again.
+  written: Text,
   // The last that we hear of the hour, if it's still spent this way.
   ending: Text,
 }
@@ -55,6 +58,16 @@ pub table Pronouns | they: Str | them: Str {
   he               | "he"      | "him"
 }
 
+// The parts of a letter that aren't about one errand. Each has to suit a resoled pair as well.
+pub data Phrases {
+  greeting: Text,
+  when_unchanged: Text,
+  when_comfortable: Text,
+  when_sore: Text,
+  sign_off: Text,
+  signature: Text,
+}
+
 pub data Script {
   name: Text,
   short_name: Text,
@@ -69,6 +82,7 @@ pub data Script {
   when_unchanged: Text,
   when_comfortable: Text,
   when_sore: Text,
+  letter: Phrases,
   // No motion comes twice in these, so a motion picks out an errand.
   hours: List<Hour>,
 }

@@ -49,12 +49,9 @@ pub fn news(earlier: Visit, visit: Visit) -> List<Text> {
     == if hurts { part_of(visit).when_sore } else { part_of(visit).when_comfortable }
 
   part = part_of(visit)
-  motions = visit.life.habits.map(habit => habit.doing.motion)
-  taken_up = motions.filter(motion => not earlier.life.is_doing(motion))
-  var lines = taken_up.map(motion => part.errand(motion).news)
+  var lines = visit.life.taken_up_since(earlier.life).map(motion => part.errand(motion).news)
   if lines.is_empty() { lines.push(part.when_unchanged) }
-  is_sore = motions.any(motion => visit.life.pair.ease(motion) < 0)
-  lines.push(if is_sore { part.when_sore } else { part.when_comfortable })
+  lines.push(if visit.life.is_sore() { part.when_sore } else { part.when_comfortable })
   lines
 }
 

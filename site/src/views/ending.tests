@@ -4,7 +4,7 @@ import ../rules/motion { Motion }
 import ../rules/pair { Pair }
 import ../shopkeeper
 import ../story/model
-import ../story/playing
+import ../story/playing { at_last_call }
 
 with test_tabs
 
@@ -92,12 +92,6 @@ test "an hour that never changed is true all along, though the others changed an
   tab = shopkeeper.open_after(18, [(:edith, :marsh_boots), (:edith, :felt_boots)])
   expect tab.texts(css("article:nth-child(1) .turn"))
     == ["Secret kept", "True all along", "Secret kept"]
-}
-
-// Both of a regular's earlier calls end in a resoling, and the last in this pair.
-fn at_last_call(regular: Regular, pair: Pair) -> List<(Regular, Pair)> {
-  own = cast.script_of(regular).first_pair
-  [(regular, own), (regular, own), (regular, pair)]
 }
 
 test "a last fitting can make the life that was claimed come true" {
