@@ -133,6 +133,26 @@ pub fn Notes.company(self, regular: Regular, motion: Motion) -> List<Regular> {
     .map(((other, _)) => other)
 }
 
+// How many calls are over when each regular's letter comes.
+pub const calls_before_letter: List<Int> = [16, 16, 17, 17, 18, 18]
+
+// A regular's postscripts, from the pairs that everyone had been fitted with by then.
+pub fn Notes.postscripts(self, writer: Regular) -> List<Text> {
+  calls = callers[..calls_before_letter[Int(writer)]]
+  var added = List<Text>()
+  for i, (one, other, motion) in couples {
+    both_go = [one, other].all(regular => {
+      fittings = calls.count(caller => caller == regular)
+      model_week(regular, @worn[Int(regular)][..fittings + 1]).has(motion)
+    })
+
+    if both_go and writer == one { added.push(meetings.all[i].postscripts.0) }
+    if both_go and writer == other { added.push(meetings.all[i].postscripts.1) }
+  }
+
+  added
+}
+
 // Serves the next caller, and checks what's on their soles and what they say.
 fn serve(edit town: Game, edit notes: Notes, caller: Regular, choice: u8) {
   town.play(:welcome)
@@ -188,4 +208,6 @@ test "whatever is asked and fitted, the soles show the week that the model predi
   expect town.stage == :ended and town.shop.shelves.size == 15
   expect town.letters.map(writing.lines)
     == Regular.all.map(regular => model_letter(regular, notes.worn[Int(regular)]))
+  expect town.letters.map(writing.postscripts)
+    == Regular.all.map(writer => notes.postscripts(writer))
 }

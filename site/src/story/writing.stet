@@ -2,9 +2,10 @@
 import ../art/marks { marks_on }
 import ../rules/game { Game }
 import ../rules/letter { Letter }
-import ../rules/life { soles_show_every_habit }
+import ../rules/life { Regular, soles_show_every_habit }
 import ../rules/motion { Motion }
 import ./cast
+import ./meetings { Meeting }
 
 // All that comes between the greeting and the signature.
 pub fn lines(letter: Letter) -> List<Text> {
@@ -32,6 +33,36 @@ pub fn lines(letter: Letter) -> List<Text> {
     if letter.life().is_sore() { part.letter.when_sore } else { part.letter.when_comfortable }
   )
   written
+}
+
+// Whether this regular is one of a meeting's two, and both had its errand when the letter came.
+spec fn is_kept_by(regular: Regular, meeting: Meeting, letter: Letter) -> Bool {
+  (one, other) = meeting.between
+  (regular == one or regular == other)
+    and (any habit in letter.town.life(one).habits { habit.doing.motion == meeting.motion })
+    and any habit in letter.town.life(other).habits { habit.doing.motion == meeting.motion }
+}
+
+pub fn postscripts(letter: Letter) -> List<Text> {
+  spec writer = letter.last_call.life.owner
+  claim result
+    == meetings.all
+      .filter(meeting => is_kept_by(writer, meeting, letter))
+      .map(meeting => if writer == meeting.between.0 {
+        meeting.postscripts.0
+      } else {
+        meeting.postscripts.1
+      })
+
+  meetings.all
+    .filter(meeting => {
+      other = meeting.partner_of(letter.writer()) else return false
+      letter.life().is_doing(meeting.motion) and letter.town.life(other).is_doing(meeting.motion)
+    })
+    .map(meeting => {
+      (ones, others) = meeting.postscripts
+      if letter.writer() == meeting.between.0 { ones } else { others }
+    })
 }
 
 // The rubbing that's enclosed bears the letter out. It shows all that they do, and nothing else,

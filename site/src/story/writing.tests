@@ -1,4 +1,3 @@
-import ../rules/life { Regular }
 import ../rules/pair { Pair }
 import ./playing { at_last_call }
 
@@ -16,6 +15,7 @@ test "after nothing but resolings, every letter has its line for no change and i
   for letter in playing.game_through(18, []).letters {
     phrases = cast.script_of(letter.writer()).letter
     expect lines(letter) == [phrases.when_unchanged, phrases.when_sore]
+    expect postscripts(letter).is_empty()
   }
 }
 
@@ -54,4 +54,42 @@ test "Captain Lind writes of one season's wear, whether or not the pair hurts" {
   phrases = cast.script_of(:ivo).letter
   expect phrases.when_comfortable.contains("One winter")
     and phrases.when_sore.contains("one winter")
+}
+
+test "each of a meeting's two has a postscript of their own, which names the other" {
+  for meeting in meetings.all {
+    expect meeting.postscripts.0.contains(cast.script_of(meeting.between.1).short_name)
+    expect meeting.postscripts.1.contains(cast.script_of(meeting.between.0).short_name)
+  }
+}
+
+test "two who took up dancing at their last calls each say so, and add a word about the other" {
+  dancers = at_last_call(:edith, :satin_straps) + at_last_call(:bram, :brogues)
+  (hers, his) = (letter_after(dancers, :edith), letter_after(dancers, :bram))
+  expect reads(lines(hers), ["I dance at the Corn Exchange", "As for the shoes"])
+  expect reads(lines(his), ["I go dancing", "the coast walk", "shoes"])
+  expect reads(postscripts(hers), ["Bram"]) and reads(postscripts(his), ["Edith"])
+}
+
+test "a postscript stays after the other one has stopped going, and she writes none herself" {
+  doctor: List<(Regular, Pair)> = [(:noor, :garden_boots), (:noor, :garden_boots), (:noor, :clogs)]
+  fittings = doctor + at_last_call(:edith, :marsh_boots)
+  expect reads(postscripts(letter_after(fittings, :edith)), ["Dr Haddad on the cliff path"])
+  expect meetings.all[1].story_now(playing.game_through(18, fittings))
+    .ends_with("Dr Haddad no longer goes.")
+
+  hers = letter_after(fittings, :noor)
+  expect reads(lines(hers), ["Ropewalk", "shoes"]) and postscripts(hers).is_empty()
+}
+
+test "a meeting that begins after a letter has come is only in the later writer's" {
+  fittings = at_last_call(:ivo, :sandals)
+  his = letter_after(fittings, :ivo)
+  expect reads(lines(his), ["on the flats", "Greta’s", "not chafed"])
+  expect reads(postscripts(his), ["Wren"]) and postscripts(letter_after(fittings, :wren)).is_empty()
+}
+
+test "several postscripts come in the closing screen's order, and not the week's" {
+  fittings = at_last_call(:thorne, :runners) + at_last_call(:ivo, :galoshes)
+  expect reads(postscripts(letter_after(fittings, :ivo)), ["flats", "tower stairs", "tango"])
 }
