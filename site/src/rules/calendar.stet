@@ -25,6 +25,7 @@ pub fn first_week_of(number: Int) -> Int {
 }
 
 pub fn describe_season(number: Int) -> Text {
+  if number == season_count { return "Closing time" }
   year = if number < Season.all.size { "first" } else { "second" }
   "{season_numbered(number).label}, {year} year"
 }
@@ -39,3 +40,4 @@ expect describe_week(25) == "week 13 of winter"
 expect describe_week(first_week_of(1)) == "week 1 of summer"
 expect describe_season(3) == "Winter, first year"
 expect describe_season(4) == "Spring, second year"
+expect describe_season(8) == "Closing time"

@@ -21,6 +21,7 @@ pub const part = Script {
   when_comfortable: "I forget I’ve got them on, which is the best you can say of any mechanism.",
   when_sore: "They do rub a bit. It’s probably my feet’s fault.",
   letter: Phrases {
+    letterhead: "B. Okafor · Clocks mended while you wait",
     greeting: "Dear Shopkeeper (sorry, it’s only me),",
     when_unchanged: "Nothing’s changed since I saw you. Same week, going round at the same rate. In my trade that’s the good result.",
     when_comfortable: "The shoes don’t hurt anywhere. I keep checking, in case I’ve missed it. Thank you. I know I said that.",

@@ -21,6 +21,7 @@ pub const part = Script {
   when_comfortable: "And not one blister. I looked.",
   when_sore: "They pinch, at times. I shan’t say at which.",
   letter: Phrases {
+    letterhead: "Best handwriting, and no blots",
     greeting: "My dear Shopkeeper,",
     when_unchanged: "My week is just as it was when I last sat in your shop. I have gone over it twice with the red pencil, and found nothing to alter.",
     when_comfortable: "As for the shoes, they have not given me a moment’s trouble, which I could never say of a child. Ten out of ten.",

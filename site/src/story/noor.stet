@@ -21,6 +21,7 @@ pub const part = Script {
   when_comfortable: "No pain on weight-bearing. I’m impressed.",
   when_sore: "There is some localized pain. I’m ignoring it, as I tell people not to.",
   letter: Phrases {
+    letterhead: "The Surgery · To be read twice, after meals",
     greeting: "Dear Colleague,",
     when_unchanged: "Six-month follow-up: my week is exactly as you last found it. Stable. It’s my favorite word in medicine.",
     when_comfortable: "Feet examined, both. No pain in anything that I do. I’m discharging the shoes from my care.",

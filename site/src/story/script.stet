@@ -60,6 +60,7 @@ pub table Pronouns | they: Str | them: Str {
 
 // The parts of a letter that aren't about one errand. Each has to suit a resoled pair as well.
 pub data Phrases {
+  letterhead: Text,
   greeting: Text,
   when_unchanged: Text,
   when_comfortable: Text,

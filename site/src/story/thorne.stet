@@ -21,6 +21,7 @@ pub const part = Script {
   when_comfortable: "The shoes have given a sound return.",
   when_sore: "There has been a certain amount of pain. I have written it off.",
   letter: Phrases {
+    letterhead: "The Estuary Bank · From the Manager",
     greeting: "Dear Proprietor,",
     when_unchanged: "I beg to advise that my engagements stand as at our last interview. The whole week has been carried forward.",
     when_comfortable: "The shoes were examined at the close of the half-year, and no pain was found. I pass them without qualification.",

@@ -21,6 +21,7 @@ pub const part = Script {
   when_comfortable: "Shoes are comfy. Don’t make a thing of it.",
   when_sore: "Also these kill my feet. Only sometimes. Never mind when.",
   letter: Phrases {
+    letterhead: "Private!! Not for Mum",
     greeting: "Hiya,",
     when_unchanged: "Nothing’s different since I came in. Same week, same everything. I just thought you should get some post.",
     when_comfortable: "Shoes don’t hurt at all. That’s me saying thank you, so.",

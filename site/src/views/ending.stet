@@ -8,6 +8,7 @@ import ../story/cast
 import ../story/meetings
 import ../story/outcome
 import ./gossip { Gossip }
+import ./post { Post }
 import ./rubbings { Rubbings }
 
 pub view Ending(game: Game) {
@@ -20,6 +21,7 @@ pub view Ending(game: Game) {
     <p class="summary">
       "In two years you read {@mark_count.with_commas()} marks and asked {game.visits.size} questions. Nobody did a thing that they didn’t already want to do. You only chose the shoes."
     </p>
+    <Post game={game}/>
     <h3>"Paths that crossed: {@met.size} of {meetings.all.size}"</h3>
     if @met.is_empty() {
       <p>

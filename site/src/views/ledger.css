@@ -33,3 +33,5 @@ h2, p { margin: 0; }
 dl { display: block; margin: 0; font-size: 0.93rem; line-height: 1.35; }
 dt { margin-top: 0.5rem; color: var(--oxblood); font-style: italic; }
 dd { margin: 0; }
+.keepsakes { display: grid; gap: 0.7rem; align-content: start; }
+.keepsakes :global(.envelope) { justify-self: end; width: 12rem; }

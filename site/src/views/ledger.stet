@@ -13,6 +13,7 @@ import ../rules/visit { Visit }
 import ../state
 import ../story/cast
 import ../story/telling
+import ./post { Envelope }
 import ./rubbings { Rubbings }
 
 table Part | label: Str {
@@ -99,7 +100,10 @@ view Entry(regular: Regular, visits: [Visit], wearing: Pair, letter: Letter?) {
         }
       </dl>
     </div>
-    <Rubbings visits={visits} letter={letter}/>
+    <div class="keepsakes">
+      <Rubbings visits={visits} letter={letter}/>
+      if letter is some(sent) { <Envelope letter={sent}/> }
+    </div>
   </article>
 }
 

@@ -1,5 +1,5 @@
 .rubbings { display: grid; grid-template-columns: repeat(3, minmax(0, 1fr)); gap: 0.9rem; }
-.all-four { grid-template-columns: repeat(4, minmax(0, 1fr)); gap: 0.5rem; }
+.all-four { grid-template-columns: repeat(4, minmax(0, 1fr)); }
 figure { margin: 0; }
 svg { --strength: 0.9; display: block; width: 100%; }
 

@@ -10,6 +10,7 @@ import ../story/cast
 import ../story/meetings
 import ./gossip { Gossip }
 import ./move_button { MoveButton }
+import ./post { Post }
 
 const almanac: List<Text> = [
   "People tell you about the life they mean to have. Their shoes tell you about the other one.",
@@ -29,6 +30,7 @@ pub view NewSeason(game: Game) {
     <h2>{calendar.describe_season(game.season)}</h2>
     <p class="almanac">{almanac[game.season]}</p>
     if game.season == 0 { <HowToServe/> }
+    <Post game={game}/>
     if not @heard.is_empty() {
       <h3>"Heard in the lane"</h3>
       <Gossip game={game} heard={@heard}/>
@@ -87,6 +89,6 @@ pub view Progress(season: Int) {
         <span class.past={number < season} class.now={number == season}></span>
       }
     </span>
-    if season < calendar.season_count { {calendar.describe_season(season)} } else { "Closing time" }
+    {calendar.describe_season(season)}
   </p>
 }

@@ -1,0 +1,125 @@
+import test_tabs { BrowserTab, css }
+import ../rules/pair { Pair }
+import ../shopkeeper
+import ../story/playing { at_last_call }
+
+with test_tabs
+
+const from_edith = "A letter from Edith Marlow"
+
+fn senders(tab: BrowserTab, within: Str) -> List<Text> {
+  tab.texts(css("{within} .envelope strong"))
+}
+
+const names: List<Text> = [
+  "Edith Marlow", "Bram Okafor", "Percival Thorne", "Wren Tully", "Dr Noor Haddad",
+  "Captain Ivo Lind",
+]
+
+test "a screen has the envelopes that have just come, and the ledger has all that have come" {
+  // These are the second summer's start, its last caller, and then autumn, winter and closing time.
+  (calls_over, from, to) = each((13, 0, 0), (15, 0, 0), (16, 0, 2), (17, 2, 4), (18, 4, 6))
+  tab = shopkeeper.open_after(calls_over)
+  expect senders(tab, "main") == names[from..to]
+  expect tab.is_visible("In the post") == (to > 0)
+  tab.click("Ledger")
+  expect senders(tab, ".ledger") == names[..to]
+}
+
+test "the last two letters don't come until the shop is locked up for the last time" {
+  tab = shopkeeper.open_after(17, then: [:welcome, :turn_over, :ask(:stairs), :fit(:sandals)])
+  tab.click("Ledger")
+  expect senders(tab, "body") == names[..4]
+}
+
+fn dancers() -> List<(Regular, Pair)> {
+  at_last_call(:edith, :satin_straps) + at_last_call(:bram, :brogues)
+}
+
+test "a letter has a greeting, its lines, a signature and its postscript, and changes nothing" {
+  tab = shopkeeper.open_after(16, dancers())
+  (screen, saved) = (tab.screen(), tab.stored(:local, shopkeeper.save_key))
+  tab.click(from_edith)
+  expect tab.texts(css(".letter h2 small")) == ["Autumn, second year"]
+  expect tab.texts(css(".sheet p")) == [
+    "Best handwriting, and no blots",
+    "My dear Shopkeeper,",
+    "On Thursdays I dance at the Corn Exchange. There, it is in ink. I am told that I lead, and I do not see why not.",
+    "As for the shoes, they have not given me a moment’s trouble, which I could never say of a child. Ten out of ten.",
+    "Yours, in my best joined-up,",
+    "Edith Marlow",
+    "P.S. Bram Okafor is at the Corn Exchange too, and partners me. He apologizes on the turns, but I always said that he would come on.",
+  ]
+
+  tab.click("Fold it up")
+  expect tab.screen() == screen and tab.stored(:local, shopkeeper.save_key) == saved
+}
+
+test "a letter opens and closes by keyboard, and leaves the ledger open behind it" {
+  tab = shopkeeper.open_after(16)
+  tab.resize(1280, 650)
+  tab.click("Ledger")
+  envelope = css(".entry:nth-of-type(2) .envelope")
+  expect tab.bounding_box(envelope).height > 44.0
+  tab.focus(envelope)
+  tab.press("enter")
+  expect tab.texts(css(".signature")) == ["Bram Okafor"] and tab.is_focused("Fold it up")
+  tab.click(css(".signature"))
+  expect tab.count(css(".letter")) == 1
+  tab.press("escape")
+  expect tab.count(css(".letter")) == 0 and tab.count(css(".ledger")) == 1
+  expect tab.is_focused(envelope)
+}
+
+test "an open letter goes if another tab takes the story back to before it came" {
+  tab = shopkeeper.open_after(16)
+  if each(false, true) {
+    tab.click("Ledger")
+    tab.click(css(".entry:nth-of-type(1) .envelope"))
+  } else {
+    tab.click(from_edith)
+  }
+
+  expect tab.count(css(".letter")) == 1
+  tab.store(:local, shopkeeper.save_key, shopkeeper.save_of(playing.moves_through(13, [])))
+  expect tab.count(css(".letter, .envelope")) == 0
+}
+
+// These bring about five meetings, and Mr Thorne and Captain Lind are each in three.
+fn a_sociable_town() -> List<(Regular, Pair)> {
+  thorne: List<(Regular, Pair)> = [(:thorne, :plimsolls), (:thorne, :runners)]
+  dancers() + thorne + at_last_call(:wren, :tourers) + at_last_call(:ivo, :galoshes)
+}
+
+test "later postscripts are P.P.S. and so on" {
+  tab = shopkeeper.open_after(18, a_sociable_town())
+  expect tab.is_visible("Paths that crossed: 5 of 7")
+  tab.click("A letter from Captain Ivo Lind")
+  expect tab.texts(css(".letter h2 small")) == ["Closing time"]
+  expect tab.texts(css(".postscript")).map(line => Text(line.cut(' ').0))
+    == ["P.S.", "P.P.S.", "P.P.P.S."]
+}
+
+test "the envelopes are in view on a small laptop, however much there is to hear in the lane" {
+  tab = shopkeeper.open_after(each(16, 17, 18), a_sociable_town())
+  tab.resize(1280, 650)
+  envelopes = tab.bounding_boxes(css(".envelope"))
+  expect envelopes.size == 2
+  for box in envelopes { expect box.y >= 0.0 and box.y + box.height <= 650.0 }
+}
+
+test "everyone's letter fits a phone, in writing of a size to read" {
+  set_time_limit(120s)
+  tab = shopkeeper.open_after(18, a_sociable_town())
+  tab.resize(360, 740)
+  tab.click("Ledger")
+  expect not tab.overflows_horizontally(css(".ledger"))
+  for place in 1..=6 {
+    tab.click(css(".entry:nth-of-type({place}) .envelope"))
+    box = tab.bounding_box(css(".letter"))
+    expect box.x >= 0.0 and box.x + box.width <= 360.0
+    expect not tab.overflows_horizontally(css(".letter"))
+    expect tab.bounding_box(css(".greeting")).height >= 22.0
+    tab.click("Fold it up")
+  }
+}
