@@ -5,14 +5,14 @@ import ./rules/life { Life, Regular }
 import ./rules/motion { Motion }
 import ./rules/pair { Pair }
 import ./story/cast
-import ./story/model { Notes, model_answer, model_news, model_week }
+import ./story/model { Notes, model_answer, model_letter, model_news, model_week }
 
 with test_tabs
 
 // The soles in `picture` have as many marks of each motion as the diary has outings on them.
-fn expect_soles(tab: BrowserTab, picture: Str, life: Life) {
+fn expect_soles(tab: BrowserTab, picture: Str, life: Life, weeks: Int = 26) {
   for motion in Motion.all {
-    made = life.diary.count(outing => outing.motion == motion and outing.week >= life.week - 26)
+    made = life.diary.count(outing => outing.motion == motion and outing.week >= life.week - weeks)
     expect tab.count(css("{picture} .mark .shape[data-motion={motion.name}]")) == made
   }
 }
@@ -49,12 +49,24 @@ fn expect_company(tab: BrowserTab, notes: Notes, caller: Regular) {
   }
 }
 
+// Opens a regular's letter from the ledger. `as_it_came` is their life on that day.
+fn expect_letter(tab: BrowserTab, notes: Notes, as_it_came: Life) {
+  writer = as_it_came.owner
+  tab.click(css(".entry:nth-of-type({Int(writer) + 1}) .envelope"))
+  expect tab.texts(css(".sheet .line")) == model_letter(writer, notes.worn[Int(writer)])
+  expect tab.texts(css(".postscript")).map(line => Text(line.cut(' ').1 else ""))
+    == notes.postscripts(writer)
+  expect_soles(tab, ".enclosure", as_it_came, weeks: if writer == :ivo { 13 } else { 26 })
+  tab.click("Fold it up")
+}
+
 test "the soles, the wall, the scales and the ledger keep in step with a whole story" {
   set_time_limit(120s)
   var luck = random.new(each(1, 2, 3))
   var notes = model.first_notes(), game = cast.new_game(), answers = List.filled(6, List<Text>())
+  var writers = List<Life>()
   tab = open_tab("/")
-  for caller in model.callers {
+  for calls_over, caller in model.callers {
     if tab.is_visible("Open the shop") { tab.click("Open the shop") }
     game.play(:welcome)
     worn = copy notes.worn[Int(caller)]
@@ -99,11 +111,17 @@ test "the soles, the wall, the scales and the ledger keep in step with a whole s
     // Every answer so far stands as it was given, whatever has been fitted since.
     expect tab.texts(css(".entry dd")) == answers.flat_map(given => given)
 
+    expect tab.count(css(".envelope")) == writers.size
+    for life in writers { expect_letter(tab, notes, life) }
+
     expect_stock_book(tab, notes)
     tab.click("Close")
     if game.next_caller() is none {
       game.play(:lock_up)
       tab.click("Let the season turn")
+      writers.append(
+        game.shop.lives.filter(life => model.calls_before_letter[Int(life.owner)] == calls_over + 1)
+      )
     } else {
       tab.click("Next customer")
     }
@@ -117,4 +135,8 @@ test "the soles, the wall, the scales and the ledger keep in step with a whole s
       expect_soles(tab, "{epilogue} figure:nth-child({i + 1})", visit.life)
     }
   }
+
+  tab.click("Ledger")
+  expect writers.size == 6
+  for life in writers { expect_letter(tab, notes, life) }
 }

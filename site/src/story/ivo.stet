@@ -21,7 +21,7 @@ pub const part = Script {
   when_comfortable: "And they ride easy in all weathers.",
   when_sore: "They chafe like a new rope, on one tack.",
   letter: Phrases {
-    letterhead: "From the log of I. Lind, ashore",
+    letterhead: "Captain’s log, ashore",
     greeting: "Shopkeeper, ahoy,",
     when_unchanged: "One season out from your door, and no change of course to report. I’m keeping the same watches that I kept then.",
     when_comfortable: "One winter is a short sea trial for fresh soles, but they’ve not chafed me on any heading. I’d sign for them.",

@@ -15,6 +15,10 @@
   animation: turn-over 0.6s ease-out;
 }
 
+.enclosure { --bench-height: 30rem; align-self: start; }
+.enclosure .upturned { animation: none; }
+.enclosure .trace p { min-height: 3lh; align-content: center; }
+
 .then-and-now { display: flex; gap: 0.4rem; }
 .then-and-now button { min-width: 6rem; background: none; color: var(--paper); }
 .then-and-now button[aria-pressed="true"] { background: var(--paper); color: var(--sepia); }

@@ -44,7 +44,7 @@
   color: var(--sepia);
 }
 
-header { display: flex; gap: 0.75rem; align-items: center; justify-content: space-between; }
+header { display: flex; flex-wrap: nowrap; gap: 0.75rem; justify-content: space-between; }
 header button { flex: none; }
 h2 { margin: 0; font-size: 1.1rem; line-height: 1.2; }
 h2 small { display: block; color: var(--faded); font-size: 0.88rem; font-weight: 400; }

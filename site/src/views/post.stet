@@ -8,6 +8,7 @@ import ../rules/letter { Letter }
 import ../rules/life { Regular }
 import ../story/cast
 import ../story/writing
+import ./glass { Enclosure }
 
 // The letters that have just come, if any have.
 pub view Post(game: Game) {
@@ -45,7 +46,7 @@ pub view Envelope(letter: Letter) {
         <h2>{@title}<small>{calendar.describe_season(letter.season())}</small></h2>
         <button class="quiet" on.click={@is_open = false}>"Fold it up"</button>
       </header>
-      <div class="contents"><Sheet letter={letter}/></div>
+      <div class="contents"><Sheet letter={letter}/><Enclosure letter={letter}/></div>
     </dialog.Dialog>
   }
 }

@@ -1,4 +1,5 @@
 import test_tabs { BrowserTab, css }
+import ../rules/motion { Motion }
 import ../rules/pair { Pair }
 import ../shopkeeper
 import ../story/playing { at_last_call }
@@ -122,4 +123,57 @@ test "everyone's letter fits a phone, in writing of a size to read" {
     expect tab.bounding_box(css(".greeting")).height >= 22.0
     tab.click("Fold it up")
   }
+}
+
+// How many marks of each motion the open letter's rubbing has.
+fn marks_enclosed(tab: BrowserTab) -> List<(Motion, Int)> {
+  Motion.all
+    .map(motion => (motion, tab.count(css(".enclosure .mark[data-motion={motion.name}]"))))
+    .filter(((_, count)) => count > 0)
+}
+
+fn caption(tab: BrowserTab) -> Text { tab.texts(css(".enclosure .trace p"))[0] }
+
+test "Edith's rubbing is of the pair that she left in, in autumn and at closing time alike" {
+  (pair, marks): (Pair, List<(Motion, Int)>) = each(
+    (:sensibles, [(:kneeling, 20), (:stairs, 20), (:waiting, 21)]),
+    (:marsh_boots, [(:stairs, 20), (:wading, 23), (:walking, 24)]),
+  )
+  tab = shopkeeper.open_after(each(16, 18), at_last_call(:edith, pair))
+  tab.click("Ledger")
+  tab.click(css(".entry:nth-of-type(1) .envelope"))
+  expect tab.is_visible("Enclosed: {pair.label}") and marks_enclosed(tab) == marks
+}
+
+test "the glass traces each of Captain Lind's marks to its errand, and to a week of winter" {
+  set_time_limit(120s)
+  tab = shopkeeper.open_after(18, at_last_call(:ivo, :sandals))
+  expect tab.is_visible("Paths that crossed: 1 of 7")
+  tab.click("A letter from Captain Ivo Lind")
+  expect marks_enclosed(tab) == [(:cycling, 10), (:waiting, 13), (:wading, 12)]
+  expect caption(tab) == "35 marks, and each one an outing."
+
+  diary = copy playing.game_through(18, at_last_call(:ivo, :sandals)).shop.life(:ivo).diary
+  tab.focus("Later mark")
+  for outing in diary[diary.size - 35..] {
+    tab.press("enter")
+    errand = cast.script_of(:ivo).errand(outing.motion)
+    expect caption(tab) == "{errand.label}, in week {outing.week - 116} of winter."
+  }
+}
+
+test "a letter that's read over the bench has a glass of its own" {
+  tab = shopkeeper.open_after(16, at_last_call(:edith, :marsh_boots), then: [:welcome, :turn_over])
+  tab.click("Later mark")
+  on_the_bench = tab.texts(css("#soles .trace p"))
+  tab.click("Ledger")
+  tab.click(from_edith)
+
+  // This is the heel of the right sole.
+  tab.point_at(css(".enclosure .upturned"), 104.0, 384.0)
+  expect caption(tab).starts_with("Walking the cliff path, in week ")
+  expect tab.texts(css("#soles .trace p")) == on_the_bench
+
+  magnified = tab.attribute(css(".enclosure use"), "href") else panic("the glass shows nothing")
+  expect tab.count(css(magnified)) == 1 and tab.count(css(".enclosure {magnified}")) == 1
 }
