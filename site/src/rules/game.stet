@@ -31,6 +31,10 @@ pub type Game {
   // There are eight seasons of 13 weeks. Everyone has lived those that are over, and two before.
   claim 0 <= @season <= 8 and (@stage == :ended) == (@season == 8)
   claim every regular: Regular { @shop.life(regular).week == 26 + 13 * @season }
+  claim every regular: Regular {
+    @season <= visit.first_season(regular)
+      or @shop.life(regular).soled_in <= @shop.life(regular).week
+  }
   // Until they're fitted, the customer at the counter is just as they walked in.
   claim if @stage is :listening | :examining | :choosing {
     @visits.last() is some(last) and identical(last.life, @shop.life(last.life.owner))
@@ -96,10 +100,12 @@ pub type Game {
       and sent.last_call.call == :last
       and has_worn_since(sent.last_call, sent.life())
   }
-  // It knows everyone's diary up to the week when it came, and nothing else.
+  // It knows everyone's diary up to the week when it came, and the habits that they'd had all
+  // season.
   claim every sent in @letters {
     every regular: Regular {
       sent.town.life(regular).week == 26 + 13 * sent.season()
+        and sent.town.life(regular).soled_in <= sent.town.life(regular).week - 13
         and is_the_past_of(sent.town.life(regular), @shop.life(regular))
     }
   }
@@ -354,8 +360,23 @@ fn Game.lock_up(edit self) {
   if @next_caller() is not none { fail OutOfTurn {} }
   @shop.pass_weeks(calendar.weeks_a_season)
   @season += 1
+  prove every regular: Regular {
+    if season_due(regular) == @season {
+      has_called(@visits, regular, visit.first_season(regular) + 4)
+    }
+  }
+
   due = @visits.filter(past => past.call == :last and season_due(past.life.owner) == @season)
+  prove every later in 0..due.size {
+    every earlier in 0..later { due[earlier].life.owner != due[later].life.owner }
+  }
+
+  prove every sent in @letters { sent.season() < @season }
   @letters.append(due.map(last_call => Letter { last_call, town: @shop }))
+  prove every past in due {
+    any sent in @letters { sent.writer() == past.life.owner }
+  }
+
   @stage = if @season < calendar.season_count { :new_season } else { :ended }
 }
 
@@ -367,4 +388,9 @@ pub proof fn a_last_pair_is_for_good(game: Game, past: Visit, pair: Pair) {
   }
 
   claim not game.shop.shelves.has(pair)
+
+  prove not has_called(game.visits, past.life.owner, past.season + 2)
+  prove game.shop.life(past.life.owner).pair == pair
+
+  game.shop.has_one_owner(past.life.owner)
 }

@@ -15,7 +15,8 @@ pub fn season_due(writer: Regular) -> Int {
   min(visit.first_season(writer) + 6, calendar.season_count)
 }
 
-// A letter's words and its rubbing are worked out from this alone, so they can't hear of later days.
+// A letter's words and its rubbing are worked out from this alone, so they can't hear of later
+// days.
 pub data Letter {
   last_call: Visit,
   // Everyone as they were when it came, with the habits of the season that had just ended.

@@ -141,6 +141,43 @@ pub proof fn soles_show_every_habit(life: Life, motion: Motion) {
     or not stays_home(owner, last - 3, motion)
 }
 
+// Two people who have had the same habit for a season have both kept it in some week of it.
+pub proof fn paths_cross(one: Life, other: Life, motion: Motion) {
+  require one.week == other.week and one.week >= max(max(one.soled_in, other.soled_in), 0) + 13
+  require one.is_doing(motion) and other.is_doing(motion)
+  claim any week in one.week - 13..one.week {
+    one.diary.has(Outing { owner: one.owner, week, motion, pair: one.pair })
+      and other.diary.has(Outing { owner: other.owner, week, motion, pair: other.pair })
+  }
+
+  both_go_out_soon(one.owner, other.owner, motion, one.week - 5)
+}
+
+spec fn both_go_out(one: Regular, other: Regular, motion: Motion, week: Int) -> Bool {
+  not stays_home(one, week, motion) and not stays_home(other, week, motion)
+}
+
+spec fn both_go_out_in_five(one: Regular, other: Regular, motion: Motion, week: Int) -> Bool {
+  both_go_out(one, other, motion, week)
+    or both_go_out(one, other, motion, week + 1)
+    or both_go_out(one, other, motion, week + 2)
+    or both_go_out(one, other, motion, week + 3)
+    or both_go_out(one, other, motion, week + 4)
+}
+
+proof fn both_go_out_soon(one: Regular, other: Regular, motion: Motion, week: Int) {
+  require 0 <= week <= Int.max_value() - 5
+  claim both_go_out_in_five(one, other, motion, week)
+
+  // The weeks at home come round every 21, so it's enough to try each start in one round.
+  turn = week.floor_mod(21)
+  prove both_go_out_in_five(one, other, motion, turn) by { cases turn }
+  prove (week + 1).floor_mod(21) == (turn + 1).floor_mod(21)
+  prove (week + 2).floor_mod(21) == (turn + 2).floor_mod(21)
+  prove (week + 3).floor_mod(21) == (turn + 3).floor_mod(21)
+  prove (week + 4).floor_mod(21) == (turn + 4).floor_mod(21)
+}
+
 pub fn Life.live_a_week(edit self) {
   claim identical(self, Life { ..old self, diary: @diary, week: old @week + 1 })
   claim @diary.size >= old @diary.size and @diary[..old @diary.size] == old @diary

@@ -67,6 +67,11 @@ pub fn Shop.wearer_of(self, pair: Pair) -> Regular? {
   @lives.first_where(life => life.pair == pair)?.owner
 }
 
+pub proof fn Shop.has_one_owner(self, owner: Regular) {
+  claim not @shelves.has(@life(owner).pair)
+  claim every other: Regular { other == owner or @life(other).pair != @life(owner).pair }
+}
+
 // Fits a pair from the shelves, or resoles the customer's own. The pair that comes off is resoled
 // too, and takes the empty place.
 pub fn Shop.fit(edit self, customer: Regular, pair: Pair) {

@@ -4,6 +4,7 @@ import ../rules/game { Game }
 import ../rules/life { Life, Regular }
 import ../rules/motion { Motion }
 import ./cast
+import ./script { Hour }
 
 pub data Meeting {
   key title: Text,
@@ -106,7 +107,8 @@ pub fn Meeting.partner_of(self, regular: Regular) -> Regular? {
 
 spec fn could_meet(one: Regular, other: Regular, motion: Motion) -> Bool {
   any meeting in all {
-    meeting.motion == motion and (meeting.between == (one, other) or meeting.between == (other, one))
+    meeting.motion == motion
+      and (meeting.between == (one, other) or meeting.between == (other, one))
   }
 }
 
@@ -120,7 +122,20 @@ spec fn has_answered(game: Game, regular: Regular, motion: Motion) -> Bool {
   }
 }
 
+spec fn are_apart(hours: [Hour]) -> Bool {
+  every later in 0..hours.size {
+    every earlier in 0..later {
+      every motion in [hours[earlier].told.motion, hours[earlier].untold.motion] {
+        motion != hours[later].told.motion and motion != hours[later].untold.motion
+      }
+    }
+  }
+}
+
 fn has_confided(game: Game, regular: Regular, motion: Motion) -> Bool {
+  claim result == has_answered(game, regular, motion)
+
+  prove are_apart(cast.script_of(regular).hours)
   hour = cast.script_of(regular).hour_of(motion) else return false
   game.visits.any(visit => {
     visit.life.owner == regular

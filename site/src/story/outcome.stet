@@ -82,6 +82,15 @@ pub proof fn true_all_along_fits_the_rubbings(game: Game, regular: Regular) {
       every mark in marks.marks_on(letter.life()) { mark.outing.motion != hour.untold.motion }
     }
   }
+
+  life = game.shop.life(regular)
+  prove every visit in game.visits_by(regular) {
+    every mark in marks.marks_on(visit.life) { life.diary.has(mark.outing) }
+  }
+
+  prove if game.letter_from(regular) is some(letter) {
+    every mark in marks.marks_on(letter.life()) { life.diary.has(mark.outing) }
+  }
 }
 
 pub fn verdict(life: Life) -> Text {

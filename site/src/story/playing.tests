@@ -76,8 +76,9 @@ pub fn moves_to_fitting(calls_over: Int, first_questions: [(Regular, Motion)]) -
     asked = game.visits_by(caller).filter_map(visit => visit.asked)
     hour_left = life.habits.first_where(habit => not asked.any(motion => habit.involves(motion)))
       else panic("there's an hour for each call")
-    question = first_questions.first_where(((regular, _)) => regular == caller and asked.is_empty())?.1
-      else hour_left.doing.motion
+    question = first_questions.first_where(
+      ((regular, _)) => regular == caller and asked.is_empty()
+    )?.1 else hour_left.doing.motion
     if game.visits.size == calls_over { return moves + [:welcome, :turn_over, :ask(question)] }
     moves.append(serve(edit game, caller, life.pair, question: question))
   }

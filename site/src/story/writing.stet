@@ -2,7 +2,7 @@
 import ../art/marks { marks_on }
 import ../rules/game { Game }
 import ../rules/letter { Letter }
-import ../rules/life { Regular, soles_show_every_habit }
+import ../rules/life { Regular, paths_cross, soles_show_every_habit }
 import ../rules/motion { Motion }
 import ./cast
 import ./meetings { Meeting }
@@ -81,4 +81,27 @@ pub proof fn a_letter_fits_its_rubbing(game: Game, letter: Letter, motion: Motio
   }
 
   soles_show_every_habit(letter.life(), motion)
+  prove letter.life().soled_in == letter.last_call.life.week
+    and letter.life().week == 26 + 13 * letter.season()
+  prove every outing in game.shop.life(letter.writer()).diary {
+    outing.week >= letter.life().week or letter.life().diary.has(outing)
+  }
+
+  prove every outing in letter.life().wear() {
+    any mark in marks_on(letter.life()) { mark.outing == outing }
+  }
+}
+
+// Nobody writes of company that they haven't had. Both went in one week of the season just ended.
+pub proof fn a_postscript_tells_of_a_real_meeting(game: Game, letter: Letter, meeting: Meeting) {
+  require game.letters.has(letter) and meetings.all.has(meeting)
+  require is_kept_by(letter.writer(), meeting, letter)
+
+  spec came = 26 + 13 * letter.season()
+  claim any week in came - 13..came { meetings.both_went(meeting, game, week) }
+
+  (one, other) = (letter.town.life(meeting.between.0), letter.town.life(meeting.between.1))
+  paths_cross(one, other, meeting.motion)
+  prove every outing in one.diary { game.shop.life(meeting.between.0).diary.has(outing) }
+  prove every outing in other.diary { game.shop.life(meeting.between.1).diary.has(outing) }
 }

@@ -18,6 +18,7 @@ pub view Rubbings(visits: [Visit], letter: Letter?) {
 
 view Rubbing(life: Life, caption: Str) {
   shown = life.habits.map(habit => habit.doing.motion.name).join(", ")
+
   <figure>
     <svg
       class="rubbing"
