@@ -31,6 +31,7 @@ pub type Game {
   // There are eight seasons of 13 weeks. Everyone has lived those that are over, and two before.
   claim 0 <= @season <= 8 and (@stage == :ended) == (@season == 8)
   claim every regular: Regular { @shop.life(regular).week == 26 + 13 * @season }
+  // Once someone has called, their soles date from a week that has come.
   claim every regular: Regular {
     @season <= visit.first_season(regular)
       or @shop.life(regular).soled_in <= @shop.life(regular).week
@@ -389,6 +390,7 @@ pub proof fn a_last_pair_is_for_good(game: Game, past: Visit, pair: Pair) {
 
   claim not game.shop.shelves.has(pair)
 
+  // There's no fourth call, so the pair is never brought back.
   prove not has_called(game.visits, past.life.owner, past.season + 2)
   prove game.shop.life(past.life.owner).pair == pair
 

@@ -4,7 +4,6 @@ import ../rules/game { Game }
 import ../rules/life { Life, Regular }
 import ../rules/motion { Motion }
 import ./cast
-import ./script { Hour }
 
 pub data Meeting {
   key title: Text,
@@ -122,20 +121,9 @@ spec fn has_answered(game: Game, regular: Regular, motion: Motion) -> Bool {
   }
 }
 
-spec fn are_apart(hours: [Hour]) -> Bool {
-  every later in 0..hours.size {
-    every earlier in 0..later {
-      every motion in [hours[earlier].told.motion, hours[earlier].untold.motion] {
-        motion != hours[later].told.motion and motion != hours[later].untold.motion
-      }
-    }
-  }
-}
-
 fn has_confided(game: Game, regular: Regular, motion: Motion) -> Bool {
   claim result == has_answered(game, regular, motion)
 
-  prove are_apart(cast.script_of(regular).hours)
   hour = cast.script_of(regular).hour_of(motion) else return false
   game.visits.any(visit => {
     visit.life.owner == regular
@@ -154,10 +142,10 @@ pub fn company_for(game: Game, regular: Regular, motion: Motion) -> List<Regular
   }
 
   if not has_confided(game, regular, motion) { return [] }
-  all
-    .filter(meeting => meeting.motion == motion)
-    .filter_map(meeting => meeting.partner_of(regular))
-    .filter(other => has_confided(game, other, motion))
+  Regular.all.filter(other => {
+    all.any(meeting => meeting.motion == motion and meeting.partner_of(regular) == other)
+      and has_confided(game, other, motion)
+  })
 }
 
 fn went_out(life: Life, week: Int, motion: Motion) -> Bool {
