@@ -237,3 +237,15 @@ test "a story that's already saved leads to the same shoes, habits and meetings"
     "Soles marked by waiting, kneeling, stairs",
   ]
 }
+
+test "a story that was finished before there were letters gains all six, and isn't rewritten" {
+  save = "\{\"moves\":[{a_real_save.join("")}]}"
+  tab = open_tab("/")
+  tab.store(:local, shopkeeper.save_key, save)
+  expect tab.texts(css("#story h2")) == ["Closing time"] and tab.count(css(".envelope")) == 2
+  tab.click("Ledger")
+  expect tab.count(css(".ledger .envelope")) == 6
+  tab.click("A letter from Bram Okafor")
+  expect tab.texts(css(".sheet .line"))[0].starts_with("Nothing’s changed")
+  expect tab.is_visible("Enclosed: Satin straps") and saved_in(tab) == save
+}
