@@ -65,6 +65,15 @@ pub fn Visit.has_confided(self, habit: Habit) -> Bool {
   @all_asked().any(motion => habit.involves(motion))
 }
 
+// What the customer would do with each hour in this pair, as far as they've let on. An hour that
+// they haven't confided is left as it is today, or its other want would be given away.
+pub fn Visit.week_foretold(self, pair: Pair) -> List<Motion> {
+  @life.habits.map(habit => {
+    foretold = if @has_confided(habit) { habit.in_shoes(pair) } else { habit }
+    foretold.doing.motion
+  })
+}
+
 // A question has to touch one of the customer's hours, and one that they haven't yet confided.
 pub fn Visit.would_answer(self, motion: Motion) -> Bool {
   claim result == any habit in @life.habits {

@@ -45,16 +45,16 @@ table feeling(ease: Int) -> Str {
   else => "painful"
 }
 
-// How a pair would feel for each thing that the soles show.
+// How a pair would feel in the week that the customer would have in it.
 view Comfort(visit: Visit, pair: Pair) {
+  live week = visit.week_foretold(pair)
+
   <p class="comfort">
     if pair == visit.life.pair { "In the old pair, " } else { "In these, " }
-    for hour, habit in visit.life.habits key hour {
-      ease = pair.ease(habit.doing.motion)
-      <span class.eases={ease > 0} class.pains={ease < 0}>
-        "{habit.doing.motion.name}: {feeling(ease)}"
-      </span>
-      if hour + 1 < visit.life.habits.size { " · " }
+    for hour, motion in @week key hour {
+      ease = pair.ease(motion)
+      <span class.eases={ease > 0} class.pains={ease < 0}>"{motion.name}: {feeling(ease)}"</span>
+      if hour + 1 < @week.size { " · " }
     }
   </p>
 }

@@ -1,5 +1,9 @@
 import test_tabs { BoundingBox, BrowserTab, css }
+import ../rules/life { Regular }
+import ../rules/motion { Motion }
+import ../rules/pair { Pair }
 import ../shopkeeper
+import ../story/cast
 import ../story/playing
 
 with test_tabs
@@ -17,8 +21,122 @@ test "nothing can be fitted until a pair is down" {
     == ["In the old pair, waiting: fine · stairs: a joy · kneeling: sore"]
   shopkeeper.take_down(tab, :marsh_boots)
   expect tab.is_enabled("Fit them")
-  expect tab.texts(css(".comfort"))
-    == ["In these, waiting: painful · stairs: fine · kneeling: sore"]
+  expect tab.texts(css(".comfort")) == ["In these, walking: easy · stairs: fine · kneeling: sore"]
+}
+
+fn comfort(tab: BrowserTab) -> Text { tab.texts(css(".comfort")).join("\n") }
+
+// Opens a regular's fitting after a question and a pair at each earlier call, and then `question`.
+fn fitting_of(regular: Regular, calls: List<(Motion, Pair)>, question: Motion) -> BrowserTab {
+  tab = shopkeeper.open_at_call_after(regular, calls)
+  shopkeeper.ask_about(tab, question)
+  tab
+}
+
+fn ediths_last_fitting() -> BrowserTab {
+  fitting_of(:edith, [(:waiting, :sensibles), (:stairs, :sensibles)], :kneeling)
+}
+
+// Fits the pair that's down, and then resoles everyone until `heading` is on the screen.
+fn fit_and_play_until(tab: BrowserTab, heading: Str) {
+  tab.click("Fit them")
+  while not tab.is_visible(heading) {
+    if tab.is_visible("Let the season turn") {
+      tab.click("Let the season turn")
+      continue
+    }
+
+    tab.click(if tab.is_visible("Next customer") { "Next customer" } else { "Open the shop" })
+    tab.click("Turn them over")
+    for motion in Motion.all {
+      tab.click("Look for {motion.name}")
+      if tab.count(css(".note button")) == 1 { break }
+    }
+
+    tab.click(css(".note button"))
+    tab.click("Keep the old pair")
+    tab.click("Resole them")
+  }
+}
+
+// Fits the pair that's down at Edith's last call, and reads what her letter says of it.
+fn what_edith_writes(tab: BrowserTab) -> Text? {
+  fit_and_play_until(tab, "In the post")
+  tab.click("A letter from Edith Marlow")
+  tab.texts(css(".sheet .line")).last()
+}
+
+test "a pair that would only hurt for errands that it ends gets no warning, and no complaint" {
+  tab = ediths_last_fitting()
+  expect comfort(tab) == "In the old pair, waiting: fine · stairs: a joy · kneeling: sore"
+  expect tab.texts(css(".comfort .pains")) == ["kneeling: sore"]
+  shopkeeper.take_down(tab, :marsh_boots)
+  expect comfort(tab) == "In these, walking: easy · stairs: fine · wading: a joy"
+  expect tab.texts(css(".comfort .eases")) == ["walking: easy", "wading: a joy"]
+  expect tab.count(css(".comfort .pains")) == 0
+  expect what_edith_writes(tab) == cast.script_of(:edith).letter.when_comfortable
+}
+
+test "a pair that would hurt for an errand that it brings back gets a warning, and a complaint" {
+  tab = fitting_of(:edith, [(:waiting, :sensibles), (:kneeling, :marsh_boots)], :stairs)
+  shopkeeper.take_down(tab, :fell_boots)
+  expect comfort(tab) == "In these, walking: a joy · stairs: easy · kneeling: sore"
+  expect what_edith_writes(tab) == cast.script_of(:edith).letter.when_sore
+}
+
+test "the hour that's foretold to be sore is the one that hurts at closing time" {
+  tab = ediths_last_fitting()
+  shopkeeper.take_down(tab, :sandals)
+  expect comfort(tab) == "In these, waiting: fine · stairs: sore · wading: a joy"
+  fit_and_play_until(tab, "What became of them")
+  endings = tab.texts(css(".epilogues article:nth-child(1) li"))
+  expect endings.map(line => line.ends_with("The shoes hurt for it.")) == [false, true, false]
+}
+
+test "the line follows a tipped hour, keeps a level one, and goes back with the old pair" {
+  tab = fitting_edith()
+  shopkeeper.take_down(tab, :tourers)
+  expect comfort(tab) == "In these, walking: fine · stairs: fine · kneeling: fine"
+  shopkeeper.take_down(tab, :plimsolls)
+  expect comfort(tab) == "In these, waiting: sore · stairs: easy · kneeling: fine"
+  tab.click("Keep the old pair")
+  expect comfort(tab) == "In the old pair, waiting: fine · stairs: a joy · kneeling: sore"
+}
+
+test "the week that's foretold at a second call is the one that they come back with" {
+  tab = fitting_of(:bram, [(:waiting, :loafers)], :stairs)
+  shopkeeper.take_down(tab, :brogues)
+  expect comfort(tab) == "In these, dancing: a joy · cycling: fine · walking: easy"
+
+  later = shopkeeper.open_at_call_after(:bram, [(:waiting, :loafers), (:stairs, :brogues)])
+  expect later.texts(css(".news p")).last() == cast.script_of(:bram).when_comfortable
+  shopkeeper.ask_about(later, :cycling)
+  expect comfort(later) == "In the old pair, dancing: a joy · cycling: fine · walking: easy"
+}
+
+test "the line doesn't give away what a pair would do to an hour that hasn't been asked about" {
+  // The Satin straps would take her dancing on Thursdays.
+  (question, thursday) = each((Motion.waiting, "stairs: fine"), (:stairs, "dancing: a joy"))
+  tab = fitting_of(:edith, [], question)
+  shopkeeper.take_down(tab, :satin_straps)
+  expect comfort(tab) == "In these, waiting: fine · {thursday} · kneeling: easy"
+}
+
+test "the line follows the ladder as it's rolled or dragged, and nothing is saved" {
+  tab = ediths_last_fitting()
+  saved = tab.stored(:local, shopkeeper.save_key)
+  tab.click("Roll the ladder right")
+  expect comfort(tab) == "In these, waiting: fine · stairs: a joy · kneeling: sore"
+
+  bay_width = tab.bounding_box(css("#place-0")).width
+  tab.finger_down(css(".rail:first-child"), 6.0, 100.0)
+  tab.finger_move(css("#place-0"), 2.2 * bay_width, 100.0)
+  expect comfort(tab) == "In these, waiting: fine · dancing: a joy · kneeling: easy"
+  tab.finger_up()
+
+  tab.click("Roll the ladder right")
+  expect comfort(tab) == "In these, walking: easy · stairs: fine · wading: a joy"
+  expect tab.stored(:local, shopkeeper.save_key) == saved
 }
 
 test "the ladder rolls along the shelf that you're on, and stops at each end" {
