@@ -41,6 +41,23 @@ fn expect_verdicts(tab: BrowserTab, worn: [Pair], caller: Regular, pair: Pair, h
   }
 }
 
+fn word_for(pair: Pair, motion: Motion) -> Str {
+  if motion == pair.best { return "a joy" }
+  if motion == pair.good { return "easy" }
+  if motion == pair.poor { return "sore" }
+  if motion == pair.worst { "painful" } else { "fine" }
+}
+
+// The line at the head of the scales has each hour's errand and its word, in red if that hurts.
+fn expect_comfort(tab: BrowserTab, notes: Notes, caller: Regular, pair: Pair) {
+  week = notes.foretold(caller, pair)
+  opening = if pair == notes.wearing(caller) { "In the old pair" } else { "In these" }
+  verdicts = week.map(motion => "{motion.name}: {word_for(pair, motion)}")
+  expect tab.texts(css(".comfort")) == ["{opening}, {verdicts.join(" · ")}"]
+  expect tab.texts(css(".comfort .pains"))
+    == verdicts.filter(verdict => verdict.ends_with("sore") or verdict.ends_with("painful"))
+}
+
 fn expect_company(tab: BrowserTab, notes: Notes, caller: Regular) {
   for i, hour in cast.script_of(caller).hours {
     named = notes.company(caller, hour.told.motion) + notes.company(caller, hour.untold.motion)
@@ -87,9 +104,11 @@ test "the soles, the wall, the scales and the ledger keep in step with a whole s
     notes.asked[Int(caller)].push(question)
 
     expect tab.texts(css(".place strong")) == notes.shelves.map(shelved => Text(shelved.label))
+    expect_comfort(tab, notes, caller, notes.wearing(caller))
     place = luck.below(15)
     pair = notes.shelves[place]
     tab.click(css("#place-{place}"))
+    expect_comfort(tab, notes, caller, pair)
     expect_verdicts(tab, worn, caller, pair, call)
     expect_company(tab, notes, caller)
 

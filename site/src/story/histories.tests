@@ -77,3 +77,18 @@ test "however a regular was shod, an errand ends sore just when the last pair's 
       == week.map(motion => model.hurts(history.worn[2], motion))
   }
 }
+
+test "however a regular was shod, a last pair is foretold to hurt just when they'd write that it does" {
+  regular = each(Regular.all)
+  part = cast.script_of(regular)
+  told = part.hours.map(hour => hour.told.motion)
+  for history in histories_of(regular) {
+    last = Visit { ..history.calls[2], asked_before: told[..2], asked: told[2] }
+    for pair in Pair.all {
+      week = last.week_foretold(pair)
+      expect week == model.model_week(regular, history.worn + [pair])
+      expect week.any(motion => model.hurts(pair, motion))
+        == model.model_letter(regular, history.worn + [pair]).has(part.letter.when_sore)
+    }
+  }
+}

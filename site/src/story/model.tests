@@ -133,6 +133,13 @@ pub fn Notes.company(self, regular: Regular, motion: Motion) -> List<Regular> {
     .map(((other, _)) => other)
 }
 
+// The errands that the line on the scales names, with this pair down.
+pub fn Notes.foretold(self, regular: Regular, pair: Pair) -> List<Motion> {
+  worn = @worn[Int(regular)]
+  (today, then) = (model_week(regular, worn), model_week(regular, worn + [pair]))
+  List.filled_by(3, i => if @has_asked(regular, today[i]) { then[i] } else { today[i] })
+}
+
 // How many calls are over when each regular's letter comes.
 pub const calls_before_letter: List<Int> = [16, 16, 17, 17, 18, 18]
 
@@ -188,6 +195,11 @@ fn serve(edit town: Game, edit notes: Notes, caller: Regular, choice: u8) {
   }
 
   on_offer = [notes.wearing(caller)] + notes.shelves
+  answered = copy town.visits[town.visits.size - 1]
+  for down in on_offer {
+    expect answered.week_foretold(down) == notes.foretold(caller, down)
+  }
+
   pair = on_offer[choice % on_offer.size]
   town.play(:fit(pair))
   notes.fit(caller, pair)
