@@ -6,7 +6,7 @@ import ./life { Life, Regular, are_fair_changes, carries_on, is_fitted, is_undis
 import ./motion { Motion }
 import ./pair { Pair }
 import ./shop { Shop, is_exchanged }
-import ./visit { Visit, wants }
+import ./visit { Visit, wants, was_asked_about }
 
 pub type Stage = new_season | listening | examining | choosing | parting | ended
 
@@ -74,6 +74,12 @@ pub type Game {
   }
   claim every later in 0..@visits.size {
     every earlier in 0..later { not repeats_an_hour(@visits[earlier], @visits[later]) }
+  }
+  // Each question was about one of the customer's hours.
+  claim every past in @visits {
+    if past.asked is some(motion) {
+      any habit in past.life.habits { wants(habit, motion) }
+    }
   }
   // A pair stays on its owner's feet, gathering marks, until they bring it back two seasons later.
   claim every past in @visits {
@@ -395,4 +401,20 @@ pub proof fn a_last_pair_is_for_good(game: Game, past: Visit, pair: Pair) {
   prove game.shop.life(past.life.owner).pair == pair
 
   game.shop.has_one_owner(past.life.owner)
+}
+
+// Three questions, no two about the same hour, leave none of three hours unasked.
+pub proof fn a_last_call_has_no_secrets(game: Game, last: Visit) {
+  require game.visits.has(last) and last.call == :last and last.asked is not none
+  require last.life.habits.size == 3
+  claim every habit in last.life.habits { was_asked_about(last, habit) }
+
+  second = game.call_before(last) else return
+  first = game.call_before(second) else return
+  prove first.asked is some(motion) and last.asked_before.has(motion)
+  prove second.asked is some(motion) and last.asked_before.has(motion)
+  prove not repeats_an_hour(first, second)
+  prove not repeats_an_hour(first, last)
+  prove not repeats_an_hour(second, last)
+  prove has_worn_since(first, second.life) and has_worn_since(second, last.life)
 }

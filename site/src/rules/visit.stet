@@ -53,6 +53,11 @@ pub spec fn wants(habit: Habit, motion: Motion) -> Bool {
   motion == habit.doing.motion or motion == habit.missing.motion
 }
 
+pub spec fn was_asked_about(visit: Visit, habit: Habit) -> Bool {
+  (visit.asked is some(motion) and wants(habit, motion))
+    or any earlier in visit.asked_before { wants(habit, earlier) }
+}
+
 pub fn Visit.all_asked(self) -> List<Motion> {
   if @asked is some(motion) { @asked_before + [motion] } else { @asked_before }
 }
@@ -68,6 +73,25 @@ pub fn Visit.has_confided(self, habit: Habit) -> Bool {
 // What the customer would do with each hour in this pair, as far as they've let on. An hour that
 // they haven't confided is left as it is today, or its other want would be given away.
 pub fn Visit.week_foretold(self, pair: Pair) -> List<Motion> {
+  claim result.size == @life.habits.size
+  claim every hour, habit in @life.habits {
+    result[hour]
+      == if was_asked_about(self, habit) {
+        habit.in_shoes(pair).doing.motion
+      } else {
+        habit.doing.motion
+      }
+  }
+
+  // No want is named that they neither act on nor have confided.
+  claim every motion in result {
+    @life.is_doing(motion)
+      or any habit in @life.habits { wants(habit, motion) and was_asked_about(self, habit) }
+  }
+
+  // The old pair foretells the week that they have.
+  claim if pair == @life.pair { result == @life.habits.map(habit => habit.doing.motion) }
+
   @life.habits.map(habit => {
     foretold = if @has_confided(habit) { habit.in_shoes(pair) } else { habit }
     foretold.doing.motion

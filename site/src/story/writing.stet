@@ -1,9 +1,11 @@
 // What a regular's letter says.
 import ../art/marks { marks_on }
-import ../rules/game { Game }
+import ../rules/game { Game, a_last_call_has_no_secrets }
 import ../rules/letter { Letter }
 import ../rules/life { Regular, paths_cross, soles_show_every_habit }
 import ../rules/motion { Motion }
+import ../rules/pair { Pair }
+import ../rules/visit { Visit }
 import ./cast
 import ./meetings { Meeting }
 
@@ -33,6 +35,21 @@ pub fn lines(letter: Letter) -> List<Text> {
     if letter.life().is_sore() { part.letter.when_sore } else { part.letter.when_comfortable }
   )
   written
+}
+
+// The week that's foretold as a last pair is chosen is the one that its owner then lives, and it
+// has an errand that hurts just when their letter complains.
+pub proof fn a_letter_is_as_foretold(game: Game, letter: Letter, choosing: Visit, pair: Pair) {
+  require game.letters.has(letter)
+  require identical(letter.last_call, Visit { ..choosing, fitted: pair })
+  require choosing.life.habits.size == 3
+  claim choosing.week_foretold(pair) == letter.life().habits.map(habit => habit.doing.motion)
+  claim if lines(letter) returns written {
+    (any motion in choosing.week_foretold(pair) { pair.ease(motion) < 0 })
+      == (written.last() == cast.script_of(letter.writer()).letter.when_sore)
+  }
+
+  a_last_call_has_no_secrets(game, letter.last_call)
 }
 
 // Whether this regular is one of a meeting's two, and both had its errand when the letter came.
