@@ -18,3 +18,23 @@ All of it was on the built site, in Chromium.
 - **Saves:** two open tabs, starting over while the other tab reads a letter, storage that's full, freed again or blocked, and seven odd saves. The page says so when it can't save, and saves the missed moves once there's room.
 - **Layout:** the pair, the verdicts and "Fit them" were in view together at ten fittings, in eight windows from 1280 by 650 up. I also looked at a phone, upright and sideways.
 - **The six parts and seven meetings** were read for a line that some history would make untrue.
+
+## 2027-01-09, at a03fd5c
+**No bug found.** This review looked where the one above didn't. That one's question for the owner still stands.
+
+### For the owner to decide
+**Should the page support a system's high-contrast colors?** Nothing promises that, and the game can be played in them, but two things are lost. Start Chromium with `--force-high-contrast --force-dark-mode`, ask Edith about waiting, and press the Marsh boots.
+- **The ladder can't be seen,** in a dark theme or a light one, though the wall says "Roll the ladder". Pressing a pair still takes it down.
+- **In a dark theme, the ticket of the pair that's down is white on cream,** and can't be read. It comes right once the window is resized, so the fault may be Chromium's. The pair's name, its line and the scales can be read below the wall.
+
+### What was tried
+All of it was on the built site, in Chromium, apart from the last item.
+- **Saves made by older builds.** I played eight stories on four earlier builds (e430404, 3264e2a, f759484 and 797a31b), and opened them in today's at 40 points. The season, customer, wall, stock, rubbings from calls, meetings and closing labels were the same, and opening a save never changed it.
+- **A whole story by keyboard alone.** The focused button was always in view, and the focus followed each move.
+- **A story with all seven meetings.** Each was heard in the right season, and the postscripts fitted the day that their letter came, even for meetings that later stopped.
+- **The ledger:** sorting the stock by each column both ways, closing a letter over it by Escape, by its button and by pressing outside, and canceling "Start over". The glass in two letters followed the pointer at four window sizes.
+- **Leaving and coming back:** the Back button after another tab had played on, restarting the browser, and clearing the site's data during a fitting.
+- **Browser settings:** dark mode, high contrast, a window the size of a laptop's at 200% zoom, a phone 320 wide, a tablet, and larger default text. With that last one, some text grows and some doesn't, such as the card's finding, but all of it can be read.
+- **A wider font** (DejaVu Serif), and heights on both sides of the switch to the short layout. For every pair at all 54 fittings of three stories, the pair, the verdicts and "Fit them" were in view together, in five windows from 1280 by 650 up.
+- **A processor slowed six times.** At the story's end, the slowest step was opening the ledger, at 1.5 seconds.
+- **Two of README.md's unproved figures,** worked out from the tables. Just one pair makes each regular's story true at a first fitting, and every habit leaves 18 to 25 marks at a call, within the 18 to 26 that it gives.
