@@ -122,6 +122,43 @@ test "the line doesn't give away what a pair would do to an hour that hasn't bee
   expect comfort(tab) == "In these, waiting: fine · {thursday} · kneeling: easy"
 }
 
+test "with a pair from the wall down, an hour that hasn't been asked about says if still" {
+  old_line = "In the old pair, waiting: fine · stairs: a joy · kneeling: sore"
+  tab = fitting_edith()
+  expect comfort(tab) == old_line
+  shopkeeper.take_down(tab, :marsh_boots)
+  expect comfort(tab) == "In these, walking: easy · if still stairs: fine · if still kneeling: sore"
+  expect tab.texts(css(".comfort .eases")) == ["walking: easy"]
+  expect tab.texts(css(".comfort .pains")) == ["if still kneeling: sore"]
+  tab.click("Keep the old pair")
+  expect comfort(tab) == old_line
+}
+
+test "an hour says if still whether or not the pair would tip it" {
+  // The Satin straps would take her dancing on Thursdays. The Tan tourers tip only her Mondays.
+  tab = fitting_edith()
+  shopkeeper.take_down(tab, :satin_straps)
+  expect comfort(tab) == "In these, waiting: fine · if still stairs: fine · if still kneeling: easy"
+  shopkeeper.take_down(tab, :tourers)
+  expect comfort(tab) == "In these, walking: fine · if still stairs: fine · if still kneeling: fine"
+}
+
+test "an hour that was asked about at an earlier call doesn't say if still" {
+  tab = fitting_of(:edith, [(:waiting, :marsh_boots)], :stairs)
+  expect comfort(tab) == "In the old pair, walking: easy · stairs: fine · wading: a joy"
+  shopkeeper.take_down(tab, :fell_boots)
+  expect comfort(tab) == "In these, walking: a joy · stairs: easy · if still wading: fine"
+}
+
+test "a line that says if still twice is in view with its pair, in the smallest such window" {
+  tab = fitting_of(:edith, [], :kneeling)
+  tab.resize(1280, 650)
+  shopkeeper.take_down(tab, :marsh_boots)
+  expect comfort(tab)
+    == "In these, if still waiting: painful · if still stairs: fine · wading: a joy"
+  expect_choice_in_view(tab, 1280, 650)
+}
+
 test "the line follows the ladder as it's rolled or dragged, and nothing is saved" {
   tab = ediths_last_fitting()
   saved = tab.stored(:local, shopkeeper.save_key)
@@ -223,15 +260,16 @@ fn is_inside(inner: BoundingBox, outer: BoundingBox) -> Bool {
     and inner.y + inner.height <= outer.y + outer.height
 }
 
-// The pair that's down, the three hours, their verdicts and the button are whole and uncovered.
+// The pair that's down, its line, the three hours, their verdicts and the button are whole and
+// uncovered.
 fn expect_choice_in_view(tab: BrowserTab, width: Int, height: Int) {
   window = BoundingBox { x: 0.0, y: 0.0, width: F64(width), height: F64(height) }
   pair = tab.bounding_box(css(".place[aria-pressed=true]"))
   expect is_inside(pair, window) and is_inside(pair, tab.bounding_box(css(".scroller")))
   expect not pair.overlaps(tab.bounding_box(css(".tray")))
 
-  parts = tab.bounding_boxes(css(".hours li, .hours .verdict")) + [tab.bounding_box("Fit them")]
-  expect parts.size == 7
+  parts = tab.bounding_boxes(css(".comfort, .hours li, .hours .verdict, .tray .brass"))
+  expect parts.size == 8 and not tab.overflows_horizontally(css(".comfort"))
   for part in parts { expect is_inside(part, window) }
 }
 
