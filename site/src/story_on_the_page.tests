@@ -52,7 +52,11 @@ fn word_for(pair: Pair, motion: Motion) -> Str {
 fn expect_comfort(tab: BrowserTab, notes: Notes, caller: Regular, pair: Pair) {
   week = notes.foretold(caller, pair)
   opening = if pair == notes.wearing(caller) { "In the old pair" } else { "In these" }
-  verdicts = week.map(motion => "{motion.name}: {word_for(pair, motion)}")
+  verdicts = week.map(errand => {
+    hedge = if errand.is_guess { "if still " } else { "" }
+    "{hedge}{errand.motion.name}: {word_for(pair, errand.motion)}"
+  })
+
   expect tab.texts(css(".comfort")) == ["{opening}, {verdicts.join(" · ")}"]
   expect tab.texts(css(".comfort .pains"))
     == verdicts.filter(verdict => verdict.ends_with("sore") or verdict.ends_with("painful"))

@@ -403,6 +403,22 @@ pub proof fn a_last_pair_is_for_good(game: Game, past: Visit, pair: Pair) {
   game.shop.has_one_owner(past.life.owner)
 }
 
+// An errand that isn't marked as a guess is what the customer does with that hour from the fitting
+// until their next call, or for good, and it's the habit that they then walk in with.
+pub proof fn a_promise_is_kept(game: Game, choosing: Visit, pair: Pair, hour: Int) {
+  require game.visits.has(Visit { ..choosing, fitted: pair })
+  require 0 <= hour < choosing.life.habits.size and not choosing.week_foretold(pair)[hour].is_guess
+
+  spec (owner, promised) = (choosing.life.owner, choosing.week_foretold(pair)[hour].motion)
+  claim has_called(game.visits, owner, choosing.season + 2)
+    or game.shop.life(owner).habits[hour].doing.motion == promised
+  claim every next in game.visits {
+    if next.life.owner == owner and next.season == choosing.season + 2 {
+      next.life.habits[hour].doing.motion == promised
+    }
+  }
+}
+
 // Three questions, no two about the same hour, leave none of three hours unasked.
 pub proof fn a_last_call_has_no_secrets(game: Game, last: Visit) {
   require game.visits.has(last) and last.call == :last and last.asked is not none

@@ -70,12 +70,15 @@ pub fn Visit.has_confided(self, habit: Habit) -> Bool {
   @all_asked().any(motion => habit.involves(motion))
 }
 
+// An hour's errand, as the scales foretell it. A guess holds only if the pair doesn't tip the hour.
+pub data Foretold { motion: Motion, is_guess: Bool }
+
 // What the customer would do with each hour in this pair, as far as they've let on. An hour that
 // they haven't confided is left as it is today, or its other want would be given away.
-pub fn Visit.week_foretold(self, pair: Pair) -> List<Motion> {
+pub fn Visit.week_foretold(self, pair: Pair) -> List<Foretold> {
   claim result.size == @life.habits.size
   claim every hour, habit in @life.habits {
-    result[hour]
+    result[hour].motion
       == if was_asked_about(self, habit) {
         habit.in_shoes(pair).doing.motion
       } else {
@@ -83,19 +86,34 @@ pub fn Visit.week_foretold(self, pair: Pair) -> List<Motion> {
       }
   }
 
+  // An errand that isn't marked as a guess is the one that they'd do.
+  claim every hour, habit in @life.habits {
+    result[hour].is_guess or result[hour].motion == habit.in_shoes(pair).doing.motion
+  }
+
   // No want is named that they neither act on nor have confided.
-  claim every motion in result {
-    @life.is_doing(motion)
-      or any habit in @life.habits { wants(habit, motion) and was_asked_about(self, habit) }
+  claim every errand in result {
+    @life.is_doing(errand.motion)
+      or any habit in @life.habits { wants(habit, errand.motion) and was_asked_about(self, habit) }
   }
 
   // The old pair foretells the week that they have.
-  claim if pair == @life.pair { result == @life.habits.map(habit => habit.doing.motion) }
+  claim if pair == @life.pair {
+    result == @life.habits.map(habit => Foretold { motion: habit.doing.motion, is_guess: false })
+  }
 
   @life.habits.map(habit => {
     foretold = if @has_confided(habit) { habit.in_shoes(pair) } else { habit }
-    foretold.doing.motion
+    Foretold { motion: foretold.doing.motion, is_guess: false }
   })
+}
+
+// Any two pairs from the wall read alike for an hour that hasn't been asked about, so taking them
+// down in turn can't show which of them would tip it.
+pub proof fn a_guess_keeps_its_secret(visit: Visit, hour: Int, one: Pair, other: Pair) {
+  require 0 <= hour < visit.life.habits.size and not was_asked_about(visit, visit.life.habits[hour])
+  require one != visit.life.pair and other != visit.life.pair
+  claim visit.week_foretold(one)[hour] == visit.week_foretold(other)[hour]
 }
 
 // A question has to touch one of the customer's hours, and one that they haven't yet confided.

@@ -85,7 +85,9 @@ test "however a regular was shod, a last pair is foretold to hurt just when they
   for history in histories_of(regular) {
     last = Visit { ..history.calls[2], asked_before: told[..2], asked: told[2] }
     for pair in Pair.all {
-      week = last.week_foretold(pair)
+      foretold = last.week_foretold(pair)
+      week = foretold.map(errand => errand.motion)
+      expect not foretold.any(errand => errand.is_guess)
       expect week == model.model_week(regular, history.worn + [pair])
       expect week.any(motion => model.hurts(pair, motion))
         == model.model_letter(regular, history.worn + [pair]).has(part.letter.when_sore)

@@ -3,6 +3,7 @@ import ../rules/game { Game }
 import ../rules/life { Regular }
 import ../rules/motion { Motion }
 import ../rules/pair { Pair }
+import ../rules/visit { Foretold }
 import ./cast
 import ./meetings
 import ./script { Errand }
@@ -133,11 +134,14 @@ pub fn Notes.company(self, regular: Regular, motion: Motion) -> List<Regular> {
     .map(((other, _)) => other)
 }
 
-// The errands that the line on the scales names, with this pair down.
-pub fn Notes.foretold(self, regular: Regular, pair: Pair) -> List<Motion> {
+// The errands that the line on the scales names, with this pair down, and which say "if still".
+pub fn Notes.foretold(self, regular: Regular, pair: Pair) -> List<Foretold> {
   worn = @worn[Int(regular)]
   (today, then) = (model_week(regular, worn), model_week(regular, worn + [pair]))
-  List.filled_by(3, i => if @has_asked(regular, today[i]) { then[i] } else { today[i] })
+  List.filled_by(3, i => {
+    if @has_asked(regular, today[i]) { return Foretold { motion: then[i], is_guess: false } }
+    Foretold { motion: today[i], is_guess: @shelves.has(pair) }
+  })
 }
 
 // How many calls are over when each regular's letter comes.

@@ -5,7 +5,7 @@ import ../rules/letter { Letter }
 import ../rules/life { Regular, paths_cross, soles_show_every_habit }
 import ../rules/motion { Motion }
 import ../rules/pair { Pair }
-import ../rules/visit { Visit }
+import ../rules/visit { Foretold, Visit }
 import ./cast
 import ./meetings { Meeting }
 
@@ -37,15 +37,16 @@ pub fn lines(letter: Letter) -> List<Text> {
   written
 }
 
-// The week that's foretold as a last pair is chosen is the one that its owner then lives, and it
-// has an errand that hurts just when their letter complains.
+// The week that's foretold as a last pair is chosen has no guess in it. It's the one that its owner
+// then lives, and it has an errand that hurts just when their letter complains.
 pub proof fn a_letter_is_as_foretold(game: Game, letter: Letter, choosing: Visit, pair: Pair) {
   require game.letters.has(letter)
   require identical(letter.last_call, Visit { ..choosing, fitted: pair })
   require choosing.life.habits.size == 3
-  claim choosing.week_foretold(pair) == letter.life().habits.map(habit => habit.doing.motion)
+  claim choosing.week_foretold(pair)
+    == letter.life().habits.map(habit => Foretold { motion: habit.doing.motion, is_guess: false })
   claim if lines(letter) returns written {
-    (any motion in choosing.week_foretold(pair) { pair.ease(motion) < 0 })
+    (any errand in choosing.week_foretold(pair) { pair.ease(errand.motion) < 0 })
       == (written.last() == cast.script_of(letter.writer()).letter.when_sore)
   }
 

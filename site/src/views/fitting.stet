@@ -51,9 +51,11 @@ view Comfort(visit: Visit, pair: Pair) {
 
   <p class="comfort">
     if pair == visit.life.pair { "In the old pair, " } else { "In these, " }
-    for hour, motion in @week key hour {
-      ease = pair.ease(motion)
-      <span class.eases={ease > 0} class.pains={ease < 0}>"{motion.name}: {feeling(ease)}"</span>
+    for hour, errand in @week key hour {
+      ease = pair.ease(errand.motion)
+      <span class.eases={ease > 0} class.pains={ease < 0}>
+        "{errand.motion.name}: {feeling(ease)}"
+      </span>
       if hour + 1 < @week.size { " · " }
     }
   </p>
