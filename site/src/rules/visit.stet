@@ -74,7 +74,8 @@ pub fn Visit.has_confided(self, habit: Habit) -> Bool {
 pub data Foretold { motion: Motion, is_guess: Bool }
 
 // What the customer would do with each hour in this pair, as far as they've let on. An hour that
-// they haven't confided is left as it is today, or its other want would be given away.
+// they haven't confided is left as it is today, or its other want would be given away. That's
+// a guess for every pair but the old one, whether or not the pair would tip it.
 pub fn Visit.week_foretold(self, pair: Pair) -> List<Foretold> {
   claim result.size == @life.habits.size
   claim every hour, habit in @life.habits {
@@ -84,6 +85,10 @@ pub fn Visit.week_foretold(self, pair: Pair) -> List<Foretold> {
       } else {
         habit.doing.motion
       }
+  }
+
+  claim every hour, habit in @life.habits {
+    result[hour].is_guess == (pair != @life.pair and not was_asked_about(self, habit))
   }
 
   // An errand that isn't marked as a guess is the one that they'd do.
@@ -102,9 +107,10 @@ pub fn Visit.week_foretold(self, pair: Pair) -> List<Foretold> {
     result == @life.habits.map(habit => Foretold { motion: habit.doing.motion, is_guess: false })
   }
 
-  @life.habits.map(habit => {
-    foretold = if @has_confided(habit) { habit.in_shoes(pair) } else { habit }
-    Foretold { motion: foretold.doing.motion, is_guess: false }
+  @life.habits.map(habit => if @has_confided(habit) {
+    Foretold { motion: habit.in_shoes(pair).doing.motion, is_guess: false }
+  } else {
+    Foretold { motion: habit.doing.motion, is_guess: pair != @life.pair }
   })
 }
 

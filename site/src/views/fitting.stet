@@ -54,6 +54,7 @@ view Comfort(visit: Visit, pair: Pair) {
     for hour, errand in @week key hour {
       ease = pair.ease(errand.motion)
       <span class.eases={ease > 0} class.pains={ease < 0}>
+        if errand.is_guess { "if still " }
         "{errand.motion.name}: {feeling(ease)}"
       </span>
       if hour + 1 < @week.size { " · " }

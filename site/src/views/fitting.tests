@@ -4,6 +4,7 @@ import ../rules/motion { Motion }
 import ../rules/pair { Pair }
 import ../shopkeeper
 import ../story/cast
+import ../story/model
 import ../story/playing
 
 with test_tabs
@@ -21,7 +22,8 @@ test "nothing can be fitted until a pair is down" {
     == ["In the old pair, waiting: fine · stairs: a joy · kneeling: sore"]
   shopkeeper.take_down(tab, :marsh_boots)
   expect tab.is_enabled("Fit them")
-  expect tab.texts(css(".comfort")) == ["In these, walking: easy · stairs: fine · kneeling: sore"]
+  expect tab.texts(css(".comfort"))
+    == ["In these, walking: easy · if still stairs: fine · if still kneeling: sore"]
 }
 
 fn comfort(tab: BrowserTab) -> Text { tab.texts(css(".comfort")).join("\n") }
@@ -96,9 +98,9 @@ test "the hour that's foretold to be sore is the one that hurts at closing time"
 test "the line follows a tipped hour, keeps a level one, and goes back with the old pair" {
   tab = fitting_edith()
   shopkeeper.take_down(tab, :tourers)
-  expect comfort(tab) == "In these, walking: fine · stairs: fine · kneeling: fine"
+  expect comfort(tab) == "In these, walking: fine · if still stairs: fine · if still kneeling: fine"
   shopkeeper.take_down(tab, :plimsolls)
-  expect comfort(tab) == "In these, waiting: sore · stairs: easy · kneeling: fine"
+  expect comfort(tab) == "In these, waiting: sore · if still stairs: easy · if still kneeling: fine"
   tab.click("Keep the old pair")
   expect comfort(tab) == "In the old pair, waiting: fine · stairs: a joy · kneeling: sore"
 }
@@ -106,7 +108,7 @@ test "the line follows a tipped hour, keeps a level one, and goes back with the 
 test "the week that's foretold at a second call is the one that they come back with" {
   tab = fitting_of(:bram, [(:waiting, :loafers)], :stairs)
   shopkeeper.take_down(tab, :brogues)
-  expect comfort(tab) == "In these, dancing: a joy · cycling: fine · walking: easy"
+  expect comfort(tab) == "In these, dancing: a joy · if still cycling: fine · walking: easy"
 
   later = shopkeeper.open_at_call_after(:bram, [(:waiting, :loafers), (:stairs, :brogues)])
   expect later.texts(css(".news p")).last() == cast.script_of(:bram).when_comfortable
@@ -116,10 +118,13 @@ test "the week that's foretold at a second call is the one that they come back w
 
 test "the line doesn't give away what a pair would do to an hour that hasn't been asked about" {
   // The Satin straps would take her dancing on Thursdays.
-  (question, thursday) = each((Motion.waiting, "stairs: fine"), (:stairs, "dancing: a joy"))
+  (question, hours) = each(
+    (Motion.waiting, "waiting: fine · if still stairs: fine"),
+    (:stairs, "if still waiting: fine · dancing: a joy"),
+  )
   tab = fitting_of(:edith, [], question)
   shopkeeper.take_down(tab, :satin_straps)
-  expect comfort(tab) == "In these, waiting: fine · {thursday} · kneeling: easy"
+  expect comfort(tab) == "In these, {hours} · if still kneeling: easy"
 }
 
 test "with a pair from the wall down, an hour that hasn't been asked about says if still" {
@@ -136,6 +141,8 @@ test "with a pair from the wall down, an hour that hasn't been asked about says 
 
 test "an hour says if still whether or not the pair would tip it" {
   // The Satin straps would take her dancing on Thursdays. The Tan tourers tip only her Mondays.
+  expect model.model_week(:edith, [:sensibles, :satin_straps]) == [:waiting, :dancing, :kneeling]
+  expect model.model_week(:edith, [:sensibles, :tourers]) == [:walking, :stairs, :kneeling]
   tab = fitting_edith()
   shopkeeper.take_down(tab, :satin_straps)
   expect comfort(tab) == "In these, waiting: fine · if still stairs: fine · if still kneeling: easy"
@@ -302,6 +309,17 @@ test "in the smallest such window, every pair is in view with every regular's ve
   }
 }
 
+// First calls have two guesses, and so the longest lines.
+test "in the smallest such window, every pair is in view at every regular's first call" {
+  set_time_limit(120s)
+  tab = fitting_after(each(0, 1, 2, 3, 6, 9), 0)
+  tab.resize(1280, 650)
+  for place in 0..15 {
+    tab.click(css("#place-{place}"))
+    expect_choice_in_view(tab, 1280, 650)
+  }
+}
+
 // A last call has all three weighed, so these have the tallest scales that each regular gets.
 test "in the smallest such window, every pair is in view at every regular's last call" {
   set_time_limit(120s)
@@ -314,6 +332,7 @@ test "in the smallest such window, every pair is in view at every regular's last
   for place in 0..15 {
     tab.click(css("#place-{place}"))
     expect_choice_in_view(tab, 1280, 650)
+    expect not comfort(tab).contains("if still")
   }
 }
 
