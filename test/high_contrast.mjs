@@ -1,0 +1,107 @@
+#!/usr/bin/env node
+// The shop in high-contrast colors, dark and light. It's judged by the pixels that Chromium paints,
+// since a style that reads well can still be painted over, or painted in a color that's stale.
+import assert from "node:assert/strict"
+import { withTab } from "./chromium.mjs"
+
+const themes = {
+  dark: ["--force-high-contrast", "--force-dark-mode"],
+  light: ["--force-high-contrast"],
+}
+
+// WCAG's least contrast for text, and for shapes and states.
+const readable = 4.5
+const distinct = 3
+
+function contrast(one, other) {
+  return (Math.max(one, other) + 0.05) / (Math.min(one, other) + 0.05)
+}
+
+function commonest(values) {
+  return [...Map.groupBy(values, value => value).values()]
+    .reduce((most, group) => group.length > most.length ? group : most)[0]
+}
+
+// Takes a picture, and returns the luminance of each pixel in each of these boxes.
+async function pixelsIn(tab, boxes) {
+  return tab.run(async (png, boxes) => {
+    const bytes = Uint8Array.from(atob(png), character => character.charCodeAt(0))
+    const picture = await createImageBitmap(new Blob([bytes]))
+    const canvas = new OffscreenCanvas(picture.width, picture.height).getContext("2d")
+    canvas.drawImage(picture, 0, 0)
+
+    const linear = c => c <= 10 ? c / 3294.6 : ((c / 255 + 0.055) / 1.055) ** 2.4
+    return boxes.map(({ x, y, width, height }) => {
+      const { data } = canvas.getImageData(...[x, y, width, height].map(Math.round))
+      return Array.from({ length: data.length / 4 }, (_, i) => {
+        const [red, green, blue] = [0, 1, 2].map(channel => linear(data[4 * i + channel]))
+        return Math.round(2126 * red + 7152 * green + 722 * blue) / 10000
+      })
+    })
+  }, await tab.picture(), boxes)
+}
+
+function boxesOf(tab, selector) {
+  return tab.run(selector => {
+    return [...document.querySelectorAll(selector)].map(match => match.getBoundingClientRect().toJSON())
+  }, selector)
+}
+
+// Each line of text in view inside the matches has ink that contrasts with what's behind it.
+// Returns the texts that it looked at.
+async function expectReadable(tab, selector) {
+  const lines = (await tab.linesOfText(selector)).filter(line => line.isInView && !line.isDisabled)
+  const faint = (await pixelsIn(tab, lines.map(line => line.box))).flatMap((pixels, i) => {
+    const ground = commonest(pixels)
+    const inked = pixels.filter(pixel => contrast(pixel, ground) >= readable)
+    return inked.length < 0.01 * pixels.length ? [lines[i].text] : []
+  })
+
+  assert.ok(faint.length === 0, `can't be read: ${faint.join(" | ")}`)
+  return lines.map(line => line.text)
+}
+
+// The one match that's chosen is filled in a color that contrasts with each of the others'.
+async function expectStandsOut(tab, selector) {
+  const chosen = ":is([aria-pressed=true], [aria-selected=true])"
+  const boxes = [...await boxesOf(tab, selector + chosen), ...await boxesOf(tab, `${selector}:not(${chosen})`)]
+  const [fill, ...others] = (await pixelsIn(tab, boxes)).map(commonest)
+  assert.ok(others.length > 0 && others.every(other => contrast(fill, other) >= distinct),
+    `the chosen ${selector} doesn't stand out`)
+}
+
+const checks = {
+  async "the line that's pressed on the card can be read, and stands out"(tab) {
+    await tab.open(["welcome", "turn_over"])
+    await tab.press(".clue", "Kneeling")
+    assert.deepEqual(
+      await expectReadable(tab, ".clue[aria-pressed=true]"),
+      ["Kneeling", "Green scuffs at the toe", "21"],
+    )
+
+    await expectStandsOut(tab, ".clue")
+  },
+
+  async "the ticket of the pair that's pressed can be read, and stands out"(tab) {
+    await tab.open(["welcome", "turn_over", { ask: "waiting" }])
+    await tab.press(".place", "Marsh boots")
+    assert.deepEqual(
+      await expectReadable(tab, ".place[aria-pressed=true]"),
+      ["Marsh boots", "+2 wading, +1 walking", "−2 waiting, −1 kneeling"],
+    )
+
+    await expectStandsOut(tab, ".place")
+  },
+}
+
+for (const [theme, flags] of Object.entries(themes)) {
+  await withTab(flags, async tab => {
+    assert.ok(await tab.run(() => matchMedia("(forced-colors: active)").matches))
+    for (const [title, check] of Object.entries(checks)) {
+      await check(tab, theme).catch(error => {
+        console.error(`failed in ${theme} colors: ${title}\n  ${error.message}`)
+        process.exitCode = 1
+      })
+    }
+  })
+}
