@@ -3,6 +3,7 @@
 // since a style that reads well can still be painted over, or painted in a color that's stale.
 import assert from "node:assert/strict"
 import { withTab } from "./chromium.mjs"
+import { screens } from "./screens.mjs"
 
 const themes = {
   dark: ["--force-high-contrast", "--force-dark-mode"],
@@ -41,12 +42,6 @@ async function pixelsIn(tab, boxes) {
   }, await tab.picture(), boxes)
 }
 
-function boxesOf(tab, selector) {
-  return tab.run(selector => {
-    return [...document.querySelectorAll(selector)].map(match => match.getBoundingClientRect().toJSON())
-  }, selector)
-}
-
 // Each line of text in view inside the matches has ink that contrasts with what's behind it.
 // Returns the texts that it looked at.
 async function expectReadable(tab, selector) {
@@ -57,17 +52,35 @@ async function expectReadable(tab, selector) {
     return inked.length < 0.01 * pixels.length ? [lines[i].text] : []
   })
 
+  assert.ok(lines.length > 0, "there's no text in view")
   assert.ok(faint.length === 0, `can't be read: ${faint.join(" | ")}`)
   return lines.map(line => line.text)
 }
 
-// The one match that's chosen is filled in a color that contrasts with each of the others'.
-async function expectStandsOut(tab, selector) {
-  const chosen = ":is([aria-pressed=true], [aria-selected=true])"
-  const boxes = [...await boxesOf(tab, selector + chosen), ...await boxesOf(tab, `${selector}:not(${chosen})`)]
-  const [fill, ...others] = (await pixelsIn(tab, boxes)).map(commonest)
-  assert.ok(others.length > 0 && others.every(other => contrast(fill, other) >= distinct),
-    `the chosen ${selector} doesn't stand out`)
+// Whatever is chosen is filled in a color that contrasts with each of its neighbors'. Those are the
+// other controls in its section or dialog.
+async function expectChoicesToStandOut(tab) {
+  const choices = await tab.run(() => {
+    const isInView = control => {
+      const { x, y, width, height } = control.getBoundingClientRect()
+      return control.contains(document.elementFromPoint(x + width / 2, y + height / 2))
+    }
+
+    const chosen = document.querySelectorAll("[aria-pressed=true], [aria-selected=true]")
+    return [...chosen].filter(isInView).map(choice => {
+      const others = [...choice.closest("section, dialog").querySelectorAll("button")]
+        .filter(other => other !== choice && isInView(other))
+      const boxes = [choice, ...others].map(control => control.getBoundingClientRect().toJSON())
+      return { name: choice.textContent, boxes }
+    })
+  })
+
+  for (const { name, boxes } of choices) {
+    const [fill, ...others] = (await pixelsIn(tab, boxes)).map(commonest)
+    assert.ok(others.every(other => contrast(fill, other) >= distinct), `doesn't stand out: ${name}`)
+  }
+
+  return choices.map(choice => choice.name)
 }
 
 const checks = {
@@ -79,7 +92,7 @@ const checks = {
       ["Kneeling", "Green scuffs at the toe", "21"],
     )
 
-    await expectStandsOut(tab, ".clue")
+    assert.equal((await expectChoicesToStandOut(tab)).length, 1)
   },
 
   async "the ticket of the pair that's pressed can be read, and stands out"(tab) {
@@ -90,7 +103,19 @@ const checks = {
       ["Marsh boots", "+2 wading, +1 walking", "−2 waiting, −1 kneeling"],
     )
 
-    await expectStandsOut(tab, ".place")
+    assert.equal((await expectChoicesToStandOut(tab)).length, 1)
+  },
+
+  async "on every screen, all the text can be read and whatever is chosen stands out"(tab, theme) {
+    const faults = []
+    for await (const screen of screens(tab)) {
+      await tab.picture(`${theme}-${screen}`)
+      const note = error => faults.push(`${screen}: ${error.message}`)
+      await expectReadable(tab, "body").catch(note)
+      await expectChoicesToStandOut(tab).catch(note)
+    }
+
+    assert.ok(faults.length === 0, faults.join("\n  "))
   },
 }
 
