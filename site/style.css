@@ -189,6 +189,28 @@ button.brass:focus-visible { outline: 3px solid #fff; box-shadow: 0 0 0 7px var(
   .mat.display, .bench { position: static; }
 }
 
+/* In high contrast, whatever is chosen has the theme's ink and paper swapped, since a theme's
+   Highlight can be dim. The browser doesn't recolor it, so no view's own colors may win here. */
+@media (forced-colors: active) {
+  [aria-pressed="true"], [aria-selected="true"] {
+    forced-color-adjust: none;
+    background: CanvasText !important;
+    border-color: CanvasText !important;
+    box-shadow: none !important;
+    color: Canvas !important;
+    transition: none !important;
+
+    & :not(svg, svg *) {
+      background: none !important;
+      border-color: Canvas !important;
+      color: Canvas !important;
+      transition: none !important;
+    }
+
+    &:focus-visible { outline: 2px solid Canvas !important; outline-offset: -4px !important; }
+  }
+}
+
 @media (prefers-reduced-motion: reduce) {
   *, ::before, ::after { animation: none !important; transition: none !important; }
 }
