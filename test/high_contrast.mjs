@@ -3,7 +3,7 @@
 // since a style that reads well can still be painted over, or painted in a color that's stale.
 import assert from "node:assert/strict"
 import { withTab } from "./chromium.mjs"
-import { screens } from "./screens.mjs"
+import { movesToSeason, screens } from "./screens.mjs"
 
 const themes = {
   dark: ["--force-high-contrast", "--force-dark-mode"],
@@ -40,6 +40,27 @@ async function pixelsIn(tab, boxes) {
       })
     })
   }, await tab.picture(), boxes)
+}
+
+function boxesOf(tab, selector) {
+  return tab.run(selector => {
+    return [...document.querySelectorAll(selector)].map(match => match.getBoundingClientRect().toJSON())
+  }, selector)
+}
+
+// The share of each box that would be painted in another color if these elements weren't there.
+async function sharesPainted(tab, selector, boxes) {
+  const setVisibility = visibility => tab.run((selector, visibility) => {
+    for (const match of document.querySelectorAll(selector)) match.style.visibility = visibility
+  }, selector, visibility)
+
+  const shown = await pixelsIn(tab, boxes)
+  await setVisibility("hidden")
+  const hidden = await pixelsIn(tab, boxes)
+  await setVisibility("")
+  return shown.map((pixels, i) => {
+    return pixels.filter((pixel, at) => contrast(pixel, hidden[i][at]) >= distinct).length / pixels.length
+  })
 }
 
 // Each line of text in view inside the matches has ink that contrasts with what's behind it.
@@ -104,6 +125,35 @@ const checks = {
     )
 
     assert.equal((await expectChoicesToStandOut(tab)).length, 1)
+  },
+
+  async "the ladder's rails and rungs can be seen in front of the fourth bay"(tab) {
+    await tab.open(["welcome", "turn_over", { ask: "waiting" }])
+    await tab.press(".place", "Marsh boots")
+    const [bay] = await boxesOf(tab, "#place-3")
+    const [rungs] = await boxesOf(tab, ".rungs")
+    assert.ok(bay.left < rungs.left && rungs.right < bay.right, "it's at another bay")
+
+    // There's a rung at the foot of each third.
+    const rungBoxes = [1, 2, 3].map(i => ({ ...rungs, y: rungs.y + i * rungs.height / 3 - 9, height: 9 }))
+    const shares = await sharesPainted(tab, ".ladder", [...await boxesOf(tab, ".rail"), ...rungBoxes])
+    assert.ok(shares.every(share => share > 1 / 3), `too little of it shows: ${shares}`)
+  },
+
+  async "the dots show the seasons that are past, this one and those to come"(tab) {
+    for (let season = 0; season <= 8; season++) {
+      await tab.open(movesToSeason(season))
+
+      // A dot is told by whether its middle is filled, and by whether it has a ring around it.
+      const dots = await boxesOf(tab, ".tacks span")
+      const middles = dots.map(dot => ({ x: dot.x + 3, y: dot.y + 3, width: 3, height: 3 }))
+      const above = dots.map(dot => ({ x: dot.x + 3, y: dot.y - 3, width: 3, height: 2 }))
+      const fills = await sharesPainted(tab, ".tacks", middles)
+      const rings = await sharesPainted(tab, ".tacks", above)
+      const seen = dots.map((_, i) => rings[i] > 0 ? "◉" : fills[i] === 1 ? "●" : "○").join("")
+      const expected = `${"●".repeat(season)}◉○○○○○○○`.slice(0, 8)
+      assert.ok(seen === expected, `season ${season} shows ${seen}, and not ${expected}`)
+    }
   },
 
   async "on every screen, all the text can be read and whatever is chosen stands out"(tab, theme) {
