@@ -104,6 +104,20 @@ async function expectChoicesToStandOut(tab) {
   return choices.map(choice => choice.name)
 }
 
+// An element that takes up room and holds nothing is a shape that's drawn by its style alone.
+async function expectShapesToShow(tab) {
+  const selector = "body:not(:has(dialog[open])) :empty:not(svg, svg *, .sr-only)"
+  const shapes = await tab.run(selector => {
+    return [...document.querySelectorAll(selector)]
+      .map(shape => ({ name: shape.className, box: shape.getBoundingClientRect().toJSON() }))
+      .filter(({ box }) => box.width > 1 && box.height > 1 && box.top >= 0 && box.bottom <= innerHeight)
+  }, selector)
+
+  const shares = await sharesPainted(tab, selector, shapes.map(shape => shape.box))
+  const unseen = shapes.filter((_, i) => shares[i] < 0.02).map(shape => shape.name)
+  assert.ok(unseen.length === 0, `can't be seen: ${unseen.join(" | ")}`)
+}
+
 const checks = {
   async "the line that's pressed on the card can be read, and stands out"(tab) {
     await tab.open(["welcome", "turn_over"])
@@ -156,27 +170,26 @@ const checks = {
     }
   },
 
-  async "on every screen, all the text can be read and whatever is chosen stands out"(tab, theme) {
+  async "on every screen, text can be read, shapes can be seen, and a choice stands out"(tab, theme) {
     const faults = []
     for await (const screen of screens(tab)) {
       await tab.picture(`${theme}-${screen}`)
       const note = error => faults.push(`${screen}: ${error.message}`)
       await expectReadable(tab, "body").catch(note)
       await expectChoicesToStandOut(tab).catch(note)
+      await expectShapesToShow(tab).catch(note)
     }
 
     assert.ok(faults.length === 0, faults.join("\n  "))
   },
 }
 
-for (const [theme, flags] of Object.entries(themes)) {
-  await withTab(flags, async tab => {
-    assert.ok(await tab.run(() => matchMedia("(forced-colors: active)").matches))
-    for (const [title, check] of Object.entries(checks)) {
-      await check(tab, theme).catch(error => {
-        console.error(`failed in ${theme} colors: ${title}\n  ${error.message}`)
-        process.exitCode = 1
-      })
-    }
-  })
-}
+await Promise.all(Object.entries(themes).map(([theme, flags]) => withTab(flags, async tab => {
+  assert.ok(await tab.run(() => matchMedia("(forced-colors: active)").matches))
+  for (const [title, check] of Object.entries(checks)) {
+    await check(tab, theme).catch(error => {
+      console.error(`failed in ${theme} colors: ${title}\n  ${error.message}`)
+      process.exitCode = 1
+    })
+  }
+})))
