@@ -23,6 +23,12 @@
 .tacks .past { background: var(--brass); }
 .tacks .now { background: var(--paper); box-shadow: 0 0 0 2px #f8efdc55; }
 
+/* High contrast would take away both the fill and the glow. */
+@media (forced-colors: active) {
+  .tacks .past, .tacks .now { background: CanvasText; }
+  .tacks .now { outline: 2px solid CanvasText; outline-offset: 1px; }
+}
+
 @media (width < 52rem) {
   .progress { order: 1; width: 100%; font-size: 0.85rem; }
 }

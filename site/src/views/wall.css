@@ -106,6 +106,18 @@ header .chalk { font-size: 1rem; text-align: center; }
   background: linear-gradient(#0000 calc(100% - 9px), #e0ab66 calc(100% - 9px), #9a6428) 0 0 / 100% 33.333%;
 }
 
+/* High contrast would take these backgrounds away. The ladder gets the color of a link, so that it
+   isn't lost among the shelves' edges, and a rim that sets it off from the pair that's down. */
+@media (forced-colors: active) {
+  .ladder { forced-color-adjust: none; filter: none; }
+  .rail, .rail::before, .rail::after { background: LinkText; box-shadow: 0 0 0 2px Canvas; }
+
+  .rungs {
+    background-image:
+      linear-gradient(#0000 calc(100% - 9px), Canvas 0 calc(100% - 7px), LinkText 0);
+  }
+}
+
 /* When the wall is short of height, the shoes are drawn smaller and the tickets are left alone. */
 @media (width >= 70rem) and (height < 52rem) {
   .stock { display: grid; grid-template-rows: auto minmax(0, 1fr); }
