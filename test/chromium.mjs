@@ -116,12 +116,14 @@ class Tab {
         const text = walker.currentNode.data.trim(), element = walker.currentNode.parentElement
         if (!text || !element.closest(selector) || element.closest("svg, .sr-only")) continue
 
+        const fontSize = parseFloat(getComputedStyle(element).fontSize)
+        const isDisabled = element.closest(":disabled") !== null
         const range = new Range()
         range.selectNode(walker.currentNode)
         for (const box of range.getClientRects()) {
           const isInView = [[box.left + 1, box.top + 1], [box.right - 1, box.bottom - 1]]
             .every(([x, y]) => document.elementsFromPoint(x, y).includes(element))
-          lines.push({ text, box: box.toJSON(), isInView, isDisabled: !!element.closest(":disabled") })
+          lines.push({ text, fontSize, isDisabled, isInView, box: box.toJSON() })
         }
       }
 
