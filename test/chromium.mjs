@@ -94,9 +94,16 @@ class Tab {
     const point = await this.run((selector, text) => {
       const element = [...document.querySelectorAll(selector)]
         .findLast(match => match.textContent.includes(text))
-      element.scrollIntoView({ block: "nearest", inline: "nearest" })
-      const { x, y, width, height } = element.getBoundingClientRect()
-      return { x: x + width / 2, y: y + height / 2 }
+
+      // A sticky counter stays put until the customer beside it has scrolled by.
+      for (let tries = 0; tries < 50; tries++) {
+        element.scrollIntoView({ block: "nearest", inline: "nearest" })
+        const { left, top, width, height } = element.getBoundingClientRect()
+        const x = left + width / 2, y = top + height / 2
+        if (element.contains(document.elementFromPoint(x, y))) return { x, y }
+      }
+
+      throw new Error(`${selector} ${text} can't be reached`)
     }, selector, text)
 
     await this.send("Input.dispatchMouseEvent", { type: "mouseMoved", ...point })
@@ -110,6 +117,20 @@ class Tab {
   // Each line of text in the matches, outside the drawings. An open dialog hides what's under it.
   linesOfText(selector) {
     return this.run(selector => {
+      // Whether a line stays on the button, card or page that it's written on, or can be scrolled to.
+      function fitsIn(element, line) {
+        const style = getComputedStyle(element), edges = element.getBoundingClientRect()
+        if (style.overflowX === "auto" || element === document.body) {
+          return line.left + element.scrollLeft >= edges.left
+        }
+
+        const hasEdges = style.backgroundColor !== "rgba(0, 0, 0, 0)"
+          || style.backgroundImage !== "none" || style.overflow !== "visible"
+        const isInside = line.left >= edges.left - 1 && line.right <= edges.right + 1
+          && line.top >= edges.top - 1 && line.bottom <= edges.bottom + 1
+        return (isInside || !hasEdges) && fitsIn(element.parentElement, line)
+      }
+
       const top = [...document.querySelectorAll("dialog[open]")].at(-1) ?? document.body
       const walker = document.createTreeWalker(top, NodeFilter.SHOW_TEXT), lines = []
       while (walker.nextNode()) {
@@ -123,7 +144,8 @@ class Tab {
         for (const box of range.getClientRects()) {
           const isInView = [[box.left + 1, box.top + 1], [box.right - 1, box.bottom - 1]]
             .every(([x, y]) => document.elementsFromPoint(x, y).includes(element))
-          lines.push({ text, fontSize, isDisabled, isInView, box: box.toJSON() })
+          const isWhole = fitsIn(element, box)
+          lines.push({ text, fontSize, isDisabled, isInView, isWhole, box: box.toJSON() })
         }
       }
 

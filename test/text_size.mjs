@@ -1,6 +1,7 @@
 #!/usr/bin/env node
 // The shop with the browser's default text size raised from 16 to 24.
 import { withTab } from "./chromium.mjs"
+import { screens } from "./screens.mjs"
 
 // Takes the same steps at both sizes, and returns what each gave.
 function atBothSizes(steps) {
@@ -25,6 +26,19 @@ function expectGrowth(where, usual, large) {
   fail(where, "should be", [...sizes(usual, 1.5).difference(sizes(large, 1))])
 }
 
+// A line's box has room above and below its letters, which close-set lines share.
+function overlaps({ box: one }, { box: other }) {
+  const across = Math.min(one.right, other.right) - Math.max(one.left, other.left)
+  const down = Math.min(one.bottom, other.bottom) - Math.max(one.top, other.top)
+  return across > 1 && down > Math.min(one.height, other.height) / 3
+}
+
+function expectRoom(where, lines) {
+  fail(where, "is cut off or spills out", lines.filter(line => !line.isWhole).map(line => line.text))
+  const overlapping = lines.filter(line => lines.some(other => other !== line && overlaps(line, other)))
+  fail(where, "overlaps", overlapping.map(line => line.text))
+}
+
 expectGrowth("Edith's first call", ...await atBothSizes(async tab => {
   await tab.open(["welcome", "turn_over"])
   await tab.press(".clue", "Kneeling")
@@ -32,3 +46,22 @@ expectGrowth("Edith's first call", ...await atBothSizes(async tab => {
   await tab.press("button", "Ask:")
   return [...beforeAsking, ...await tab.linesOfText(".asked")]
 }))
+
+// The page's breakpoints grow with the text, so at 24 these get its four layouts.
+for (const [width, height] of [[1920, 1080], [1280, 650], [1024, 768], [360, 740]]) {
+  const [usual, large] = await atBothSizes(async (tab, size) => {
+    await tab.resize(width, height)
+    const seen = new Map()
+    for await (const screen of screens(tab)) {
+      seen.set(screen, await tab.linesOfText("body"))
+      if (size === 24) await tab.picture(`large-${width}-${screen}`)
+    }
+
+    return seen
+  })
+
+  for (const [screen, lines] of large) {
+    expectGrowth(`${screen}, ${width} wide`, usual.get(screen), lines)
+    expectRoom(`${screen}, ${width} wide`, lines)
+  }
+}
