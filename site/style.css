@@ -6,7 +6,7 @@
   color-scheme: light;
   --font-sans: "Iowan Old Style", "Palatino Linotype", Palatino, Georgia, serif;
   --font-heading: var(--font-sans);
-  --font-size: 17px;
+  --font-size: 1.0625rem;
   --radius: 6px;
 
   --paper: #f8efdc;
@@ -76,7 +76,7 @@ html, body { margin: 0; background: var(--walnut); color: var(--sepia); }
   flex-wrap: wrap;
   align-items: center;
   gap: 0.4rem 1.5rem;
-  padding: 0.55rem max(1.25rem, 50vw - 640px);
+  padding: 0.55rem max(1.25rem, 50vw - 40rem);
   background: var(--bottle);
   border-bottom: 3px double var(--brass);
   color: var(--paper);
@@ -95,7 +95,7 @@ html, body { margin: 0; background: var(--walnut); color: var(--sepia); }
   grid-template-columns: clamp(19rem, 31.5vw, 25.5rem) minmax(0, 1fr);
   gap: 1.1rem;
   align-items: start;
-  padding: 1.1rem max(1.25rem, 50vw - 640px);
+  padding: 1.1rem max(1.25rem, 50vw - 40rem);
 }
 
 .paper {
@@ -184,9 +184,14 @@ button.brass:focus-visible { outline: 3px solid #fff; box-shadow: 0 0 0 7px var(
 @media (width < 52rem) {
   :root { --bench-height: 30rem; }
   .fascia { gap: 0.1rem 0.8rem; padding-inline: 0.75rem; }
-  .fascia h1 { flex: 1; font-size: 1.25rem; }
+  .fascia h1 { flex: 1; }
   .shop { grid-template-columns: minmax(0, 1fr); gap: 0.75rem; padding: 0.75rem; }
   .mat.display, .bench { position: static; }
+}
+
+/* A query that shrinks text is in pixels, so that larger text doesn't set it off. */
+@media (width < 832px) {
+  .fascia h1 { font-size: 1.25rem; }
 }
 
 /* In high contrast, whatever is chosen has the theme's ink and paper swapped, since a theme's

@@ -65,7 +65,7 @@ class Tab {
 
   // Opens the story that these moves lead to.
   async open(moves) {
-    await this.load()
+    if (await this.run(() => location.href) !== this.address) await this.load()
     await this.run((key, save) => localStorage.setItem(key, save), saveKey, JSON.stringify({ moves }))
     await this.load()
   }
@@ -117,12 +117,14 @@ class Tab {
   // Each line of text in the matches, outside the drawings. An open dialog hides what's under it.
   linesOfText(selector) {
     return this.run(selector => {
-      // Whether a line stays on the button, card or page that it's written on, or can be scrolled to.
+      const top = [...document.querySelectorAll("dialog[open]")].at(-1) ?? document.body
+      const panes = [top, ...top.querySelectorAll("*")]
+        .filter(box => box === top || getComputedStyle(box).overflowX === "auto")
+
+      // Whether a line stays on the button or card that it's written on, and can be scrolled to.
       function fitsIn(element, line) {
         const style = getComputedStyle(element), edges = element.getBoundingClientRect()
-        if (style.overflowX === "auto" || element === document.body) {
-          return line.left + element.scrollLeft >= edges.left
-        }
+        if (panes.includes(element)) return line.left + element.scrollLeft >= edges.left
 
         const hasEdges = style.backgroundColor !== "rgba(0, 0, 0, 0)"
           || style.backgroundImage !== "none" || style.overflow !== "visible"
@@ -131,21 +133,24 @@ class Tab {
         return (isInside || !hasEdges) && fitsIn(element.parentElement, line)
       }
 
-      const top = [...document.querySelectorAll("dialog[open]")].at(-1) ?? document.body
       const walker = document.createTreeWalker(top, NodeFilter.SHOW_TEXT), lines = []
       while (walker.nextNode()) {
         const text = walker.currentNode.data.trim(), element = walker.currentNode.parentElement
         if (!text || !element.closest(selector) || element.closest("svg, .sr-only")) continue
 
-        const fontSize = parseFloat(getComputedStyle(element).fontSize)
-        const isDisabled = element.closest(":disabled") !== null
         const range = new Range()
         range.selectNode(walker.currentNode)
         for (const box of range.getClientRects()) {
-          const isInView = [[box.left + 1, box.top + 1], [box.right - 1, box.bottom - 1]]
-            .every(([x, y]) => document.elementsFromPoint(x, y).includes(element))
-          const isWhole = fitsIn(element, box)
-          lines.push({ text, fontSize, isDisabled, isInView, isWhole, box: box.toJSON() })
+          const corners = [[box.left + 1, box.top + 1], [box.right - 1, box.bottom - 1]]
+          lines.push({
+            text,
+            box: box.toJSON(),
+            fontSize: parseFloat(getComputedStyle(element).fontSize),
+            pane: panes.findLastIndex(pane => pane.contains(element)),
+            isDisabled: element.closest(":disabled") !== null,
+            isInView: corners.every(([x, y]) => document.elementsFromPoint(x, y).includes(element)),
+            isWhole: fitsIn(element, box),
+          })
         }
       }
 

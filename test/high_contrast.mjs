@@ -141,6 +141,14 @@ const checks = {
     assert.equal((await expectChoicesToStandOut(tab)).length, 1)
   },
 
+  async "the stock's heading can be read once it's been pressed to sort by"(tab) {
+    await tab.open([])
+    await tab.press("button", "Ledger")
+    await tab.press("[role=tab]", "Stock")
+    await tab.press("th button", "Where")
+    assert.deepEqual(await expectReadable(tab, "th[aria-sort=ascending]"), ["Where"])
+  },
+
   async "the ladder's rails and rungs can be seen in front of the fourth bay"(tab) {
     await tab.open(["welcome", "turn_over", { ask: "waiting" }])
     await tab.press(".place", "Marsh boots")

@@ -68,7 +68,6 @@ export async function* screens(tab) {
   }
 
   await tab.press("[role=tab]", "Stock")
-  await tab.press("th button", "Where")
   yield "stock"
   await tab.press("button", "Start over")
   yield "begin-again"

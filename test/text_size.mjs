@@ -16,18 +16,26 @@ function fail(where, fault, texts) {
   process.exitCode = 1
 }
 
+// The stock table's headings are left out where its rows turn into cards.
+const headings = ["Pair", "Easy for", "Painful for", "Where"]
+
 // The same text is there at both sizes, and each piece of it is half as large again at 24.
 function expectGrowth(where, usual, large) {
   const sizes = (lines, scale) => {
     return new Set(lines.map(line => `${line.text} at ${(scale * line.fontSize).toFixed(2)}px`))
   }
 
-  if (usual.length === 0) fail(where, "can't be found", ["any text"])
-  fail(where, "should be", [...sizes(usual, 1.5).difference(sizes(large, 1))])
+  const isDrawn = text => large.some(line => line.text === text)
+  const expected = usual.filter(({ text }) => isDrawn(text) || !headings.includes(text))
+  if (expected.length === 0) fail(where, "can't be found", ["any text"])
+  fail(where, "should be", [...sizes(expected, 1.5).difference(sizes(large, 1))])
 }
 
-// A line's box has room above and below its letters, which close-set lines share.
-function overlaps({ box: one }, { box: other }) {
+// A line's box has room above and below its letters, which close-set lines share. Lines in
+// different scrolling panes are clipped before they meet.
+function overlaps(line, otherLine) {
+  if (line === otherLine || line.pane !== otherLine.pane) return false
+  const one = line.box, other = otherLine.box
   const across = Math.min(one.right, other.right) - Math.max(one.left, other.left)
   const down = Math.min(one.bottom, other.bottom) - Math.max(one.top, other.top)
   return across > 1 && down > Math.min(one.height, other.height) / 3
@@ -35,7 +43,7 @@ function overlaps({ box: one }, { box: other }) {
 
 function expectRoom(where, lines) {
   fail(where, "is cut off or spills out", lines.filter(line => !line.isWhole).map(line => line.text))
-  const overlapping = lines.filter(line => lines.some(other => other !== line && overlaps(line, other)))
+  const overlapping = lines.filter(line => lines.some(other => overlaps(line, other)))
   fail(where, "overlaps", overlapping.map(line => line.text))
 }
 
@@ -47,8 +55,8 @@ expectGrowth("Edith's first call", ...await atBothSizes(async tab => {
   return [...beforeAsking, ...await tab.linesOfText(".asked")]
 }))
 
-// The page's breakpoints grow with the text, so at 24 these get its four layouts.
-for (const [width, height] of [[1920, 1080], [1280, 650], [1024, 768], [360, 740]]) {
+// The page's breakpoints grow with the text, so at 24 each of these gets a different layout.
+for (const [width, height] of [[1920, 1080], [1280, 650], [1024, 768], [320, 640]]) {
   const [usual, large] = await atBothSizes(async (tab, size) => {
     await tab.resize(width, height)
     const seen = new Map()

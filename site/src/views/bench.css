@@ -53,7 +53,7 @@ li { margin: 0; }
 
 @media (width < 70rem) {
   .bench { grid-template-columns: minmax(0, 1fr); }
-  ul { display: grid; grid-template-columns: repeat(auto-fill, minmax(15rem, 1fr)); }
+  ul { display: grid; grid-template-columns: repeat(auto-fill, minmax(min(100%, 15rem), 1fr)); }
 
   /* The card is below the soles, so what was found goes first. */
   .note {

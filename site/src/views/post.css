@@ -146,3 +146,8 @@ h2 small { display: block; color: var(--faded); font-size: 0.88rem; font-weight:
   .contents { grid-template-columns: minmax(0, 1fr); }
   .sheet { padding-inline: 1rem; }
 }
+
+/* On a phone with large text, two envelopes abreast would have no room for their stamps. */
+@media (width < 20rem) {
+  .post { grid-template-columns: minmax(0, 1fr); }
+}

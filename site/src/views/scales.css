@@ -1,6 +1,6 @@
 .hours {
   display: grid;
-  grid-template-columns: repeat(auto-fit, minmax(13.5rem, 1fr));
+  grid-template-columns: repeat(auto-fit, minmax(min(100%, 13.5rem), 1fr));
   gap: 0.5rem;
   margin: 0;
   padding: 0;
@@ -61,4 +61,10 @@ p { margin: 0; font-size: 0.82rem; line-height: 1.2; }
   li { padding-block: 0.2rem; }
   .scales { width: 10rem; margin-bottom: 0.1rem; }
   .verdict { padding-top: 0.1rem; }
+}
+
+/* A phone with large text. */
+@media (width < 20rem) {
+  .scales { max-width: 100%; }
+  .company { white-space: normal; }
 }

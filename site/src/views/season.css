@@ -30,5 +30,9 @@
 }
 
 @media (width < 52rem) {
-  .progress { order: 1; width: 100%; font-size: 0.85rem; }
+  .progress { order: 1; width: 100%; }
+}
+
+@media (width < 832px) {
+  .progress { font-size: 0.85rem; }
 }
