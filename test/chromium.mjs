@@ -66,13 +66,19 @@ class Tab {
   // Opens the story that these moves lead to.
   async open(moves) {
     if (await this.run(() => location.href) !== this.address) await this.load()
-    await this.run((key, save) => localStorage.setItem(key, save), saveKey, JSON.stringify({ moves }))
+    const save = JSON.stringify({ moves })
+    await this.run((key, save) => localStorage.setItem(key, save), saveKey, save)
     await this.load()
   }
 
   async load() {
     await this.send("Page.navigate", { url: this.address })
-    while (!await this.run(() => document.querySelector("#story") !== null)) await sleep(20)
+    const deadline = Date.now() + 60_000
+    while (!await this.run(() => document.querySelector("#story") !== null)) {
+      if (Date.now() > deadline) throw new Error("the page wasn't drawn within a minute")
+      await sleep(20)
+    }
+
     await this.settle()
   }
 

@@ -44,7 +44,8 @@ async function pixelsIn(tab, boxes) {
 
 function boxesOf(tab, selector) {
   return tab.run(selector => {
-    return [...document.querySelectorAll(selector)].map(match => match.getBoundingClientRect().toJSON())
+    return [...document.querySelectorAll(selector)]
+      .map(match => match.getBoundingClientRect().toJSON())
   }, selector)
 }
 
@@ -59,7 +60,8 @@ async function sharesPainted(tab, selector, boxes) {
   const hidden = await pixelsIn(tab, boxes)
   await setVisibility("")
   return shown.map((pixels, i) => {
-    return pixels.filter((pixel, at) => contrast(pixel, hidden[i][at]) >= distinct).length / pixels.length
+    const painted = pixels.filter((pixel, at) => contrast(pixel, hidden[i][at]) >= distinct)
+    return painted.length / pixels.length
   })
 }
 
@@ -98,7 +100,8 @@ async function expectChoicesToStandOut(tab) {
 
   for (const { name, boxes } of choices) {
     const [fill, ...others] = (await pixelsIn(tab, boxes)).map(commonest)
-    assert.ok(others.every(other => contrast(fill, other) >= distinct), `doesn't stand out: ${name}`)
+    const standsOut = others.every(other => contrast(fill, other) >= distinct)
+    assert.ok(standsOut, `doesn't stand out: ${name}`)
   }
 
   return choices.map(choice => choice.name)
@@ -110,7 +113,8 @@ async function expectShapesToShow(tab) {
   const shapes = await tab.run(selector => {
     return [...document.querySelectorAll(selector)]
       .map(shape => ({ name: shape.className, box: shape.getBoundingClientRect().toJSON() }))
-      .filter(({ box }) => box.width > 1 && box.height > 1 && box.top >= 0 && box.bottom <= innerHeight)
+      .filter(({ box }) => box.width > 1 && box.height > 1)
+      .filter(({ box }) => box.top >= 0 && box.bottom <= innerHeight)
   }, selector)
 
   const shares = await sharesPainted(tab, selector, shapes.map(shape => shape.box))
@@ -157,8 +161,9 @@ const checks = {
     assert.ok(bay.left < rungs.left && rungs.right < bay.right, "it's at another bay")
 
     // There's a rung at the foot of each third.
-    const rungBoxes = [1, 2, 3].map(i => ({ ...rungs, y: rungs.y + i * rungs.height / 3 - 9, height: 9 }))
-    const shares = await sharesPainted(tab, ".ladder", [...await boxesOf(tab, ".rail"), ...rungBoxes])
+    const rung = number => ({ ...rungs, y: rungs.y + number * rungs.height / 3 - 9, height: 9 })
+    const parts = [...await boxesOf(tab, ".rail"), rung(1), rung(2), rung(3)]
+    const shares = await sharesPainted(tab, ".ladder", parts)
     assert.ok(shares.every(share => share > 1 / 3), `too little of it shows: ${shares}`)
   },
 
@@ -172,13 +177,13 @@ const checks = {
       const above = dots.map(dot => ({ x: dot.x + 3, y: dot.y - 3, width: 3, height: 2 }))
       const fills = await sharesPainted(tab, ".tacks", middles)
       const rings = await sharesPainted(tab, ".tacks", above)
-      const seen = dots.map((_, i) => rings[i] > 0 ? "◉" : fills[i] === 1 ? "●" : "○").join("")
+      const seen = fills.map((fill, i) => rings[i] > 0 ? "◉" : fill === 1 ? "●" : "○").join("")
       const expected = `${"●".repeat(season)}◉○○○○○○○`.slice(0, 8)
       assert.ok(seen === expected, `season ${season} shows ${seen}, and not ${expected}`)
     }
   },
 
-  async "on every screen, text can be read, shapes can be seen, and a choice stands out"(tab, theme) {
+  async "on every screen, text can be read, shapes show and a choice stands out"(tab, theme) {
     const faults = []
     for await (const screen of screens(tab)) {
       await tab.picture(`${theme}-${screen}`)

@@ -42,7 +42,8 @@ function overlaps(line, otherLine) {
 }
 
 function expectRoom(where, lines) {
-  fail(where, "is cut off or spills out", lines.filter(line => !line.isWhole).map(line => line.text))
+  const broken = lines.filter(line => !line.isWhole)
+  fail(where, "is cut off or spills out", broken.map(line => line.text))
   const overlapping = lines.filter(line => lines.some(other => overlaps(line, other)))
   fail(where, "overlaps", overlapping.map(line => line.text))
 }
