@@ -15,7 +15,7 @@ fn is_where_the_card_says(mark: Mark) -> Bool {
 }
 
 test "every mark falls on its own part of a sole, and the glass can pick it out" {
-  for visit in playing.game_through(18, []).visits {
+  for visit in playing.game_at(:closing_time).visits {
     wear = marks_on(visit.life)
     for i, mark in wear {
       expect is_where_the_card_says(mark)

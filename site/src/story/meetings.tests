@@ -1,6 +1,6 @@
 import ../rules/pair { Pair }
 import ./cast
-import ./playing
+import ./playing { Fittings }
 
 fn titles(meetings: [Meeting]) -> List<Text> { meetings.map(meeting => meeting.title) }
 
@@ -12,18 +12,20 @@ test "both sides of a meeting have that errand at the same hour" {
   }
 }
 
-test "nobody meets if no habit changes" { expect so_far(playing.game_through(18, [])).is_empty() }
+test "nobody meets if no habit changes" { expect so_far(playing.game_at(:closing_time)).is_empty() }
 
 test "it takes both of them, and it's news for just one season" {
-  dancers: List<(Regular, Pair)> = [(:edith, :satin_straps), (:bram, :brogues)]
-  expect so_far(playing.game_through(2, [dancers[0]])).is_empty()
-  expect titles(last_season(playing.game_through(2, dancers))) == ["At the Corn Exchange"]
-  expect last_season(playing.game_through(4, dancers)).is_empty()
-  expect titles(so_far(playing.game_through(4, dancers))) == ["At the Corn Exchange"]
+  dancers: Fittings = [(:edith, :satin_straps), (:bram, :brogues)]
+  expect so_far(playing.game_at(:morning(:summer, :first_year), [dancers[0]])).is_empty()
+  expect titles(last_season(playing.game_at(:morning(:summer, :first_year), dancers)))
+    == ["At the Corn Exchange"]
+  expect last_season(playing.game_at(:morning(:autumn, :first_year), dancers)).is_empty()
+  expect titles(so_far(playing.game_at(:morning(:autumn, :first_year), dancers)))
+    == ["At the Corn Exchange"]
 }
 
 test "every meeting can be brought about" {
-  ways: List<List<(Regular, Pair)>> = [
+  ways: List<Fittings> = [
     [(:edith, :satin_straps), (:bram, :brogues)],
     [(:edith, :marsh_boots), (:noor, :garden_boots)],
     [(:bram, :wellingtons), (:noor, :garden_boots)],
@@ -34,13 +36,13 @@ test "every meeting can be brought about" {
   ]
 
   for i, fittings in ways {
-    expect so_far(playing.game_through(18, fittings)).has(all[i])
+    expect so_far(playing.game_at(:closing_time, fittings)).has(all[i])
   }
 }
 
 test "a meeting is still going on when the lane hears of it" (seed: u16) {
   var game = cast.new_game()
-  for move in playing.moves_through(18, playing.random_fittings(seed)) {
+  for move in playing.moves_to(:closing_time, playing.random_fittings(seed)) {
     game.play(move)
     if game.stage != :new_season { continue }
     for meeting in last_season(game) { expect meeting.story_now(game) == meeting.story }
@@ -48,9 +50,9 @@ test "a meeting is still going on when the lane hears of it" (seed: u16) {
 }
 
 test "a meeting is told as past whichever of the two gives it up, and names that one" {
-  dancers: List<(Regular, Pair)> = [(:edith, :satin_straps), (:bram, :brogues)]
+  dancers: Fittings = [(:edith, :satin_straps), (:bram, :brogues)]
   (quitter, pair, name) = each((Regular.edith, Pair.runners, "Edith"), (:bram, :clogs, "Bram"))
-  game = playing.game_through(18, dancers + [(quitter, pair)])
+  game = playing.game_at(:closing_time, dancers + [(quitter, pair)])
   expect so_far(game).has(all[0])
   expect all[0].story_now(game) == "{all[0].past_story} {name} no longer goes."
 }

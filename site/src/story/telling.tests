@@ -3,7 +3,7 @@ import ./playing
 
 // Edith's first two calls. She's asked about Mondays on the first.
 fn edith_in(pair: Pair) -> (Visit, Visit) {
-  visits = playing.game_through(5, [(:edith, pair)]).visits_by(:edith)
+  visits = playing.game_at(:parting(:edith, :second), [(:edith, pair)]).visits_by(:edith)
   (visits[0], visits[1])
 }
 

@@ -1,8 +1,8 @@
 import ../rules/pair { Pair }
-import ./playing { at_last_call }
+import ./playing { Fittings, at_last_call }
 
-fn letter_after(fittings: List<(Regular, Pair)>, writer: Regular) -> Letter {
-  game = playing.game_through(18, fittings)
+fn letter_after(fittings: Fittings, writer: Regular) -> Letter {
+  game = playing.game_at(:closing_time, fittings)
   game.letter_from(writer) else panic("everyone has written by closing time")
 }
 
@@ -12,7 +12,7 @@ fn reads(written: [Text], words: [Str]) -> Bool {
 }
 
 test "after nothing but resolings, every letter has its line for no change and its complaint" {
-  for letter in playing.game_through(18, []).letters {
+  for letter in playing.game_at(:closing_time).letters {
     phrases = cast.script_of(letter.writer()).letter
     expect lines(letter) == [phrases.when_unchanged, phrases.when_sore]
     expect postscripts(letter).is_empty()
@@ -26,7 +26,7 @@ test "a letter tells what the last fitting changed, in the week's order, and the
 }
 
 test "an errand that's taken up again is a change, and one from an earlier fitting isn't" {
-  straps: List<(Regular, Pair)> = [(:edith, :satin_straps), (:edith, :satin_straps)]
+  straps: Fittings = [(:edith, :satin_straps), (:edith, :satin_straps)]
   expect reads(lines(letter_after(straps + [(:edith, :runners)], :edith)), ["library", "they hurt"])
   expect lines(letter_after(straps, :edith))[0].starts_with("My week is just as it was")
 }
@@ -72,10 +72,10 @@ test "two who took up dancing at their last calls each say so, and add a word ab
 }
 
 test "a postscript stays after the other one has stopped going, and she writes none herself" {
-  doctor: List<(Regular, Pair)> = [(:noor, :garden_boots), (:noor, :garden_boots), (:noor, :clogs)]
+  doctor: Fittings = [(:noor, :garden_boots), (:noor, :garden_boots), (:noor, :clogs)]
   fittings = doctor + at_last_call(:edith, :marsh_boots)
   expect reads(postscripts(letter_after(fittings, :edith)), ["Dr Haddad on the cliff path"])
-  expect meetings.all[1].story_now(playing.game_through(18, fittings))
+  expect meetings.all[1].story_now(playing.game_at(:closing_time, fittings))
     .ends_with("Dr Haddad no longer goes.")
 
   hers = letter_after(fittings, :noor)
