@@ -1,5 +1,7 @@
 import test_tabs { css, open_tab }
+import ./rules/life { Regular }
 import ./rules/motion { Motion }
+import ./rules/visit { Call }
 import ./shopkeeper
 
 with test_tabs
@@ -38,7 +40,7 @@ test "the focus follows the story" {
 }
 
 test "a customer who is taller than the window is shown from the top" {
-  tab = shopkeeper.open_after(4, [(:edith, :marsh_boots)])
+  tab = shopkeeper.open_at(:morning(:autumn, :first_year), [(:edith, :marsh_boots)])
   tab.resize(1280, 600)
   tab.click("Open the shop")
   expect tab.bounding_box(css("#top")).y == 0.0
@@ -46,7 +48,7 @@ test "a customer who is taller than the window is shown from the top" {
 
 // On a phone, the button that sees a customer out can come just where the fitting's was.
 test "a double click doesn't skip a farewell" {
-  tab = shopkeeper.open_after(10, then: [:welcome, :turn_over, :ask(:kneeling)])
+  tab = shopkeeper.open_at(:fitting(:edith, :last))
   tab.resize(390, 790)
   tab.click("Keep the old pair")
   button = tab.bounding_box("Resole them")
@@ -58,7 +60,7 @@ test "a double click doesn't skip a farewell" {
 test "every screen fits a phone, a tablet and a small laptop" {
   set_time_limit(120s)
   width = each(360, 860, 1130)
-  tab = shopkeeper.open_after(4, [(:edith, :marsh_boots)])
+  tab = shopkeeper.open_at(:morning(:autumn, :first_year), [(:edith, :marsh_boots)])
   tab.resize(width, 740)
   for step in [
     "Open the shop", "Turn them over", "Look for stairs", css(".note button"), "Ledger", "Stock",
@@ -68,7 +70,7 @@ test "every screen fits a phone, a tablet and a small laptop" {
   }
 
   expect not tab.overflows_horizontally(css(".ledger"))
-  ending = shopkeeper.open_after(18)
+  ending = shopkeeper.open_at(:closing_time)
   ending.resize(width, 740)
   expect not ending.overflows_horizontally(css("html"))
 }
@@ -95,6 +97,7 @@ test "the whole story can be played by taking whatever comes to hand" {
 
 test "no amount of fiddling breaks the page" {
   set_time_limit(120s)
-  tab = shopkeeper.open_after(each(0, 4, 17), then: [:welcome, :turn_over])
+  (regular, call) = each((Regular.edith, Call.first), (:edith, :second), (:ivo, :last))
+  tab = shopkeeper.open_at(:soles(regular, call))
   tab.run_random_steps(80)
 }

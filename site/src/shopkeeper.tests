@@ -2,30 +2,25 @@
 import json
 import test_tabs { BrowserTab, css, open_tab }
 import ./rules/game { Move }
-import ./rules/life { Regular }
 import ./rules/motion { Motion }
 import ./rules/pair { Pair }
-import ./story/playing
+import ./story/playing { Fittings, Questions, Scene }
 
 pub const save_key = "what-the-soles-say"
 
 pub fn save_of(moves: List<Move>) -> Text { "\{\"moves\":{json.encode(moves)}}" }
 
-// Opens a saved game in which `call_count` calls are over, and then the moves in `then` were made.
-pub fn open_after(
-  call_count: Int,
-  fittings: List<(Regular, Pair)> = [],
-  then: List<Move> = [],
-) -> BrowserTab {
-  moves = playing.moves_through(call_count, fittings) + then
+pub fn saved_in(tab: BrowserTab) -> Text? { tab.stored(:local, save_key) }
+
+// Opens the page on a save of just these moves, whether or not the rules would take them.
+pub fn open_save(moves: List<Move>) -> BrowserTab {
   tab = open_tab("/")
   tab.store(:local, save_key, save_of(moves))
   tab
 }
 
-// Opens a saved game as a regular walks in, after a question and a fitting at each earlier call.
-pub fn open_at_call_after(regular: Regular, calls: List<(Motion, Pair)>) -> BrowserTab {
-  open_after(0, then: playing.moves_to_call_after(regular, calls))
+pub fn open_at(scene: Scene, fittings: Fittings = [], questions: Questions = []) -> BrowserTab {
+  open_save(playing.moves_to(scene, fittings, questions))
 }
 
 pub fn ask_about(tab: BrowserTab, motion: Motion) {

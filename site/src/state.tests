@@ -1,7 +1,8 @@
 import random
 import test_tabs { BrowserTab, css, open_tab }
 import ./rules/game { Stage }
-import ./shopkeeper
+import ./rules/life { Regular }
+import ./shopkeeper { saved_in }
 import ./story/playing
 
 with test_tabs
@@ -16,7 +17,7 @@ test "a reload comes back to the same moment, with the question still spent" {
 }
 
 test "two tabs can't each fit a pair to the same customer" {
-  one = shopkeeper.open_after(0, then: [:welcome, :turn_over, :ask(:waiting)])
+  one = shopkeeper.open_at(:fitting(:edith, :first))
   other = open_tab("/")
   shopkeeper.take_down(one, :clogs)
   shopkeeper.take_down(other, :brogues)
@@ -34,35 +35,30 @@ test "two tabs can't each fit a pair to the same customer" {
 }
 
 test "a tab that has fallen behind doesn't fit Bram with the pair that was chosen for Edith" {
-  tab = shopkeeper.open_after(0, then: [:welcome, :turn_over, :ask(:waiting)])
+  tab = shopkeeper.open_at(:fitting(:edith, :first))
   shopkeeper.take_down(tab, :brogues)
-  ahead = playing.moves_through(1, []) + [:welcome, :turn_over, :ask(:waiting)]
+  ahead = playing.moves_to(:fitting(:bram, :first))
   tab.store(:local, shopkeeper.save_key, shopkeeper.save_of(ahead), is_heard: false)
   tab.click("Fit them")
   expect tab.texts(css("#speaker")) == ["Bram Okafor"] and tab.is_visible("Nothing down yet")
 }
 
 test "a tab that has fallen behind doesn't spend Bram's question on what was asked of Edith" {
-  tab = shopkeeper.open_after(0, then: [:welcome, :turn_over])
+  tab = shopkeeper.open_at(:soles(:edith, :first))
   tab.click("Look for waiting")
-  ahead = playing.moves_through(1, []) + [:welcome, :turn_over]
+  ahead = playing.moves_to(:soles(:bram, :first))
   tab.store(:local, shopkeeper.save_key, shopkeeper.save_of(ahead), is_heard: false)
   tab.click("Ask: “Whose gate do you wait at?”")
   expect tab.texts(css("#speaker")) == ["Bram Okafor"] and tab.count(css(".clue")) == 7
 }
 
 test "a pair isn't left down once another tab's story has put it on someone's feet" {
-  to_the_wall: List<Move> = [:welcome, :turn_over, :ask(:waiting)]
-  tab = shopkeeper.open_after(1, then: to_the_wall)
+  tab = shopkeeper.open_at(:fitting(:bram, :first))
   shopkeeper.take_down(tab, :brogues)
-  begun_again = playing.moves_through(1, [(:edith, :brogues)]) + to_the_wall
+  begun_again = playing.moves_to(:fitting(:bram, :first), [(:edith, :brogues)])
   tab.store(:local, shopkeeper.save_key, shopkeeper.save_of(begun_again))
   expect tab.texts(css(".tray h2")) == ["Nothing down yet"]
 }
-
-fn open_at(moves: List<Move>) -> BrowserTab { shopkeeper.open_after(0, then: moves) }
-
-fn saved_in(tab: BrowserTab) -> Text? { tab.stored(:local, shopkeeper.save_key) }
 
 // Does all that leads up to a move, and returns the button that makes it.
 fn get_ready(tab: BrowserTab, move: Move) -> Text {
@@ -77,7 +73,7 @@ fn get_ready(tab: BrowserTab, move: Move) -> Text {
 
 // The moves that lead to a drawn moment at this stage of a random story, and the one that's next.
 fn moment_at(stage: Stage, seed: Int) -> (List<Move>, Move) {
-  story = playing.moves_through(18, playing.random_fittings(seed))
+  story = playing.moves_to(:closing_time, playing.random_fittings(seed))
   var luck = random.new(seed), played = cast.new_game(), moments = List<Int>()
   for at, move in story {
     if played.stage == stage { moments.push(at) }
@@ -92,7 +88,7 @@ test "a tab that's up to date adds its move to the save, and nothing else" {
   set_time_limit(120s)
   stage = each(Stage.new_season, :listening, :examining, :choosing, :parting)
   (moves, next) = moment_at(stage, each(1..=4))
-  tab = open_at(moves)
+  tab = shopkeeper.open_save(moves)
   tab.click(get_ready(tab, next))
   expect saved_in(tab) == shopkeeper.save_of(moves + [next])
 }
@@ -106,7 +102,7 @@ test "whatever was under way in a tab that's behind, it catches up and leaves th
   ahead = moment_at(stage, seed + 10).0
   expect behind != ahead
 
-  tab = open_at(behind)
+  tab = shopkeeper.open_save(behind)
   button = get_ready(tab, next)
   tab.store(:local, shopkeeper.save_key, shopkeeper.save_of(ahead), is_heard: is_heard)
   if not is_heard { tab.click(button) }
@@ -115,19 +111,18 @@ test "whatever was under way in a tab that's behind, it catches up and leaves th
 }
 
 test "a saved game can't take a pair off someone else's feet" {
-  tab = shopkeeper.open_after(0, then: [:welcome, :turn_over, :ask(:waiting), :fit(:loafers)])
+  tab = shopkeeper.open_save([:welcome, :turn_over, :ask(:waiting), :fit(:loafers)])
   expect tab.is_visible("Nothing down yet")
 }
 
 test "a saved last fitting that used to be refused now counts, and the resoling after it doesn't" {
-  tab = shopkeeper.open_after(10, then: [
-    :welcome, :turn_over, :ask(:kneeling), :fit(:marsh_boots), :fit(:sensibles),
-  ])
+  moves = playing.moves_to(:fitting(:edith, :last))
+  tab = shopkeeper.open_save(moves + [:fit(:marsh_boots), :fit(:sensibles)])
   expect tab.texts(css(".ticket strong")) == ["Marsh boots"]
 }
 
 test "a save that can't be read gives a new story after a yes, even if that can't be saved" {
-  tab = shopkeeper.open_after(4)
+  tab = shopkeeper.open_at(:morning(:autumn, :first_year))
   tab.store(:local, shopkeeper.save_key, "not a ledger")
   tab.reload()
   tab.set_storage_full(each(false, true))
@@ -138,7 +133,8 @@ test "a save that can't be read gives a new story after a yes, even if that can'
 }
 
 test "a story with one word that can't be read isn't replaced until the player says yes" {
-  damaged = shopkeeper.save_of(playing.moves_through(9, [])).replace("oxfords", "oxford")
+  save = shopkeeper.save_of(playing.moves_to(:parting(:wren, :second)))
+  damaged = save.replace("oxfords", "oxford")
   tab = open_tab("/")
   tab.store(:local, shopkeeper.save_key, damaged)
   tab.reload()
@@ -159,12 +155,12 @@ fn spoil(save: Str, damage: Damage, at: Size) -> Text {
 
 test "however a save is spoiled, and whenever the tab learns of it, only a yes replaces it" {
   set_time_limit(120s)
-  moves = playing.moves_through(each(0, 3), []) + [:welcome]
+  moves = playing.moves_to(:counter(each(Regular.edith, :wren), :first))
   save = shopkeeper.save_of(moves)
   spoiled = spoil(save, each(Damage.all), each(1, 12, save.size - 1))
 
   // The tab was at the moment before, which may be the first morning with nothing saved.
-  tab = open_at(moves[..moves.size - 1])
+  tab = shopkeeper.open_save(moves[..moves.size - 1])
   is_heard = each(false, true)
   tab.store(:local, shopkeeper.save_key, spoiled, is_heard: is_heard)
   if not is_heard { tab.click(css("main .brass")) }
@@ -190,7 +186,7 @@ test "the story goes on in a browser that can't save" {
 }
 
 test "a save in which two tabs both made every move leads to the same story" {
-  moves = playing.moves_through(18, playing.random_fittings(each(1, 2, 3)))
+  moves = playing.moves_to(:closing_time, playing.random_fittings(each(1, 2, 3)))
   once = replay(moves)
   expect once.stage == :ended
   expect replay(moves.flat_map(move => [move, move])) == once

@@ -1,4 +1,3 @@
-import ../rules/pair { Pair }
 import ./playing { Fittings, at_last_call }
 
 fn letter_after(fittings: Fittings, writer: Regular) -> Letter {

@@ -1,12 +1,14 @@
 import test_tabs { BrowserTab, css }
 import ../art/marks { marks_on }
+import ../rules/life { Regular }
+import ../rules/visit { Call }
 import ../shopkeeper
 import ../story/playing
 
 with test_tabs
 
 // In these 26 weeks Edith knelt 21 times, climbed 20 times and waited 21 times.
-fn ediths_soles() -> BrowserTab { shopkeeper.open_after(0, then: [:welcome, :turn_over]) }
+fn ediths_soles() -> BrowserTab { shopkeeper.open_at(:soles(:edith, :first)) }
 
 fn caption(tab: BrowserTab) -> List<Text> { tab.texts(css(".trace p")) }
 
@@ -71,7 +73,7 @@ test "pressing a mark looks it up, and pressing bare leather does nothing" {
 }
 
 test "returned soles can be compared with last time's" {
-  tab = shopkeeper.open_after(4, [(:edith, :marsh_boots)], then: [:welcome, :turn_over])
+  tab = shopkeeper.open_at(:soles(:edith, :second), [(:edith, :marsh_boots)])
   for motion in [Motion.waiting, :walking] { tab.click("Look for {motion.name}") }
   expect tab.texts(css(".tally")) == ["0 was 21", "23 was 0"]
   expect tab.is_visible("You’ve had that story already. Ask about something else.")
@@ -88,7 +90,7 @@ test "returned soles can be compared with last time's" {
 fn finding(tab: BrowserTab) -> List<Text> { tab.texts(css(".finding")) }
 
 test "while last time's soles are showing, the finding begins with what's on them" {
-  tab = shopkeeper.open_after(4, [(:edith, :marsh_boots)], then: [:welcome, :turn_over])
+  tab = shopkeeper.open_at(:soles(:edith, :second), [(:edith, :marsh_boots)])
   tab.click("Last time")
   tab.click("Look for waiting")
   expect finding(tab) == ["Last time: 21 rust bars. Today: No rust bars, and no talk of waiting."]
@@ -104,12 +106,9 @@ fn rest_of_card(tab: BrowserTab) -> List<Text> { tab.texts(css(".tally, .note > 
 test "at any return call, the finding begins with the marks that are drawn" (seed: u16) {
   set_time_limit(120s)
 
-  // These are how many calls come before each of the twelve that has a last time.
-  returns = [4, 5, 7, 8, 10, 11, 12, 13, 14, 15, 16, 17]
-  calls_over = returns[seed % returns.size]
-  tab = shopkeeper.open_after(calls_over, playing.random_fittings(seed), then: [
-    :welcome, :turn_over,
-  ])
+  returns = [Call.second, :last].flat_map(visit => Regular.all.map(owner => (owner, visit)))
+  (regular, call) = returns[seed % returns.size]
+  tab = shopkeeper.open_at(:soles(regular, call), playing.random_fittings(seed))
   for motion in Motion.all {
     drawn = css(".mark .shape[data-motion={motion.name}]")
     tab.click("Today")
@@ -125,7 +124,7 @@ test "at any return call, the finding begins with the marks that are drawn" (see
 }
 
 test "a last call is compared with the second, and not with the first" {
-  tab = shopkeeper.open_after(10, [(:edith, :marsh_boots)], then: [:welcome, :turn_over])
+  tab = shopkeeper.open_at(:soles(:edith, :last), [(:edith, :marsh_boots)])
   for motion in [Motion.stairs, :waiting] { tab.click("Look for {motion.name}") }
   expect tab.texts(css(".tally")) == ["18 was 21", "0 was 0"]
   expect tab.is_visible("News? None. I am a creature of timetable.")
@@ -136,8 +135,8 @@ test "each mark is drawn at its own place, and the glass traces it to its own we
 
   // Bram's second call has the first spring and summer on its soles, which are weeks 26 to 51.
   fittings = playing.random_fittings(1)
-  tab = shopkeeper.open_after(5, fittings, then: [:welcome, :turn_over])
-  for i, mark in marks_on(playing.game_through(5, fittings).shop.life(:bram)) {
+  tab = shopkeeper.open_at(:soles(:bram, :second), fittings)
+  for i, mark in marks_on(playing.game_at(:soles(:bram, :second), fittings).shop.life(:bram)) {
     drawn = css(".mark:nth-child({i + 3})")
     expect tab.attribute(drawn, "data-motion") == mark.outing.motion.name
     expect (tab.attribute(drawn, "transform") else "").starts_with(

@@ -1,15 +1,14 @@
 import test_tabs { BrowserTab, css }
 import ../rules/life { Regular }
 import ../rules/motion { Motion }
-import ../rules/pair { Pair }
 import ../shopkeeper
 import ../story/model
-import ../story/playing { at_last_call }
+import ../story/playing { Fittings, at_last_call }
 
 with test_tabs
 
 fn a_finished_story() -> BrowserTab {
-  shopkeeper.open_after(18, [
+  shopkeeper.open_at(:closing_time, [
     (:edith, :marsh_boots), (:bram, :tourers), (:thorne, :runners), (:noor, :garden_boots),
   ])
 }
@@ -51,7 +50,7 @@ fn said_to_hurt(tab: BrowserTab, regular: Regular) -> List<Bool> {
 }
 
 test "Edith's own sensibles hurt a little on Sundays, and that's enough to be said" {
-  expect said_to_hurt(shopkeeper.open_after(18), :edith) == [false, false, true]
+  expect said_to_hurt(shopkeeper.open_at(:closing_time), :edith) == [false, false, true]
 }
 
 // Not everyone can end at -2, since such a pair tends to tip the hour. Mr Thorne does, above.
@@ -63,7 +62,7 @@ test "anyone's epilogue says that the last pair hurts at an ease of -1, and not 
   }) else panic("no pair leaves them an errand with that ease")
 
   own = cast.script_of(regular).first_pair
-  tab = shopkeeper.open_after(18, [(regular, own), (regular, last)])
+  tab = shopkeeper.open_at(:closing_time, [(regular, own), (regular, last)])
   expect said_to_hurt(tab, regular)
     == model.model_week(regular, [last]).map(motion => model.hurts(last, motion))
 }
@@ -77,26 +76,26 @@ test "the ending's figures are those of its drawings and its meetings" {
 }
 
 test "the count of marks includes all six letters, though none was opened" {
-  tab = shopkeeper.open_after(18)
+  tab = shopkeeper.open_at(:closing_time)
   expect tab.has_text(css(".summary"), "you read 1,529 marks and asked 18 questions")
 }
 
 test "an hour that was given up and taken up again is true again, and not true all along" {
-  tab = shopkeeper.open_after(18, [(:edith, :satin_straps), (:edith, :runners)])
+  tab = shopkeeper.open_at(:closing_time, [(:edith, :satin_straps), (:edith, :runners)])
   edith = "article:nth-child(1)"
   expect tab.texts(css("{edith} .turn")) == ["Secret kept", "True again", "Secret kept"]
   expect tab.texts(css("{edith} .verdict")) == ["You fitted the life she had."]
 }
 
 test "an hour that never changed is true all along, though the others changed and changed back" {
-  tab = shopkeeper.open_after(18, [(:edith, :marsh_boots), (:edith, :felt_boots)])
+  tab = shopkeeper.open_at(:closing_time, [(:edith, :marsh_boots), (:edith, :felt_boots)])
   expect tab.texts(css("article:nth-child(1) .turn"))
     == ["Secret kept", "True all along", "Secret kept"]
 }
 
 test "a last fitting can make the life that was claimed come true" {
   fittings = at_last_call(:edith, :marsh_boots) + at_last_call(:wren, :sensibles)
-  tab = shopkeeper.open_after(18, fittings)
+  tab = shopkeeper.open_at(:closing_time, fittings)
   edith = epilogue_of(:edith)
   expect tab.texts(css("{edith} .turn")) == ["Fib made true", "True all along", "Fib made true"]
   expect tab.texts(css("{edith} .verdict")) == ["You fitted the life she claimed."]
@@ -105,7 +104,7 @@ test "a last fitting can make the life that was claimed come true" {
 }
 
 test "a last fitting can make an hour true again, and leaves the answers as they were given" {
-  tab = shopkeeper.open_after(18, [
+  tab = shopkeeper.open_at(:closing_time, [
     (:edith, :satin_straps), (:edith, :satin_straps), (:edith, :runners),
   ])
   expect tab.texts(css("{epilogue_of(:edith)} .turn"))[1] == "True again"
@@ -119,11 +118,11 @@ test "a last fitting can make an hour true again, and leaves the answers as they
 
 test "a last fitting can grant a wish and bring two people together" {
   dancers = at_last_call(:edith, :satin_straps) + at_last_call(:bram, :brogues)
-  summer = shopkeeper.open_after(13, dancers)
+  summer = shopkeeper.open_at(:morning(:summer, :second_year), dancers)
   expect summer.texts(css(".season h2")) == ["Summer, second year"]
   expect summer.texts(css(".gossip strong")) == ["At the Corn Exchange."]
 
-  tab = shopkeeper.open_after(18, dancers)
+  tab = shopkeeper.open_at(:closing_time, dancers)
   expect tab.texts(css("{epilogue_of(:edith)} .turn"))[1] == "Wish granted"
   expect rubbings_show(tab, :edith, :dancing) == [false, false, false, true]
   expect tab.count(css("{epilogue_of(:edith)} .mark[data-motion=dancing]")) == 24
@@ -131,22 +130,20 @@ test "a last fitting can grant a wish and bring two people together" {
 
 fn gossip(tab: BrowserTab) -> List<Text> { tab.texts(css(".gossip p")) }
 
-const cyclists: List<(Regular, Pair)> = [
-  (:thorne, :plimsolls), (:wren, :tourers), (:thorne, :wellingtons),
-]
+const cyclists: Fittings = [(:thorne, :plimsolls), (:wren, :tourers), (:thorne, :wellingtons)]
 
 test "a meeting that has stopped is told as past, and ends with who gave it up" {
   past = "On the road to night school. Mr Thorne mended Wren Tully’s puncture, and for a time he waited for her at the crossroads. He was there every Tuesday, exactly when he had said he would be."
-  one_stops = shopkeeper.open_after(18, cyclists)
+  one_stops = shopkeeper.open_at(:closing_time, cyclists)
   expect one_stops.is_visible("Paths that crossed: 1 of 7")
   expect gossip(one_stops) == ["{past} Mr Thorne no longer goes."]
 
-  both_stop = shopkeeper.open_after(18, cyclists + [(:wren, :felt_boots)])
+  both_stop = shopkeeper.open_at(:closing_time, cyclists + [(:wren, :felt_boots)])
   expect gossip(both_stop) == ["{past} Neither of them goes now."]
 }
 
 test "the lane tells of a meeting as it is at the time" {
-  tab = shopkeeper.open_after(4, cyclists)
+  tab = shopkeeper.open_at(:morning(:autumn, :first_year), cyclists)
   expect tab.texts(css(".season h2")) == ["Autumn, first year"]
   expect gossip(tab) == [
     "On the road to night school. Mr Thorne mended Wren Tully’s puncture, and now waits for her at the crossroads. He is there every Tuesday, exactly when he said he would be.",
@@ -154,15 +151,15 @@ test "the lane tells of a meeting as it is at the time" {
 }
 
 test "a meeting that stopped and began again is told as going on" {
-  fittings: List<(Regular, Pair)> = [(:thorne, :runners), (:ivo, :sandals)]
-  stays_away = shopkeeper.open_after(18, fittings)
+  fittings: Fittings = [(:thorne, :runners), (:ivo, :sandals)]
+  stays_away = shopkeeper.open_at(:closing_time, fittings)
   expect stays_away.is_visible("Paths that crossed: 2 of 7")
   expect gossip(stays_away) == [
     "Out on the flats. Wren dug up a brass whistle, and the man digging bait beside her had to sit down on his bucket. He dropped it overboard on his first day.",
     "Up the church tower. The banker and the captain used to pass on the ninetieth step, where both pretended to admire the stonework. For a while they kept a chessboard there. Captain Lind no longer goes.",
   ]
 
-  goes_back = shopkeeper.open_after(18, fittings + [(:ivo, :lace_ups)])
+  goes_back = shopkeeper.open_at(:closing_time, fittings + [(:ivo, :lace_ups)])
   expect goes_back.is_visible("Paths that crossed: 2 of 7")
   expect gossip(goes_back) == [
     "Out on the flats. Wren once dug up a brass whistle, and the man digging bait beside her had to sit down on his bucket. He had dropped it overboard on his first day. Captain Lind no longer goes.",
@@ -218,8 +215,8 @@ test "whatever is fitted, the ending says that people still do only what their l
 ) {
   set_time_limit(120s)
   fittings = playing.random_fittings(seed)
-  tab = shopkeeper.open_after(18, fittings)
-  expect_meetings_to_match_rubbings(tab, meetings.so_far(playing.game_through(18, fittings)))
+  tab = shopkeeper.open_at(:closing_time, fittings)
+  expect_meetings_to_match_rubbings(tab, meetings.so_far(playing.game_at(:closing_time, fittings)))
   for regular in Regular.all {
     for errand in cast.script_of(regular).hours.flat_map(hour => [hour.told, hour.untold]) {
       expect tab.has_text(css(epilogue_of(regular)), errand.ending)
@@ -239,7 +236,7 @@ table label_for(first: Bool, second: Bool, third: Bool, last: Bool) -> Str {
 
 test "whatever is fitted, each hour's label is what the rubbings above it show" (seed: u16) {
   set_time_limit(120s)
-  tab = shopkeeper.open_after(18, playing.random_fittings(seed))
+  tab = shopkeeper.open_at(:closing_time, playing.random_fittings(seed))
   for regular in Regular.all {
     labels = cast.script_of(regular).hours.map(hour => {
       as_told = rubbings_show(tab, regular, hour.told.motion)
@@ -251,7 +248,7 @@ test "whatever is fitted, each hour's label is what the rubbings above it show" 
 }
 
 test "each of the seven meetings can stop, and is then told as past" {
-  ways: List<List<(Regular, Pair)>> = [
+  ways: List<Fittings> = [
     [(:edith, :satin_straps), (:bram, :brogues), (:edith, :runners)],
     [(:edith, :marsh_boots), (:noor, :garden_boots), (:noor, :runners)],
     [(:bram, :wellingtons), (:noor, :garden_boots), (:noor, :runners)],
@@ -262,11 +259,11 @@ test "each of the seven meetings can stop, and is then told as past" {
   ]
 
   i = each(0..7)
-  tab = shopkeeper.open_after(18, ways[i])
+  tab = shopkeeper.open_at(:closing_time, ways[i])
   meeting = meetings.all[i]
   expect gossip(tab).any(shown => shown.starts_with(meeting.title))
   expect not gossip(tab).any(shown => shown.ends_with(meeting.story))
-  expect_meetings_to_match_rubbings(tab, meetings.so_far(playing.game_through(18, ways[i])))
+  expect_meetings_to_match_rubbings(tab, meetings.so_far(playing.game_at(:closing_time, ways[i])))
 }
 
 test "beginning again asks first" {

@@ -1,17 +1,15 @@
 import test_tabs { BoundingBox, BrowserTab, css }
 import ../rules/life { Regular }
 import ../rules/motion { Motion }
-import ../rules/pair { Pair }
+import ../rules/visit { Call }
 import ../shopkeeper
 import ../story/cast
 import ../story/model
-import ../story/playing
+import ../story/playing { Fittings, Questions }
 
 with test_tabs
 
-fn fitting_edith() -> BrowserTab {
-  shopkeeper.open_after(0, then: [:welcome, :turn_over, :ask(:waiting)])
-}
+fn fitting_edith() -> BrowserTab { shopkeeper.open_at(:fitting(:edith, :first)) }
 
 fn held(tab: BrowserTab) -> List<Text> { tab.texts(css(".tray h2")) }
 
@@ -27,17 +25,6 @@ test "nothing can be fitted until a pair is down" {
 }
 
 fn comfort(tab: BrowserTab) -> Text { tab.texts(css(".comfort")).join("\n") }
-
-// Opens a regular's fitting after a question and a pair at each earlier call, and then `question`.
-fn fitting_of(regular: Regular, calls: List<(Motion, Pair)>, question: Motion) -> BrowserTab {
-  tab = shopkeeper.open_at_call_after(regular, calls)
-  shopkeeper.ask_about(tab, question)
-  tab
-}
-
-fn ediths_last_fitting() -> BrowserTab {
-  fitting_of(:edith, [(:waiting, :sensibles), (:stairs, :sensibles)], :kneeling)
-}
 
 // Fits the pair that's down, and then resoles everyone until `heading` is on the screen.
 fn fit_and_play_until(tab: BrowserTab, heading: Str) {
@@ -69,7 +56,7 @@ fn what_edith_writes(tab: BrowserTab) -> Text? {
 }
 
 test "a pair that would only hurt for errands that it ends gets no warning, and no complaint" {
-  tab = ediths_last_fitting()
+  tab = shopkeeper.open_at(:fitting(:edith, :last))
   expect comfort(tab) == "In the old pair, waiting: fine · stairs: a joy · kneeling: sore"
   expect tab.texts(css(".comfort .pains")) == ["kneeling: sore"]
   shopkeeper.take_down(tab, :marsh_boots)
@@ -80,14 +67,18 @@ test "a pair that would only hurt for errands that it ends gets no warning, and 
 }
 
 test "a pair that would hurt for an errand that it brings back gets a warning, and a complaint" {
-  tab = fitting_of(:edith, [(:waiting, :sensibles), (:kneeling, :marsh_boots)], :stairs)
+  tab = shopkeeper.open_at(
+    :fitting(:edith, :last),
+    [(:edith, :sensibles), (:edith, :marsh_boots)],
+    questions: [(:edith, :waiting), (:edith, :kneeling)],
+  )
   shopkeeper.take_down(tab, :fell_boots)
   expect comfort(tab) == "In these, walking: a joy · stairs: easy · kneeling: sore"
   expect what_edith_writes(tab) == cast.script_of(:edith).letter.when_sore
 }
 
 test "the hour that's foretold to be sore is the one that hurts at closing time" {
-  tab = ediths_last_fitting()
+  tab = shopkeeper.open_at(:fitting(:edith, :last))
   shopkeeper.take_down(tab, :sandals)
   expect comfort(tab) == "In these, waiting: fine · stairs: sore · wading: a joy"
   fit_and_play_until(tab, "What became of them")
@@ -106,11 +97,13 @@ test "the line follows a tipped hour, keeps a level one, and goes back with the 
 }
 
 test "the week that's foretold at a second call is the one that they come back with" {
-  tab = fitting_of(:bram, [(:waiting, :loafers)], :stairs)
+  questions: Questions = [(:bram, :waiting), (:bram, :stairs)]
+  tab = shopkeeper.open_at(:fitting(:bram, :second), questions: questions)
   shopkeeper.take_down(tab, :brogues)
   expect comfort(tab) == "In these, dancing: a joy · if still cycling: fine · walking: easy"
 
-  later = shopkeeper.open_at_call_after(:bram, [(:waiting, :loafers), (:stairs, :brogues)])
+  fittings: Fittings = [(:bram, :loafers), (:bram, :brogues)]
+  later = shopkeeper.open_at(:counter(:bram, :last), fittings, questions)
   expect later.texts(css(".news p")).last() == cast.script_of(:bram).when_comfortable
   shopkeeper.ask_about(later, :cycling)
   expect comfort(later) == "In the old pair, dancing: a joy · cycling: fine · walking: easy"
@@ -122,7 +115,7 @@ test "the line doesn't give away what a pair would do to an hour that hasn't bee
     (Motion.waiting, "waiting: fine · if still stairs: fine"),
     (:stairs, "if still waiting: fine · dancing: a joy"),
   )
-  tab = fitting_of(:edith, [], question)
+  tab = shopkeeper.open_at(:fitting(:edith, :first), questions: [(:edith, question)])
   shopkeeper.take_down(tab, :satin_straps)
   expect comfort(tab) == "In these, {hours} · if still kneeling: easy"
 }
@@ -151,14 +144,14 @@ test "an hour says if still whether or not the pair would tip it" {
 }
 
 test "an hour that was asked about at an earlier call doesn't say if still" {
-  tab = fitting_of(:edith, [(:waiting, :marsh_boots)], :stairs)
+  tab = shopkeeper.open_at(:fitting(:edith, :second), [(:edith, :marsh_boots)])
   expect comfort(tab) == "In the old pair, walking: easy · stairs: fine · wading: a joy"
   shopkeeper.take_down(tab, :fell_boots)
   expect comfort(tab) == "In these, walking: a joy · stairs: easy · if still wading: fine"
 }
 
 test "a line that says if still twice is in view with its pair, in the smallest such window" {
-  tab = fitting_of(:edith, [], :kneeling)
+  tab = shopkeeper.open_at(:fitting(:edith, :first), questions: [(:edith, :kneeling)])
   tab.resize(1280, 650)
   shopkeeper.take_down(tab, :marsh_boots)
   expect comfort(tab)
@@ -167,8 +160,8 @@ test "a line that says if still twice is in view with its pair, in the smallest 
 }
 
 test "the line follows the ladder as it's rolled or dragged, and nothing is saved" {
-  tab = ediths_last_fitting()
-  saved = tab.stored(:local, shopkeeper.save_key)
+  tab = shopkeeper.open_at(:fitting(:edith, :last))
+  saved = shopkeeper.saved_in(tab)
   tab.click("Roll the ladder right")
   expect comfort(tab) == "In these, waiting: fine · stairs: a joy · kneeling: sore"
 
@@ -180,7 +173,7 @@ test "the line follows the ladder as it's rolled or dragged, and nothing is save
 
   tab.click("Roll the ladder right")
   expect comfort(tab) == "In these, walking: easy · stairs: fine · wading: a joy"
-  expect tab.stored(:local, shopkeeper.save_key) == saved
+  expect shopkeeper.saved_in(tab) == saved
 }
 
 test "the ladder rolls along the shelf that you're on, and stops at each end" {
@@ -227,7 +220,7 @@ test "the old pair can be resoled instead, even after another was taken down" {
 }
 
 test "a last call has the wall and all three scales, and the pair is theirs to keep" {
-  tab = shopkeeper.open_after(10, then: [:welcome, :turn_over, :ask(:kneeling)])
+  tab = shopkeeper.open_at(:fitting(:edith, :last))
   shopkeeper.take_down(tab, :marsh_boots)
   expect tab.texts(css(".hours .verdict"))
     == ["These would tip it to walking.", "Still stairs.", "These would tip it to wading."]
@@ -282,7 +275,7 @@ fn expect_choice_in_view(tab: BrowserTab, width: Int, height: Int) {
 
 test "on a small laptop, a pair from the top or bottom shelf is in view with its verdicts" {
   (width, height) = each((1280, 650), (1366, 657))
-  tab = shopkeeper.open_after(4, then: [:welcome, :turn_over, :ask(:stairs)])
+  tab = shopkeeper.open_at(:fitting(:edith, :second))
   tab.resize(width, height)
   for place in [1, 13] {
     tab.click(css("#place-{place}"))
@@ -290,18 +283,17 @@ test "on a small laptop, a pair from the top or bottom shelf is in view with its
   }
 }
 
-// Opens the fitting that comes after `calls_over` calls, with the caller's `hour` just asked about.
-fn fitting_after(calls_over: Int, hour: Int) -> BrowserTab {
-  game = playing.game_through(calls_over, [])
-  caller = game.next_caller() else panic("the story is over")
-  motion = game.shop.life(caller).habits[hour].doing.motion
-  shopkeeper.open_after(calls_over, then: [:welcome, :turn_over, :ask(motion)])
+// Opens a regular's fitting, with these of their hours asked about in turn.
+fn open_with_hours_asked(regular: Regular, hours: [Int]) -> BrowserTab {
+  errands = cast.script_of(regular).hours.map(hour => hour.first_habit().doing.motion)
+  questions = hours.map(hour => (regular, errands[hour]))
+  shopkeeper.open_at(:fitting(regular, Call.all[hours.size - 1]), questions: questions)
 }
 
 // These are everyone's second calls, which have two hours weighed.
 test "in the smallest such window, every pair is in view with every regular's verdicts" {
   set_time_limit(120s)
-  tab = fitting_after(each(4, 5, 7, 8, 12, 15), each(1, 2))
+  tab = open_with_hours_asked(each(Regular.all), [0, each(1, 2)])
   tab.resize(1280, 650)
   for place in 0..15 {
     tab.click(css("#place-{place}"))
@@ -312,7 +304,7 @@ test "in the smallest such window, every pair is in view with every regular's ve
 // First calls have two guesses, and so the longest lines.
 test "in the smallest such window, every pair is in view at every regular's first call" {
   set_time_limit(120s)
-  tab = fitting_after(each(0, 1, 2, 3, 6, 9), 0)
+  tab = shopkeeper.open_at(:fitting(each(Regular.all), :first))
   tab.resize(1280, 650)
   for place in 0..15 {
     tab.click(css("#place-{place}"))
@@ -323,8 +315,9 @@ test "in the smallest such window, every pair is in view at every regular's firs
 // A last call has all three weighed, so these have the tallest scales that each regular gets.
 test "in the smallest such window, every pair is in view at every regular's last call" {
   set_time_limit(120s)
-  (calls_over, named) = each((10, 2), (11, 1), (13, 2), (14, 1), (16, 2), (17, 3))
-  tab = fitting_after(calls_over, 2)
+  (regular, named) =
+    each((Regular.edith, 2), (:bram, 1), (:thorne, 2), (:wren, 1), (:noor, 2), (:ivo, 3))
+  tab = shopkeeper.open_at(:fitting(regular, :last))
   tab.resize(1280, 650)
   marks = tab.bounding_boxes(css(".company"))
   hours = tab.bounding_boxes(css(".hours li"))
@@ -343,7 +336,8 @@ fn ticket_sizes(tab: BrowserTab) -> List<(F64, F64)> {
 
 test "any window from 1280 by 650 up shows the whole choice, with tickets at their full size" {
   set_time_limit(120s)
-  tab = fitting_after(each(7, 13), 2)
+  hours: List<Int> = each([0, 2], [0, 1, 2])
+  tab = open_with_hours_asked(:thorne, hours)
   width = each(1280, 1920)
   tab.resize(width, 1200)
   full_size = ticket_sizes(tab)
@@ -358,7 +352,7 @@ test "any window from 1280 by 650 up shows the whole choice, with tickets at the
 }
 
 test "a pair that the ladder is dragged to is in view, even at the foot of a long answer" {
-  tab = fitting_after(each(7, 12, 15), 1)
+  tab = shopkeeper.open_at(:fitting(each(Regular.thorne, :noor, :ivo), :second))
   tab.resize(1280, 650)
   tab.click(css("#place-0"))
   tab.scroll_by(css(".words"), 0.0, 1000.0)

@@ -1,10 +1,11 @@
 import test_tabs { css, open_tab }
 import ../shopkeeper
+import ../story/playing { Scene }
 
 with test_tabs
 
 test "the ledger doesn't give away soles that haven't been read" {
-  tab = shopkeeper.open_after(0, then: [:welcome])
+  tab = shopkeeper.open_at(:counter(:edith, :first))
   tab.click("Ledger")
   expect tab.has_text(css(".ledger"), "Nothing is written yet.")
   expect tab.count(css(".ledger .mark")) == 0
@@ -13,7 +14,7 @@ test "the ledger doesn't give away soles that haven't been read" {
 }
 
 test "the ledger has each question with its answer, and a rubbing from each call" {
-  tab = shopkeeper.open_after(5, [(:edith, :marsh_boots), (:edith, :clogs)])
+  tab = shopkeeper.open_at(:parting(:edith, :second), [(:edith, :marsh_boots), (:edith, :clogs)])
   tab.click("Ledger")
   edith = ".entry:nth-of-type(1)"
   expect tab.count(css(".entry")) == 4
@@ -25,8 +26,13 @@ test "the ledger has each question with its answer, and a rubbing from each call
 }
 
 test "a letter's rubbing stands fourth in the ledger once it has come, and stays as it came" {
-  (calls_over, posted) = each((13, 0), (16, 2), (17, 4), (18, 6))
-  tab = shopkeeper.open_after(calls_over)
+  (scene, posted): (Scene, Int) = each(
+    (:morning(:summer, :second_year), 0),
+    (:morning(:autumn, :second_year), 2),
+    (:morning(:winter, :second_year), 4),
+    (:closing_time, 6),
+  )
+  tab = shopkeeper.open_at(scene)
   tab.click("Ledger")
   expect tab.texts(css(".entry figure:nth-child(4) span")) == List.filled(posted, "Came by post")
 
@@ -38,7 +44,7 @@ test "a letter's rubbing stands fourth in the ledger once it has come, and stays
 }
 
 test "the stock book has every pair once, with where it is" {
-  tab = shopkeeper.open_after(1, [(:edith, :fell_boots)])
+  tab = shopkeeper.open_at(:parting(:edith, :first), [(:edith, :fell_boots)])
   tab.click("Ledger")
   tab.click("Stock")
   pairs = tab.texts(css(".ledger tbody tr > :nth-child(1)"))
@@ -50,7 +56,7 @@ test "the stock book has every pair once, with where it is" {
 }
 
 test "a story can be started over from the middle of a visit" {
-  tab = shopkeeper.open_after(3, then: [:welcome, :turn_over])
+  tab = shopkeeper.open_at(:soles(:wren, :first))
   tab.click("Ledger")
   tab.click("Start over")
   tab.click("Wipe the ledger")
@@ -60,7 +66,7 @@ test "a story can be started over from the middle of a visit" {
 const is_saved = "Your story is saved in this browser as you go."
 
 test "the ledger doesn't say that the story is saved when it isn't" {
-  tab = shopkeeper.open_after(1)
+  tab = shopkeeper.open_at(:parting(:edith, :first))
   tab.set_storage_full(true)
   tab.click("Next customer")
   tab.click("Dismiss")
@@ -73,7 +79,7 @@ const is_not_saved =
 
 test "whichever moves find the storage full, the ledger says saved just when a new tab agrees" {
   set_time_limit(120s)
-  tab = shopkeeper.open_after(1)
+  tab = shopkeeper.open_at(:parting(:edith, :first))
   steps = ["Next customer", "Turn them over", css(".note button")]
   for step in steps {
     is_full = each(false, true)

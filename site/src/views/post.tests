@@ -2,7 +2,7 @@ import test_tabs { BrowserTab, css }
 import ../rules/motion { Motion }
 import ../rules/pair { Pair }
 import ../shopkeeper
-import ../story/playing { at_last_call }
+import ../story/playing { Fittings, Scene, at_last_call }
 
 with test_tabs
 
@@ -18,9 +18,14 @@ const names: List<Text> = [
 ]
 
 test "a screen has the envelopes that have just come, and the ledger has all that have come" {
-  // These are the second summer's start, its last caller, and then autumn, winter and closing time.
-  (calls_over, from, to) = each((13, 0, 0), (15, 0, 0), (16, 0, 2), (17, 2, 4), (18, 4, 6))
-  tab = shopkeeper.open_after(calls_over)
+  (scene, from, to): (Scene, Int, Int) = each(
+    (:morning(:summer, :second_year), 0, 0),
+    (:parting(:wren, :last), 0, 0),
+    (:morning(:autumn, :second_year), 0, 2),
+    (:morning(:winter, :second_year), 2, 4),
+    (:closing_time, 4, 6),
+  )
+  tab = shopkeeper.open_at(scene)
   expect senders(tab, "main") == names[from..to]
   expect tab.is_visible("In the post") == (to > 0)
   tab.click("Ledger")
@@ -28,18 +33,18 @@ test "a screen has the envelopes that have just come, and the ledger has all tha
 }
 
 test "the last two letters don't come until the shop is locked up for the last time" {
-  tab = shopkeeper.open_after(17, then: [:welcome, :turn_over, :ask(:stairs), :fit(:sandals)])
+  tab = shopkeeper.open_at(:parting(:ivo, :last), at_last_call(:ivo, :sandals))
   tab.click("Ledger")
   expect senders(tab, "body") == names[..4]
 }
 
-fn dancers() -> List<(Regular, Pair)> {
+fn dancers() -> Fittings {
   at_last_call(:edith, :satin_straps) + at_last_call(:bram, :brogues)
 }
 
 test "a letter has a greeting, its lines, a signature and its postscript, and changes nothing" {
-  tab = shopkeeper.open_after(16, dancers())
-  (screen, saved) = (tab.screen(), tab.stored(:local, shopkeeper.save_key))
+  tab = shopkeeper.open_at(:morning(:autumn, :second_year), dancers())
+  (screen, saved) = (tab.screen(), shopkeeper.saved_in(tab))
   tab.click(from_edith)
   expect tab.texts(css(".letter h2 small")) == ["Autumn, second year"]
   expect tab.texts(css(".sheet p")) == [
@@ -53,11 +58,11 @@ test "a letter has a greeting, its lines, a signature and its postscript, and ch
   ]
 
   tab.click("Fold it up")
-  expect tab.screen() == screen and tab.stored(:local, shopkeeper.save_key) == saved
+  expect tab.screen() == screen and shopkeeper.saved_in(tab) == saved
 }
 
 test "a letter opens and closes by keyboard, and leaves the ledger open behind it" {
-  tab = shopkeeper.open_after(16)
+  tab = shopkeeper.open_at(:morning(:autumn, :second_year))
   tab.resize(1280, 650)
   tab.click("Ledger")
   envelope = css(".entry:nth-of-type(2) .envelope")
@@ -73,7 +78,7 @@ test "a letter opens and closes by keyboard, and leaves the ledger open behind i
 }
 
 test "an open letter goes if another tab takes the story back to before it came" {
-  tab = shopkeeper.open_after(16)
+  tab = shopkeeper.open_at(:morning(:autumn, :second_year))
   if each(false, true) {
     tab.click("Ledger")
     tab.click(css(".entry:nth-of-type(1) .envelope"))
@@ -82,18 +87,19 @@ test "an open letter goes if another tab takes the story back to before it came"
   }
 
   expect tab.count(css(".letter")) == 1
-  tab.store(:local, shopkeeper.save_key, shopkeeper.save_of(playing.moves_through(13, [])))
+  in_summer = playing.moves_to(:morning(:summer, :second_year))
+  tab.store(:local, shopkeeper.save_key, shopkeeper.save_of(in_summer))
   expect tab.count(css(".letter, .envelope")) == 0
 }
 
 // These bring about five meetings, and Mr Thorne and Captain Lind are each in three.
-fn a_sociable_town() -> List<(Regular, Pair)> {
-  thorne: List<(Regular, Pair)> = [(:thorne, :plimsolls), (:thorne, :runners)]
+fn a_sociable_town() -> Fittings {
+  thorne: Fittings = [(:thorne, :plimsolls), (:thorne, :runners)]
   dancers() + thorne + at_last_call(:wren, :tourers) + at_last_call(:ivo, :galoshes)
 }
 
 test "later postscripts are P.P.S. and so on" {
-  tab = shopkeeper.open_after(18, a_sociable_town())
+  tab = shopkeeper.open_at(:closing_time, a_sociable_town())
   expect tab.is_visible("Paths that crossed: 5 of 7")
   tab.click("A letter from Captain Ivo Lind")
   expect tab.texts(css(".letter h2 small")) == ["Closing time"]
@@ -102,7 +108,9 @@ test "later postscripts are P.P.S. and so on" {
 }
 
 test "the envelopes are in view on a small laptop, however much there is to hear in the lane" {
-  tab = shopkeeper.open_after(each(16, 17, 18), a_sociable_town())
+  scene: Scene =
+    each(:morning(:autumn, :second_year), :morning(:winter, :second_year), :closing_time)
+  tab = shopkeeper.open_at(scene, a_sociable_town())
   tab.resize(1280, 650)
   envelopes = tab.bounding_boxes(css(".envelope"))
   expect envelopes.size == 2
@@ -111,7 +119,7 @@ test "the envelopes are in view on a small laptop, however much there is to hear
 
 test "everyone's letter fits a phone, in writing of a size to read" {
   set_time_limit(120s)
-  tab = shopkeeper.open_after(18, a_sociable_town())
+  tab = shopkeeper.open_at(:closing_time, a_sociable_town())
   tab.resize(360, 740)
   tab.click("Ledger")
   expect not tab.overflows_horizontally(css(".ledger"))
@@ -139,7 +147,8 @@ test "Edith's rubbing is of the pair that she left in, in autumn and at closing 
     (:sensibles, [(:kneeling, 20), (:stairs, 20), (:waiting, 21)]),
     (:marsh_boots, [(:stairs, 20), (:wading, 23), (:walking, 24)]),
   )
-  tab = shopkeeper.open_after(each(16, 18), at_last_call(:edith, pair))
+  scene: Scene = each(:morning(:autumn, :second_year), :closing_time)
+  tab = shopkeeper.open_at(scene, at_last_call(:edith, pair))
   tab.click("Ledger")
   tab.click(css(".entry:nth-of-type(1) .envelope"))
   expect tab.is_visible("Enclosed: {pair.label}") and marks_enclosed(tab) == marks
@@ -147,13 +156,13 @@ test "Edith's rubbing is of the pair that she left in, in autumn and at closing 
 
 test "the glass traces each of Captain Lind's marks to its errand, and to a week of winter" {
   set_time_limit(120s)
-  tab = shopkeeper.open_after(18, at_last_call(:ivo, :sandals))
+  tab = shopkeeper.open_at(:closing_time, at_last_call(:ivo, :sandals))
   expect tab.is_visible("Paths that crossed: 1 of 7")
   tab.click("A letter from Captain Ivo Lind")
   expect marks_enclosed(tab) == [(:cycling, 10), (:waiting, 13), (:wading, 12)]
   expect caption(tab) == "35 marks, and each one an outing."
 
-  diary = copy playing.game_through(18, at_last_call(:ivo, :sandals)).shop.life(:ivo).diary
+  diary = copy playing.game_at(:closing_time, at_last_call(:ivo, :sandals)).shop.life(:ivo).diary
   tab.focus("Later mark")
   for outing in diary[diary.size - 35..] {
     tab.press("enter")
@@ -163,7 +172,7 @@ test "the glass traces each of Captain Lind's marks to its errand, and to a week
 }
 
 test "a letter that's read over the bench has a glass of its own" {
-  tab = shopkeeper.open_after(16, at_last_call(:edith, :marsh_boots), then: [:welcome, :turn_over])
+  tab = shopkeeper.open_at(:soles(:noor, :last), at_last_call(:edith, :marsh_boots))
   tab.click("Later mark")
   on_the_bench = tab.texts(css("#soles .trace p"))
   tab.click("Ledger")

@@ -1,14 +1,13 @@
 import test_tabs { BrowserTab, css }
-import ../rules/life { Regular }
 import ../rules/motion { Motion }
 import ../rules/pair { Pair }
 import ../shopkeeper
-import ../story/playing
+import ../story/playing { Questions }
 
 with test_tabs
 
 fn after_asking_about_mondays() -> BrowserTab {
-  shopkeeper.open_after(0, then: [:welcome, :turn_over, :ask(:walking)])
+  shopkeeper.open_at(:fitting(:edith, :first), questions: [(:edith, :walking)])
 }
 
 fn weights(tab: BrowserTab) -> List<Int> {
@@ -60,12 +59,8 @@ fn company(tab: BrowserTab) -> List<Text> {
   List.filled_by(marks.size, i => "{sums[i].cut(' ').0}: {marks[i]}")
 }
 
-fn fitting_after(calls_over: Int, first_questions: List<(Regular, Motion)>) -> BrowserTab {
-  shopkeeper.open_after(0, then: playing.moves_to_fitting(calls_over, first_questions))
-}
-
 test "an errand names the other regular once both have confided that hour, whichever pair is down" {
-  tab = fitting_after(0, [(:edith, :stairs)])
+  tab = shopkeeper.open_at(:fitting(:edith, :first), questions: [(:edith, :stairs)])
   expect company(tab).is_empty()
 
   // The Satin straps take her dancing, and the scales mustn't say so.
@@ -83,16 +78,16 @@ test "an errand names the other regular once both have confided that hour, which
 
 test "nobody is named while either of the two has yet to confide that hour" {
   (ediths, brams) = each((Motion.waiting, Motion.waiting), (:stairs, :cycling))
-  tab = fitting_after(1, [(:edith, ediths), (:bram, brams)])
+  tab = shopkeeper.open_at(:fitting(:bram, :first), questions: [(:edith, ediths), (:bram, brams)])
   expect tab.count(css(".beam")) == 1 and company(tab).is_empty()
 }
 
 test "doing the same thing isn't company, unless it's one of the seven meetings" {
-  questions: List<(Regular, Motion)> = [(:bram, :cycling), (:noor, :cycling), (:ivo, :kneeling)]
-  doctor = fitting_after(6, questions)
+  questions: Questions = [(:bram, :cycling), (:noor, :cycling), (:ivo, :kneeling)]
+  doctor = shopkeeper.open_at(:fitting(:noor, :first), questions: questions)
   expect doctor.texts(css("#speaker")) == ["Dr Noor Haddad"]
   expect company(doctor) == ["kneeling: Bram wants this too"]
 
-  captain = fitting_after(9, questions)
+  captain = shopkeeper.open_at(:fitting(:ivo, :first), questions: questions)
   expect captain.has_text(css(".sides"), "Building a boat") and company(captain).is_empty()
 }

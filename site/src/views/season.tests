@@ -4,7 +4,7 @@ import ../shopkeeper
 with test_tabs
 
 test "a season opens with who is expected, and what they're bringing back" {
-  tab = shopkeeper.open_after(4, [(:edith, :marsh_boots)])
+  tab = shopkeeper.open_at(:morning(:autumn, :first_year), [(:edith, :marsh_boots)])
   expect tab.texts(css(".season h2")) == ["Autumn, first year"]
   expect tab.texts(css(".callers strong")) == ["Edith Marlow", "Bram Okafor", "Dr Noor Haddad"]
   expect tab.texts(css(".callers small")) == [
@@ -17,8 +17,10 @@ test "a season opens with who is expected, and what they're bringing back" {
 }
 
 test "a meeting is heard of in the next season, and not again" {
-  next = shopkeeper.open_after(2, [(:edith, :satin_straps), (:bram, :brogues)])
+  next =
+    shopkeeper.open_at(:morning(:summer, :first_year), [(:edith, :satin_straps), (:bram, :brogues)])
   expect next.texts(css(".gossip strong")) == ["At the Corn Exchange."]
-  later = shopkeeper.open_after(4, [(:edith, :satin_straps), (:bram, :brogues)])
+  later =
+    shopkeeper.open_at(:morning(:autumn, :first_year), [(:edith, :satin_straps), (:bram, :brogues)])
   expect later.count(css(".gossip")) == 0
 }
