@@ -2,6 +2,7 @@
 import json
 import test_tabs { BrowserTab, css, open_tab }
 import ./rules/game { Move }
+import ./rules/life { Regular }
 import ./rules/motion { Motion }
 import ./rules/pair { Pair }
 import ./story/playing { Fittings, Questions, Scene }
@@ -30,3 +31,9 @@ pub fn ask_about(tab: BrowserTab, motion: Motion) {
 }
 
 pub fn take_down(tab: BrowserTab, pair: Pair) { tab.click(css(".place strong", text: pair.label)) }
+
+// The selector for a regular's part of the closing screen.
+pub fn epilogue_of(regular: Regular) -> Text { ".epilogues article:nth-child({Int(regular) + 1})" }
+
+// The selector for their page of the ledger. Regulars first call in order, so none is out of place.
+pub fn entry_of(regular: Regular) -> Text { ".entry:nth-of-type({Int(regular) + 1})" }

@@ -2,7 +2,7 @@ import random
 import test_tabs { BrowserTab, css, open_tab }
 import ./rules/game { Stage }
 import ./rules/life { Regular }
-import ./shopkeeper { saved_in }
+import ./shopkeeper { epilogue_of, saved_in }
 import ./story/playing
 
 with test_tabs
@@ -219,7 +219,7 @@ test "a story that's already saved leads to the same shoes, habits and meetings"
   tab = open_tab("/")
   tab.store(:local, shopkeeper.save_key, "\{\"moves\":[{a_real_save.join("")}]}")
   expect tab.is_visible("Paths that crossed: 7 of 7")
-  last_rubbings = List.filled_by(6, i => "article:nth-child({i + 1}) figure:nth-child(3)")
+  last_rubbings = Regular.all.map(regular => "{epilogue_of(regular)} figure:nth-child(3)")
   expect last_rubbings.flat_map(figure => tab.texts(css("{figure} strong"))) == [
     "Black Oxfords", "Satin straps", "Blue runners", "Yellow wellies", "Crepe soles", "Sea boots",
   ]

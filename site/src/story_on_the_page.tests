@@ -4,6 +4,7 @@ import test_tabs { BrowserTab, css, open_tab }
 import ./rules/life { Life, Regular }
 import ./rules/motion { Motion }
 import ./rules/pair { Pair }
+import ./shopkeeper { entry_of, epilogue_of }
 import ./story/cast
 import ./story/model { Notes, model_answer, model_letter, model_news, model_week }
 
@@ -73,7 +74,7 @@ fn expect_company(tab: BrowserTab, notes: Notes, caller: Regular) {
 // Opens a regular's letter from the ledger. `as_it_came` is their life on that day.
 fn expect_letter(tab: BrowserTab, notes: Notes, as_it_came: Life) {
   writer = as_it_came.owner
-  tab.click(css(".entry:nth-of-type({Int(writer) + 1}) .envelope"))
+  tab.click(css("{entry_of(writer)} .envelope"))
   expect tab.texts(css(".sheet .line")) == model_letter(writer, notes.worn[Int(writer)])
   expect tab.texts(css(".postscript")).map(line => Text(line.cut(' ').1 else ""))
     == notes.postscripts(writer)
@@ -125,7 +126,7 @@ test "the soles, the wall, the scales and the ledger keep in step with a whole s
 
     tab.click("Ledger")
     tab.click("Regulars")
-    entry = ".entry:nth-of-type({Int(caller) + 1})"
+    entry = entry_of(caller)
     expect tab.texts(css("{entry} small")) == ["Now in: {pair.label}"]
     for i, visit in game.visits_by(caller) {
       expect_soles(tab, "{entry} figure:nth-child({i + 1})", visit.life)
@@ -151,7 +152,7 @@ test "the soles, the wall, the scales and the ledger keep in step with a whole s
   }
 
   for regular in Regular.all {
-    epilogue = ".epilogues article:nth-child({Int(regular) + 1})"
+    epilogue = epilogue_of(regular)
     expect tab.texts(css("{epilogue} figcaption strong"))
       == notes.worn[Int(regular)].map(pair => Text(pair.label))
     for i, visit in game.visits_by(regular) {

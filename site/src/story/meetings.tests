@@ -1,6 +1,6 @@
 import ../rules/pair { Pair }
 import ./cast
-import ./playing { Fittings }
+import ./playing { Fittings, dancers }
 
 fn titles(meetings: [Meeting]) -> List<Text> { meetings.map(meeting => meeting.title) }
 
@@ -15,7 +15,6 @@ test "both sides of a meeting have that errand at the same hour" {
 test "nobody meets if no habit changes" { expect so_far(playing.game_at(:closing_time)).is_empty() }
 
 test "it takes both of them, and it's news for just one season" {
-  dancers: Fittings = [(:edith, :satin_straps), (:bram, :brogues)]
   expect so_far(playing.game_at(:morning(:summer, :first_year), [dancers[0]])).is_empty()
   expect titles(last_season(playing.game_at(:morning(:summer, :first_year), dancers)))
     == ["At the Corn Exchange"]
@@ -26,7 +25,7 @@ test "it takes both of them, and it's news for just one season" {
 
 test "every meeting can be brought about" {
   ways: List<Fittings> = [
-    [(:edith, :satin_straps), (:bram, :brogues)],
+    dancers,
     [(:edith, :marsh_boots), (:noor, :garden_boots)],
     [(:bram, :wellingtons), (:noor, :garden_boots)],
     [(:thorne, :crepe_soles), (:wren, :plimsolls)],
@@ -50,7 +49,6 @@ test "a meeting is still going on when the lane hears of it" (seed: u16) {
 }
 
 test "a meeting is told as past whichever of the two gives it up, and names that one" {
-  dancers: Fittings = [(:edith, :satin_straps), (:bram, :brogues)]
   (quitter, pair, name) = each((Regular.edith, Pair.runners, "Edith"), (:bram, :clogs, "Bram"))
   game = playing.game_at(:closing_time, dancers + [(quitter, pair)])
   expect so_far(game).has(all[0])

@@ -77,10 +77,15 @@ fn first_errand_unasked(current: Visit) -> Motion {
     else panic("there's an hour for each call")
 }
 
-// Fittings in which a regular's earlier calls end in a resoling, and the last in this pair.
-pub fn at_last_call(regular: Regular, pair: Pair) -> Fittings {
-  own = cast.script_of(regular).first_pair
-  [(regular, own), (regular, own), (regular, pair)]
+// These take Edith and Bram dancing, and so they meet at the Corn Exchange.
+pub const dancers: Fittings = [(:edith, :satin_straps), (:bram, :brogues)]
+
+// Puts each fitting off until that regular's last call, after two resolings.
+pub fn at_last_call(fittings: Fittings) -> Fittings {
+  fittings.flat_map(((regular, pair)) => {
+    own = cast.script_of(regular).first_pair
+    [(regular, own), (regular, own), (regular, pair)]
+  })
 }
 
 // Fittings for a whole story, in which each call gets any pair that's on offer.

@@ -1,4 +1,4 @@
-import ./playing { Fittings, at_last_call }
+import ./playing { Fittings, at_last_call, dancers }
 
 fn letter_after(fittings: Fittings, writer: Regular) -> Letter {
   game = playing.game_at(:closing_time, fittings)
@@ -19,7 +19,7 @@ test "after nothing but resolings, every letter has its line for no change and i
 }
 
 test "a letter tells what the last fitting changed, in the week's order, and then how the pair feels" {
-  fittings = at_last_call(:edith, :marsh_boots) + at_last_call(:wren, :sensibles)
+  fittings = at_last_call([(:edith, :marsh_boots), (:wren, :sensibles)])
   expect reads(lines(letter_after(fittings, :edith)), ["cliff path", "Dippers", "Ten out of ten"])
   expect reads(lines(letter_after(fittings, :wren)), ["Nothing’s different", "don’t hurt at all"])
 }
@@ -63,8 +63,8 @@ test "each of a meeting's two has a postscript of their own, which names the oth
 }
 
 test "two who took up dancing at their last calls each say so, and add a word about the other" {
-  dancers = at_last_call(:edith, :satin_straps) + at_last_call(:bram, :brogues)
-  (hers, his) = (letter_after(dancers, :edith), letter_after(dancers, :bram))
+  fittings = at_last_call(dancers)
+  (hers, his) = (letter_after(fittings, :edith), letter_after(fittings, :bram))
   expect reads(lines(hers), ["I dance at the Corn Exchange", "As for the shoes"])
   expect reads(lines(his), ["I go dancing", "the coast walk", "shoes"])
   expect reads(postscripts(hers), ["Bram"]) and reads(postscripts(his), ["Edith"])
@@ -72,7 +72,7 @@ test "two who took up dancing at their last calls each say so, and add a word ab
 
 test "a postscript stays after the other one has stopped going, and she writes none herself" {
   doctor: Fittings = [(:noor, :garden_boots), (:noor, :garden_boots), (:noor, :clogs)]
-  fittings = doctor + at_last_call(:edith, :marsh_boots)
+  fittings = doctor + at_last_call([(:edith, :marsh_boots)])
   expect reads(postscripts(letter_after(fittings, :edith)), ["Dr Haddad on the cliff path"])
   expect meetings.all[1].story_now(playing.game_at(:closing_time, fittings))
     .ends_with("Dr Haddad no longer goes.")
@@ -82,13 +82,13 @@ test "a postscript stays after the other one has stopped going, and she writes n
 }
 
 test "a meeting that begins after a letter has come is only in the later writer's" {
-  fittings = at_last_call(:ivo, :sandals)
+  fittings = at_last_call([(:ivo, :sandals)])
   his = letter_after(fittings, :ivo)
   expect reads(lines(his), ["on the flats", "Greta’s", "not chafed"])
   expect reads(postscripts(his), ["Wren"]) and postscripts(letter_after(fittings, :wren)).is_empty()
 }
 
 test "several postscripts come in the closing screen's order, and not the week's" {
-  fittings = at_last_call(:thorne, :runners) + at_last_call(:ivo, :galoshes)
+  fittings = at_last_call([(:thorne, :runners), (:ivo, :galoshes)])
   expect reads(postscripts(letter_after(fittings, :ivo)), ["flats", "tower stairs", "tango"])
 }

@@ -1,9 +1,9 @@
 import test_tabs { BrowserTab, css }
 import ../rules/life { Regular }
 import ../rules/motion { Motion }
-import ../shopkeeper
+import ../shopkeeper { entry_of, epilogue_of }
 import ../story/model
-import ../story/playing { Fittings, at_last_call }
+import ../story/playing { Fittings, at_last_call, dancers }
 
 with test_tabs
 
@@ -24,7 +24,7 @@ test "the ending says which life each regular was fitted for" {
     "You fitted the life he had.",
   ]
 
-  bram = "article:nth-child(2)"
+  bram = epilogue_of(:bram)
   expect tab.texts(css("{bram} .turn")) == ["Fib made true", "True all along", "Secret kept"]
   expect tab.has_text(css(bram), "never once off the beat")
   expect tab.has_text(css(bram), "he climbs to Nan")
@@ -36,10 +36,10 @@ test "the ending says which life each regular was fitted for" {
 
 test "the ending says which errands are still made in pain" {
   tab = a_finished_story()
-  expect tab.count(css("article:nth-child(1) .pains")) == 0
+  expect tab.count(css("{epilogue_of(:edith)} .pains")) == 0
 
   // Blue runners are bad for the tango, but not bad enough to stop it.
-  thorne = "article:nth-child(3)"
+  thorne = epilogue_of(:thorne)
   expect tab.count(css("{thorne} .pains")) == 1
   expect tab.texts(css("{thorne} li:nth-child(2) .pains")) == ["The shoes hurt for it."]
 }
@@ -82,19 +82,19 @@ test "the count of marks includes all six letters, though none was opened" {
 
 test "an hour that was given up and taken up again is true again, and not true all along" {
   tab = shopkeeper.open_at(:closing_time, [(:edith, :satin_straps), (:edith, :runners)])
-  edith = "article:nth-child(1)"
+  edith = epilogue_of(:edith)
   expect tab.texts(css("{edith} .turn")) == ["Secret kept", "True again", "Secret kept"]
   expect tab.texts(css("{edith} .verdict")) == ["You fitted the life she had."]
 }
 
 test "an hour that never changed is true all along, though the others changed and changed back" {
   tab = shopkeeper.open_at(:closing_time, [(:edith, :marsh_boots), (:edith, :felt_boots)])
-  expect tab.texts(css("article:nth-child(1) .turn"))
+  expect tab.texts(css("{epilogue_of(:edith)} .turn"))
     == ["Secret kept", "True all along", "Secret kept"]
 }
 
 test "a last fitting can make the life that was claimed come true" {
-  fittings = at_last_call(:edith, :marsh_boots) + at_last_call(:wren, :sensibles)
+  fittings = at_last_call([(:edith, :marsh_boots), (:wren, :sensibles)])
   tab = shopkeeper.open_at(:closing_time, fittings)
   edith = epilogue_of(:edith)
   expect tab.texts(css("{edith} .turn")) == ["Fib made true", "True all along", "Fib made true"]
@@ -111,18 +111,18 @@ test "a last fitting can make an hour true again, and leaves the answers as they
   expect said_to_hurt(tab, :edith) == [false, false, true]
 
   tab.click("Ledger")
-  expect tab.texts(css(".entry:nth-of-type(1) dd")) == [Motion.waiting, :dancing, :kneeling].map(
+  expect tab.texts(css("{entry_of(:edith)} dd")) == [Motion.waiting, :dancing, :kneeling].map(
     motion => cast.script_of(:edith).errand(motion).answer
   )
 }
 
 test "a last fitting can grant a wish and bring two people together" {
-  dancers = at_last_call(:edith, :satin_straps) + at_last_call(:bram, :brogues)
-  summer = shopkeeper.open_at(:morning(:summer, :second_year), dancers)
+  fittings = at_last_call(dancers)
+  summer = shopkeeper.open_at(:morning(:summer, :second_year), fittings)
   expect summer.texts(css(".season h2")) == ["Summer, second year"]
   expect summer.texts(css(".gossip strong")) == ["At the Corn Exchange."]
 
-  tab = shopkeeper.open_at(:closing_time, dancers)
+  tab = shopkeeper.open_at(:closing_time, fittings)
   expect tab.texts(css("{epilogue_of(:edith)} .turn"))[1] == "Wish granted"
   expect rubbings_show(tab, :edith, :dancing) == [false, false, false, true]
   expect tab.count(css("{epilogue_of(:edith)} .mark[data-motion=dancing]")) == 24
@@ -166,8 +166,6 @@ test "a meeting that stopped and began again is told as going on" {
     "Up the church tower. The banker and the captain pass on the ninetieth step, where both pretend to admire the stonework. They have begun leaving a chessboard there.",
   ]
 }
-
-fn epilogue_of(regular: Regular) -> Text { "article:nth-child({Int(regular) + 1})" }
 
 // Whether each of a regular's four rubbings has marks of this motion, oldest first.
 fn rubbings_show(tab: BrowserTab, regular: Regular, motion: Motion) -> List<Bool> {
@@ -249,7 +247,7 @@ test "whatever is fitted, each hour's label is what the rubbings above it show" 
 
 test "each of the seven meetings can stop, and is then told as past" {
   ways: List<Fittings> = [
-    [(:edith, :satin_straps), (:bram, :brogues), (:edith, :runners)],
+    dancers + [(:edith, :runners)],
     [(:edith, :marsh_boots), (:noor, :garden_boots), (:noor, :runners)],
     [(:bram, :wellingtons), (:noor, :garden_boots), (:noor, :runners)],
     [(:thorne, :plimsolls), (:wren, :tourers), (:thorne, :plimsolls), (:wren, :felt_boots)],

@@ -2,7 +2,7 @@ import test_tabs { BoundingBox, BrowserTab, css }
 import ../rules/life { Regular }
 import ../rules/motion { Motion }
 import ../rules/visit { Call }
-import ../shopkeeper
+import ../shopkeeper { epilogue_of }
 import ../story/cast
 import ../story/model
 import ../story/playing { Fittings, Questions }
@@ -82,7 +82,7 @@ test "the hour that's foretold to be sore is the one that hurts at closing time"
   shopkeeper.take_down(tab, :sandals)
   expect comfort(tab) == "In these, waiting: fine · stairs: sore · wading: a joy"
   fit_and_play_until(tab, "What became of them")
-  endings = tab.texts(css(".epilogues article:nth-child(1) li"))
+  endings = tab.texts(css("{epilogue_of(:edith)} li"))
   expect endings.map(line => line.ends_with("The shoes hurt for it.")) == [false, true, false]
 }
 

@@ -1,5 +1,5 @@
 import test_tabs { css, open_tab }
-import ../shopkeeper
+import ../shopkeeper { entry_of }
 import ../story/playing { Scene }
 
 with test_tabs
@@ -16,7 +16,7 @@ test "the ledger doesn't give away soles that haven't been read" {
 test "the ledger has each question with its answer, and a rubbing from each call" {
   tab = shopkeeper.open_at(:parting(:edith, :second), [(:edith, :marsh_boots), (:edith, :clogs)])
   tab.click("Ledger")
-  edith = ".entry:nth-of-type(1)"
+  edith = entry_of(:edith)
   expect tab.count(css(".entry")) == 4
   expect tab.texts(css("{edith} small")) == ["Now in: Cork clogs"]
   expect tab.texts(css("{edith} dt"))
@@ -36,7 +36,7 @@ test "a letter's rubbing stands fourth in the ledger once it has come, and stays
   tab.click("Ledger")
   expect tab.texts(css(".entry figure:nth-child(4) span")) == List.filled(posted, "Came by post")
 
-  edith = ".entry:nth-of-type(1) figure:nth-child(4)"
+  edith = "{entry_of(:edith)} figure:nth-child(4)"
   marks = ["waiting", "stairs", "kneeling"].map(
     motion => tab.count(css("{edith} .mark[data-motion={motion}]"))
   )

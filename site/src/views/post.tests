@@ -1,8 +1,9 @@
 import test_tabs { BrowserTab, css }
+import ../rules/life { Regular }
 import ../rules/motion { Motion }
 import ../rules/pair { Pair }
-import ../shopkeeper
-import ../story/playing { Fittings, Scene, at_last_call }
+import ../shopkeeper { entry_of }
+import ../story/playing { Fittings, Scene, at_last_call, dancers }
 
 with test_tabs
 
@@ -33,17 +34,13 @@ test "a screen has the envelopes that have just come, and the ledger has all tha
 }
 
 test "the last two letters don't come until the shop is locked up for the last time" {
-  tab = shopkeeper.open_at(:parting(:ivo, :last), at_last_call(:ivo, :sandals))
+  tab = shopkeeper.open_at(:parting(:ivo, :last), at_last_call([(:ivo, :sandals)]))
   tab.click("Ledger")
   expect senders(tab, "body") == names[..4]
 }
 
-fn dancers() -> Fittings {
-  at_last_call(:edith, :satin_straps) + at_last_call(:bram, :brogues)
-}
-
 test "a letter has a greeting, its lines, a signature and its postscript, and changes nothing" {
-  tab = shopkeeper.open_at(:morning(:autumn, :second_year), dancers())
+  tab = shopkeeper.open_at(:morning(:autumn, :second_year), at_last_call(dancers))
   (screen, saved) = (tab.screen(), shopkeeper.saved_in(tab))
   tab.click(from_edith)
   expect tab.texts(css(".letter h2 small")) == ["Autumn, second year"]
@@ -65,7 +62,7 @@ test "a letter opens and closes by keyboard, and leaves the ledger open behind i
   tab = shopkeeper.open_at(:morning(:autumn, :second_year))
   tab.resize(1280, 650)
   tab.click("Ledger")
-  envelope = css(".entry:nth-of-type(2) .envelope")
+  envelope = css("{entry_of(:bram)} .envelope")
   expect tab.bounding_box(envelope).height > 44.0
   tab.focus(envelope)
   tab.press("enter")
@@ -81,7 +78,7 @@ test "an open letter goes if another tab takes the story back to before it came"
   tab = shopkeeper.open_at(:morning(:autumn, :second_year))
   if each(false, true) {
     tab.click("Ledger")
-    tab.click(css(".entry:nth-of-type(1) .envelope"))
+    tab.click(css("{entry_of(:edith)} .envelope"))
   } else {
     tab.click(from_edith)
   }
@@ -95,7 +92,7 @@ test "an open letter goes if another tab takes the story back to before it came"
 // These bring about five meetings, and Mr Thorne and Captain Lind are each in three.
 fn a_sociable_town() -> Fittings {
   thorne: Fittings = [(:thorne, :plimsolls), (:thorne, :runners)]
-  dancers() + thorne + at_last_call(:wren, :tourers) + at_last_call(:ivo, :galoshes)
+  thorne + at_last_call(dancers + [(:wren, :tourers), (:ivo, :galoshes)])
 }
 
 test "later postscripts are P.P.S. and so on" {
@@ -123,8 +120,8 @@ test "everyone's letter fits a phone, in writing of a size to read" {
   tab.resize(360, 740)
   tab.click("Ledger")
   expect not tab.overflows_horizontally(css(".ledger"))
-  for place in 1..=6 {
-    tab.click(css(".entry:nth-of-type({place}) .envelope"))
+  for writer in Regular.all {
+    tab.click(css("{entry_of(writer)} .envelope"))
     box = tab.bounding_box(css(".letter"))
     expect box.x >= 0.0 and box.x + box.width <= 360.0
     expect not tab.overflows_horizontally(css(".letter"))
@@ -148,21 +145,22 @@ test "Edith's rubbing is of the pair that she left in, in autumn and at closing 
     (:marsh_boots, [(:stairs, 20), (:wading, 23), (:walking, 24)]),
   )
   scene: Scene = each(:morning(:autumn, :second_year), :closing_time)
-  tab = shopkeeper.open_at(scene, at_last_call(:edith, pair))
+  tab = shopkeeper.open_at(scene, at_last_call([(:edith, pair)]))
   tab.click("Ledger")
-  tab.click(css(".entry:nth-of-type(1) .envelope"))
+  tab.click(css("{entry_of(:edith)} .envelope"))
   expect tab.is_visible("Enclosed: {pair.label}") and marks_enclosed(tab) == marks
 }
 
 test "the glass traces each of Captain Lind's marks to its errand, and to a week of winter" {
   set_time_limit(120s)
-  tab = shopkeeper.open_at(:closing_time, at_last_call(:ivo, :sandals))
+  tab = shopkeeper.open_at(:closing_time, at_last_call([(:ivo, :sandals)]))
   expect tab.is_visible("Paths that crossed: 1 of 7")
   tab.click("A letter from Captain Ivo Lind")
   expect marks_enclosed(tab) == [(:cycling, 10), (:waiting, 13), (:wading, 12)]
   expect caption(tab) == "35 marks, and each one an outing."
 
-  diary = copy playing.game_at(:closing_time, at_last_call(:ivo, :sandals)).shop.life(:ivo).diary
+  diary =
+    copy playing.game_at(:closing_time, at_last_call([(:ivo, :sandals)])).shop.life(:ivo).diary
   tab.focus("Later mark")
   for outing in diary[diary.size - 35..] {
     tab.press("enter")
@@ -172,7 +170,7 @@ test "the glass traces each of Captain Lind's marks to its errand, and to a week
 }
 
 test "a letter that's read over the bench has a glass of its own" {
-  tab = shopkeeper.open_at(:soles(:noor, :last), at_last_call(:edith, :marsh_boots))
+  tab = shopkeeper.open_at(:soles(:noor, :last), at_last_call([(:edith, :marsh_boots)]))
   tab.click("Later mark")
   on_the_bench = tab.texts(css("#soles .trace p"))
   tab.click("Ledger")

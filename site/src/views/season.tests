@@ -1,5 +1,6 @@
 import test_tabs { css }
 import ../shopkeeper
+import ../story/playing { dancers }
 
 with test_tabs
 
@@ -17,10 +18,8 @@ test "a season opens with who is expected, and what they're bringing back" {
 }
 
 test "a meeting is heard of in the next season, and not again" {
-  next =
-    shopkeeper.open_at(:morning(:summer, :first_year), [(:edith, :satin_straps), (:bram, :brogues)])
+  next = shopkeeper.open_at(:morning(:summer, :first_year), dancers)
   expect next.texts(css(".gossip strong")) == ["At the Corn Exchange."]
-  later =
-    shopkeeper.open_at(:morning(:autumn, :first_year), [(:edith, :satin_straps), (:bram, :brogues)])
+  later = shopkeeper.open_at(:morning(:autumn, :first_year), dancers)
   expect later.count(css(".gossip")) == 0
 }

@@ -3,7 +3,7 @@ import ../rules/life { Regular }
 import ../rules/motion { Motion }
 import ../rules/pair { Pair }
 import ../rules/visit { Call }
-import ../shopkeeper
+import ../shopkeeper { entry_of }
 import ../story/cast
 import ../story/model { model_news, model_week }
 import ../story/playing { Fittings }
@@ -67,14 +67,14 @@ test "any question that the rules take is worded, and gets a blush just when a f
     == (tab.count(css(".retracted")) == 1)
 
   tab.click("Ledger")
-  expect tab.texts(css(".entry:nth-of-type({Int(regular) + 1}) dt")).last() == asked
+  expect tab.texts(css("{entry_of(regular)} dt")).last() == asked
 }
 
 fn speech(tab: BrowserTab) -> Text { tab.texts(css(".speech"))[0] }
 
 fn answers_in_ledger(tab: BrowserTab, regular: Regular) -> List<Text> {
   tab.click("Ledger")
-  tab.texts(css(".entry:nth-of-type({Int(regular) + 1}) dd"))
+  tab.texts(css("{entry_of(regular)} dd"))
 }
 
 test "Bram, back on his round, owns to his spell on the allotment, and the ledger has it too" {
