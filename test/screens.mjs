@@ -1,24 +1,13 @@
 // A tour of every kind of screen, for checks that have to hold on all of them.
+import { readFileSync } from "node:fs"
 
-// Each season's calls, as the question that's asked and the pair that's fitted. This story has all
-// seven meetings.
-const seasons = [
-  [["stairs", "fell_boots"], ["cycling", "wellingtons"]],
-  [["dancing", "lace_ups"], ["walking", "loafers"]],
-  [["kneeling", "oxfords"], ["stairs", "satin_straps"], ["waiting", "garden_boots"]],
-  [["stairs", "runners"], ["wading", "wellingtons"], ["kneeling", "galoshes"]],
-  [["walking", "oxfords"], ["dancing", "satin_straps"], ["kneeling", "crepe_soles"]],
-  [["cycling", "runners"], ["waiting", "wellingtons"], ["stairs", "sea_boots"]],
-  [["stairs", "crepe_soles"]],
-  [["waiting", "sea_boots"]],
-]
+// A whole story with all seven meetings. site/src/state.tests checks where it leads.
+const { moves } = JSON.parse(readFileSync(new URL("a_real_save.json", import.meta.url)))
 
 // The moves that lead to the morning of a season, from 0 for the first spring to 8 for the end.
 export function movesToSeason(season) {
-  return seasons.slice(0, season).flatMap(calls => [
-    ...calls.flatMap(([ask, fit]) => ["welcome", "turn_over", { ask }, { fit }]),
-    "lock_up",
-  ])
+  const mornings = [0, ...moves.flatMap((move, at) => move === "lock_up" ? [at + 1] : [])]
+  return moves.slice(0, mornings[season])
 }
 
 // Brings up each screen in turn, and yields its name.

@@ -192,32 +192,15 @@ test "a save in which two tabs both made every move leads to the same story" {
   expect replay(moves.flat_map(move => [move, move])) == once
 }
 
-// A whole story as a player's browser has it, a call to a line. Two tabs both welcomed Bram.
-const a_real_save: List<Text> = [
-  `"welcome","turn_over",{"ask":"stairs"},{"fit":"fell_boots"},`,
-  `"welcome","welcome","turn_over",{"ask":"cycling"},{"fit":"wellingtons"},"lock_up",`,
-  `"welcome","turn_over",{"ask":"dancing"},{"fit":"lace_ups"},`,
-  `"welcome","turn_over",{"ask":"walking"},{"fit":"loafers"},"lock_up",`,
-  `"welcome","turn_over",{"ask":"kneeling"},{"fit":"oxfords"},`,
-  `"welcome","turn_over",{"ask":"stairs"},{"fit":"satin_straps"},`,
-  `"welcome","turn_over",{"ask":"waiting"},{"fit":"garden_boots"},"lock_up",`,
-  `"welcome","turn_over",{"ask":"stairs"},{"fit":"runners"},`,
-  `"welcome","turn_over",{"ask":"wading"},{"fit":"wellingtons"},`,
-  `"welcome","turn_over",{"ask":"kneeling"},{"fit":"galoshes"},"lock_up",`,
-  `"welcome","turn_over",{"ask":"walking"},{"fit":"oxfords"},`,
-  `"welcome","turn_over",{"ask":"dancing"},{"fit":"satin_straps"},`,
-  `"welcome","turn_over",{"ask":"kneeling"},{"fit":"crepe_soles"},"lock_up",`,
-  `"welcome","turn_over",{"ask":"cycling"},{"fit":"runners"},`,
-  `"welcome","turn_over",{"ask":"waiting"},{"fit":"wellingtons"},`,
-  `"welcome","turn_over",{"ask":"stairs"},{"fit":"sea_boots"},"lock_up",`,
-  `"welcome","turn_over",{"ask":"stairs"},{"fit":"crepe_soles"},"lock_up",`,
-  `"welcome","turn_over",{"ask":"waiting"},{"fit":"sea_boots"},"lock_up"`,
-]
+// A whole story, with all seven meetings, in which two tabs both welcomed Bram. test/screens.mjs
+// tours it too. The file has a call to a line, where a player's browser has no line breaks.
+const real_save_file: Str = embed "../../test/a_real_save.json"
+const a_real_save = real_save_file.replace("\n", "")
 
 // A save is only moves, so a change to a longing, a ticket or the callers would quietly rewrite it.
 test "a story that's already saved leads to the same shoes, habits and meetings" {
   tab = open_tab("/")
-  tab.store(:local, shopkeeper.save_key, "\{\"moves\":[{a_real_save.join("")}]}")
+  tab.store(:local, shopkeeper.save_key, a_real_save)
   expect tab.is_visible("Paths that crossed: 7 of 7")
   last_rubbings = Regular.all.map(regular => "{epilogue_of(regular)} figure:nth-child(3)")
   expect last_rubbings.flat_map(figure => tab.texts(css("{figure} strong"))) == [
@@ -235,13 +218,12 @@ test "a story that's already saved leads to the same shoes, habits and meetings"
 }
 
 test "a story that was finished before there were letters gains all six, and isn't rewritten" {
-  save = "\{\"moves\":[{a_real_save.join("")}]}"
   tab = open_tab("/")
-  tab.store(:local, shopkeeper.save_key, save)
+  tab.store(:local, shopkeeper.save_key, a_real_save)
   expect tab.texts(css("#story h2")) == ["Closing time"] and tab.count(css(".envelope")) == 2
   tab.click("Ledger")
   expect tab.count(css(".ledger .envelope")) == 6
   tab.click("A letter from Bram Okafor")
   expect tab.texts(css(".sheet .line"))[0].starts_with("Nothing’s changed")
-  expect tab.is_visible("Enclosed: Satin straps") and saved_in(tab) == save
+  expect tab.is_visible("Enclosed: Satin straps") and saved_in(tab) == a_real_save
 }
