@@ -32,6 +32,12 @@ pub fn ask_about(tab: BrowserTab, motion: Motion) {
 
 pub fn take_down(tab: BrowserTab, pair: Pair) { tab.click(css(".place strong", text: pair.label)) }
 
+// The name of the pair that's down.
+pub fn held(tab: BrowserTab) -> List<Text> { tab.texts(css(".tray h2")) }
+
+// The line at the head of the scales.
+pub fn comfort(tab: BrowserTab) -> Text { tab.texts(css(".comfort")).join("\n") }
+
 // The selector for a regular's part of the closing screen.
 pub fn epilogue_of(regular: Regular) -> Text { ".epilogues article:nth-child({Int(regular) + 1})" }
 

@@ -2,7 +2,7 @@ import random
 import test_tabs { BrowserTab, css, open_tab }
 import ./rules/game { Stage }
 import ./rules/life { Regular }
-import ./shopkeeper { epilogue_of, saved_in }
+import ./shopkeeper { epilogue_of, held, saved_in }
 import ./story/playing
 
 with test_tabs
@@ -57,7 +57,7 @@ test "a pair isn't left down once another tab's story has put it on someone's fe
   shopkeeper.take_down(tab, :brogues)
   begun_again = playing.moves_to(:fitting(:bram, :first), [(:edith, :brogues)])
   tab.store(:local, shopkeeper.save_key, shopkeeper.save_of(begun_again))
-  expect tab.texts(css(".tray h2")) == ["Nothing down yet"]
+  expect held(tab) == ["Nothing down yet"]
 }
 
 // Does all that leads up to a move, and returns the button that makes it.
@@ -65,7 +65,7 @@ fn get_ready(tab: BrowserTab, move: Move) -> Text {
   if move is :ask(motion) { tab.click("Look for {motion.name}") }
   if move is :fit(pair) {
     tab.click("Keep the old pair")
-    if tab.texts(css(".tray h2")) != [pair.label] { shopkeeper.take_down(tab, pair) }
+    if held(tab) != [pair.label] { shopkeeper.take_down(tab, pair) }
   }
 
   css("main .brass")
