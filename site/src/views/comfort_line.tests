@@ -1,12 +1,15 @@
 // The line at the head of the scales, which says how the pair that's down would feel.
 import test_tabs { BrowserTab, css }
 import ../rules/motion { Motion }
+import ../rules/pair { Pair }
 import ../shopkeeper { comfort, epilogue_of }
 import ../story/cast
 import ../story/model
 import ../story/playing { Fittings, Questions }
 
 with test_tabs
+
+const in_her_sensibles = "In the old pair, waiting: fine · stairs: a joy · kneeling: sore"
 
 // Fits the pair that's down, and then resoles everyone until `heading` is on the screen.
 fn fit_and_play_until(tab: BrowserTab, heading: Str) {
@@ -39,7 +42,7 @@ fn what_edith_writes(tab: BrowserTab) -> Text? {
 
 test "a pair that would only hurt for errands that it ends gets no warning, and no complaint" {
   tab = shopkeeper.open_at(:fitting(:edith, :last))
-  expect comfort(tab) == "In the old pair, waiting: fine · stairs: a joy · kneeling: sore"
+  expect comfort(tab) == in_her_sensibles
   expect tab.texts(css(".comfort .pains")) == ["kneeling: sore"]
   shopkeeper.take_down(tab, :marsh_boots)
   expect comfort(tab) == "In these, walking: easy · stairs: fine · wading: a joy"
@@ -68,16 +71,6 @@ test "the hour that's foretold to be sore is the one that hurts at closing time"
   expect endings.map(line => line.ends_with("The shoes hurt for it.")) == [false, true, false]
 }
 
-test "the line follows a tipped hour, keeps a level one, and goes back with the old pair" {
-  tab = shopkeeper.open_at(:fitting(:edith, :first))
-  shopkeeper.take_down(tab, :tourers)
-  expect comfort(tab) == "In these, walking: fine · if still stairs: fine · if still kneeling: fine"
-  shopkeeper.take_down(tab, :plimsolls)
-  expect comfort(tab) == "In these, waiting: sore · if still stairs: easy · if still kneeling: fine"
-  tab.click("Keep the old pair")
-  expect comfort(tab) == "In the old pair, waiting: fine · stairs: a joy · kneeling: sore"
-}
-
 test "the week that's foretold at a second call is the one that they come back with" {
   questions: Questions = [(:bram, :waiting), (:bram, :stairs)]
   tab = shopkeeper.open_at(:fitting(:bram, :second), questions: questions)
@@ -91,38 +84,40 @@ test "the week that's foretold at a second call is the one that they come back w
   expect comfort(later) == "In the old pair, dancing: a joy · cycling: fine · walking: easy"
 }
 
-test "the line doesn't give away what a pair would do to an hour that hasn't been asked about" {
-  // The Satin straps would take her dancing on Thursdays.
-  (question, hours) = each(
-    (Motion.waiting, "waiting: fine · if still stairs: fine"),
-    (:stairs, "if still waiting: fine · dancing: a joy"),
-  )
-  tab = shopkeeper.open_at(:fitting(:edith, :first), questions: [(:edith, question)])
-  shopkeeper.take_down(tab, :satin_straps)
-  expect comfort(tab) == "In these, {hours} · if still kneeling: easy"
-}
-
 test "with a pair from the wall down, an hour that hasn't been asked about says if still" {
-  old_line = "In the old pair, waiting: fine · stairs: a joy · kneeling: sore"
   tab = shopkeeper.open_at(:fitting(:edith, :first))
-  expect comfort(tab) == old_line
+  expect comfort(tab) == in_her_sensibles
   shopkeeper.take_down(tab, :marsh_boots)
   expect comfort(tab) == "In these, walking: easy · if still stairs: fine · if still kneeling: sore"
   expect tab.texts(css(".comfort .eases")) == ["walking: easy"]
   expect tab.texts(css(".comfort .pains")) == ["if still kneeling: sore"]
   tab.click("Keep the old pair")
-  expect comfort(tab) == old_line
+  expect comfort(tab) == in_her_sensibles
 }
 
-test "an hour says if still whether or not the pair would tip it" {
-  // The Satin straps would take her dancing on Thursdays. The Tan tourers tip only her Mondays.
-  expect model.model_week(:edith, [:sensibles, :satin_straps]) == [:waiting, :dancing, :kneeling]
+test "the line shows whether a pair tips an hour that's been asked about, and no other" {
+  // The Tan tourers tip only her Mondays, and the Satin straps only her Thursdays.
   expect model.model_week(:edith, [:sensibles, :tourers]) == [:walking, :stairs, :kneeling]
-  tab = shopkeeper.open_at(:fitting(:edith, :first))
-  shopkeeper.take_down(tab, :satin_straps)
-  expect comfort(tab) == "In these, waiting: fine · if still stairs: fine · if still kneeling: easy"
-  shopkeeper.take_down(tab, :tourers)
-  expect comfort(tab) == "In these, walking: fine · if still stairs: fine · if still kneeling: fine"
+  expect model.model_week(:edith, [:sensibles, :satin_straps]) == [:waiting, :dancing, :kneeling]
+
+  mondays = shopkeeper.open_at(:fitting(:edith, :first))
+  for (pair, line) in [
+    (Pair.satin_straps, "waiting: fine · if still stairs: fine · if still kneeling: easy"),
+    (:tourers, "walking: fine · if still stairs: fine · if still kneeling: fine"),
+    // These leave her Mondays level, so habit wins.
+    (:plimsolls, "waiting: sore · if still stairs: easy · if still kneeling: fine"),
+  ] {
+    shopkeeper.take_down(mondays, pair)
+    expect comfort(mondays) == "In these, {line}"
+  }
+
+  mondays.click("Keep the old pair")
+  expect comfort(mondays) == in_her_sensibles
+
+  thursdays = shopkeeper.open_at(:fitting(:edith, :first), questions: [(:edith, :stairs)])
+  shopkeeper.take_down(thursdays, :satin_straps)
+  expect comfort(thursdays)
+    == "In these, if still waiting: fine · dancing: a joy · if still kneeling: easy"
 }
 
 test "an hour that was asked about at an earlier call doesn't say if still" {

@@ -6,12 +6,8 @@ with test_tabs
 test "nothing can be fitted until a pair is down" {
   tab = shopkeeper.open_at(:fitting(:edith, :first))
   expect tab.is_disabled("Fit them")
-  expect tab.texts(css(".comfort"))
-    == ["In the old pair, waiting: fine · stairs: a joy · kneeling: sore"]
   shopkeeper.take_down(tab, :marsh_boots)
   expect tab.is_enabled("Fit them")
-  expect tab.texts(css(".comfort"))
-    == ["In these, walking: easy · if still stairs: fine · if still kneeling: sore"]
 }
 
 test "the next customer finds the old pair where the fitted pair was" {
