@@ -208,18 +208,10 @@ fn expect_meetings_to_match_rubbings(tab: BrowserTab, met: [meetings.Meeting]) {
   }
 }
 
-test "whatever is fitted, the ending says that people still do only what their last soles show" (
-  seed: u16,
-) {
-  set_time_limit(120s)
-  fittings = playing.random_fittings(seed)
-  tab = shopkeeper.open_at(:closing_time, fittings)
-  expect_meetings_to_match_rubbings(tab, meetings.so_far(playing.game_at(:closing_time, fittings)))
-  for regular in Regular.all {
-    for errand in cast.script_of(regular).hours.flat_map(hour => [hour.told, hour.untold]) {
-      expect tab.has_text(css(epilogue_of(regular)), errand.ending)
-        == still_goes(tab, regular, errand.motion)
-    }
+fn expect_endings_to_match_rubbings(tab: BrowserTab, regular: Regular) {
+  for errand in cast.script_of(regular).hours.flat_map(hour => [hour.told, hour.untold]) {
+    expect tab.has_text(css(epilogue_of(regular)), errand.ending)
+      == still_goes(tab, regular, errand.motion)
   }
 }
 
@@ -232,16 +224,23 @@ table label_for(first: Bool, second: Bool, third: Bool, last: Bool) -> Str {
   false | _    | _    | false => "Secret kept"
 }
 
-test "whatever is fitted, each hour's label is what the rubbings above it show" (seed: u16) {
-  set_time_limit(120s)
-  tab = shopkeeper.open_at(:closing_time, playing.random_fittings(seed))
-  for regular in Regular.all {
-    labels = cast.script_of(regular).hours.map(hour => {
-      as_told = rubbings_show(tab, regular, hour.told.motion)
-      Text(label_for(as_told[0], as_told[1], as_told[2], as_told[3]))
-    })
+fn expect_labels_to_match_rubbings(tab: BrowserTab, regular: Regular) {
+  labels = cast.script_of(regular).hours.map(hour => {
+    as_told = rubbings_show(tab, regular, hour.told.motion)
+    Text(label_for(as_told[0], as_told[1], as_told[2], as_told[3]))
+  })
 
-    expect tab.texts(css("{epilogue_of(regular)} .turn")) == labels
+  expect tab.texts(css("{epilogue_of(regular)} .turn")) == labels
+}
+
+test "whatever is fitted, the meetings, endings and labels say what the rubbings show" (seed: u16) {
+  set_time_limit(120s)
+  fittings = playing.random_fittings(seed)
+  tab = shopkeeper.open_at(:closing_time, fittings)
+  expect_meetings_to_match_rubbings(tab, meetings.so_far(playing.game_at(:closing_time, fittings)))
+  for regular in Regular.all {
+    expect_endings_to_match_rubbings(tab, regular)
+    expect_labels_to_match_rubbings(tab, regular)
   }
 }
 

@@ -53,42 +53,32 @@ fn open_with_hours_asked(regular: Regular, hours: [Int]) -> BrowserTab {
   shopkeeper.open_at(:fitting(regular, Call.all[hours.size - 1]), questions: questions)
 }
 
-// These are everyone's second calls, which have two hours weighed.
-test "in the smallest such window, every pair is in view with every regular's verdicts" {
-  set_time_limit(120s)
-  tab = open_with_hours_asked(each(Regular.all), [0, each(1, 2)])
-  tab.resize(1280, 650)
-  for place in 0..15 {
-    tab.click(css("#place-{place}"))
-    expect_choice_in_view(tab, 1280, 650)
-  }
+// How many errands are marked for company at a last call, if everyone has been resoled.
+table company_at_last(regular: Regular) -> Int {
+  :bram or :wren             => 1
+  :edith or :thorne or :noor => 2
+  :ivo                       => 3
 }
 
-// First calls have two guesses, and so the longest lines.
-test "in the smallest such window, every pair is in view at every regular's first call" {
+// A first call has two guesses, and so the longest line. A last one has the tallest scales.
+test "in the smallest such window, every pair is in view at each of every regular's calls" {
   set_time_limit(120s)
-  tab = shopkeeper.open_at(:fitting(each(Regular.all), :first))
+  regular = each(Regular.all)
+  asked: List<Int> = each([0], [0, 1], [0, 2], [0, 1, 2])
+  is_last_call = asked.size == 3
+  tab = open_with_hours_asked(regular, asked)
   tab.resize(1280, 650)
-  for place in 0..15 {
-    tab.click(css("#place-{place}"))
-    expect_choice_in_view(tab, 1280, 650)
+  if is_last_call {
+    marks = tab.bounding_boxes(css(".company"))
+    hours = tab.bounding_boxes(css(".hours li"))
+    expect marks.size == company_at_last(regular)
+    expect marks.all(mark => hours.any(hour => is_inside(mark, hour)))
   }
-}
 
-// A last call has all three weighed, so these have the tallest scales that each regular gets.
-test "in the smallest such window, every pair is in view at every regular's last call" {
-  set_time_limit(120s)
-  (regular, named) =
-    each((Regular.edith, 2), (:bram, 1), (:thorne, 2), (:wren, 1), (:noor, 2), (:ivo, 3))
-  tab = shopkeeper.open_at(:fitting(regular, :last))
-  tab.resize(1280, 650)
-  marks = tab.bounding_boxes(css(".company"))
-  hours = tab.bounding_boxes(css(".hours li"))
-  expect marks.size == named and marks.all(mark => hours.any(hour => is_inside(mark, hour)))
   for place in 0..15 {
     tab.click(css("#place-{place}"))
     expect_choice_in_view(tab, 1280, 650)
-    expect not comfort(tab).contains("if still")
+    expect comfort(tab).contains("if still") == not is_last_call
   }
 }
 
