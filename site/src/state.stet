@@ -18,7 +18,7 @@ pub live has_failed_to_save = @store.has_failed
 pub live moves_made = @store.value.moves
 pub live game = replay(@moves_made)
 
-// An older save can have a move that's out of turn, if two tabs both made it. It counts once.
+// A save can have a move that's out of turn, if two tabs both made it. It counts once.
 fn replay(moves: [Move]) -> Game {
   var replayed = cast.new_game()
   for move in moves {

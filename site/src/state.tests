@@ -115,7 +115,7 @@ test "a saved game can't take a pair off someone else's feet" {
   expect tab.is_visible("Nothing down yet")
 }
 
-test "a saved last fitting that used to be refused now counts, and the resoling after it doesn't" {
+test "if a save has two fittings at a last call, the first counts and the second is skipped" {
   moves = playing.moves_to(:fitting(:edith, :last))
   tab = shopkeeper.open_save(moves + [:fit(:marsh_boots), :fit(:sensibles)])
   expect tab.texts(css(".ticket strong")) == ["Marsh boots"]
@@ -217,7 +217,7 @@ test "a story that's already saved leads to the same shoes, habits and meetings"
   ]
 }
 
-test "a story that was finished before there were letters gains all six, and isn't rewritten" {
+test "a finished story's moves are enough for all six letters, and reading one saves nothing" {
   tab = open_tab("/")
   tab.store(:local, shopkeeper.save_key, a_real_save)
   expect tab.texts(css("#story h2")) == ["Closing time"] and tab.count(css(".envelope")) == 2
