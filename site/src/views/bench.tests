@@ -87,6 +87,19 @@ test "returned soles can be compared with last time's" {
   expect caption(tab) == ["Waiting at the school gate, in week 1 of autumn."]
 }
 
+test "the glass steps back from the newest mark, and is put away when last time's soles are shown" {
+  tab = shopkeeper.open_at(:soles(:edith, :second), [(:edith, :satin_straps)])
+  expect caption(tab) == ["68 marks, and each one an outing."]
+  tab.click("Earlier mark")
+  expect caption(tab) == ["Kneeling somewhere, in week 13 of summer."]
+  tab.click("Earlier mark")
+  expect caption(tab) == ["Dancing somewhere, in week 13 of summer."]
+  expect tab.count(css(".glass")) == 1
+
+  tab.click("Last time")
+  expect tab.count(css(".glass")) == 0 and caption(tab) == ["62 marks, and each one an outing."]
+}
+
 fn finding(tab: BrowserTab) -> List<Text> { tab.texts(css(".finding")) }
 
 test "while last time's soles are showing, the finding begins with what's on them" {

@@ -34,6 +34,25 @@ test "the ending says which life each regular was fitted for" {
     == ["Spring, first year", "Autumn, first year", "Spring, second year", "Came by post"]
 }
 
+test "if everyone is always resoled, no paths cross, and the story closes in winter" {
+  tab = shopkeeper.open_at(:closing_time)
+  expect tab.is_visible("Paths that crossed: 0 of 7")
+  expect tab.is_visible(
+    "Everyone kept to their own corner of the town. Some of them are free at the same hour, you know."
+  )
+  expect tab.texts(css(".verdict"))
+    == ["she", "he", "he", "she", "she", "he"].map(they => "You fitted the life {they} had.")
+  expect tab.count(css(".tacks .past")) == 8 and tab.count(css(".tacks .now")) == 0
+  expect tab.attribute(css("main"), "data-season") == "winter"
+}
+
+test "a wish that's granted decides the verdict, whatever became of the other hours" {
+  tab = shopkeeper.open_at(:closing_time, [(:edith, :brogues)])
+  edith = epilogue_of(:edith)
+  expect tab.texts(css("{edith} .turn")) == ["Fib made true", "Wish granted", "Secret kept"]
+  expect tab.texts(css("{edith} .verdict")) == ["You fitted a life that she never dared to claim."]
+}
+
 test "the ending says which errands are still made in pain" {
   tab = a_finished_story()
   expect tab.count(css("{epilogue_of(:edith)} .pains")) == 0

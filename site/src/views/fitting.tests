@@ -49,3 +49,12 @@ test "a last call has the wall and all three scales, and the pair is theirs to k
   expect tab.is_visible("These are Bram’s to keep, and he’ll write.")
   expect tab.texts(css(".ticket strong")) == ["Suede loafers"]
 }
+
+test "a customer is glad of a new pair, and the counter says when it will be back" {
+  tab = shopkeeper.open_at(:fitting(:edith, :first))
+  shopkeeper.take_down(tab, :marsh_boots)
+  tab.click("Fit them")
+  expect tab.attribute(css(".portrait"), "data-mood") == "glad"
+  expect tab.texts(css(".display .chalk"))
+    == ["Edith will bring these back in two seasons. You resole the old pair for the shelf."]
+}

@@ -55,6 +55,31 @@ test "the stock book has every pair once, with where it is" {
   expect places.count(place => place == "On the shelves") == 15
 }
 
+test "the stock book says what a pair is easy and painful for, and can be sorted both ways" {
+  tab = shopkeeper.open_at(:parting(:edith, :first), [(:edith, :marsh_boots)])
+  tab.click("Ledger")
+  tab.click("Stock")
+  expect tab.texts(css("tbody tr:nth-child(9) > *"))
+    == ["Marsh boots", "wading, walking", "waiting, kneeling", "With Edith"]
+
+  oxfords: List<Text> = ["Black Oxfords", "With Mr Thorne"]
+  wellies: List<Text> = ["Yellow wellies", "On the shelves"]
+  for (first, last) in [(oxfords, wellies), (wellies, oxfords)] {
+    tab.click(css("th button", text: "Pair"))
+    expect tab.texts(css("tbody tr:first-child > :is(:first-child, :last-child)")) == first
+    expect tab.texts(css("tbody tr:last-child > :is(:first-child, :last-child)")) == last
+  }
+}
+
+test "a no to starting over closes the ledger, and leaves the pair down and the save alone" {
+  tab = shopkeeper.open_at(:fitting(:edith, :first))
+  shopkeeper.take_down(tab, :marsh_boots)
+  saved = shopkeeper.saved_in(tab)
+  for button in ["Ledger", "Start over", "Cancel"] { tab.click(button) }
+  expect tab.count(css(".ledger")) == 0 and shopkeeper.held(tab) == ["Marsh boots"]
+  expect shopkeeper.saved_in(tab) == saved
+}
+
 test "a story can be started over from the middle of a visit" {
   tab = shopkeeper.open_at(:soles(:wren, :first))
   tab.click("Ledger")

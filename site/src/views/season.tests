@@ -17,6 +17,16 @@ test "a season opens with who is expected, and what they're bringing back" {
   expect tab.attribute(css("main"), "data-season") == "autumn"
 }
 
+test "each morning has its own words, and only the first says how to serve" {
+  spring = shopkeeper.open_at(:morning(:spring, :first_year))
+  expect spring.texts(css(".how strong")) == ["Listen", "Ask", "Fit"]
+
+  summer = shopkeeper.open_at(:morning(:summer, :first_year))
+  expect summer.texts(css(".almanac"))
+    == ["The tar is soft on Staithe Lane, and the cat has moved to the cool side of the step."]
+  expect summer.count(css(".how")) == 0
+}
+
 test "a meeting is heard of in the next season, and not again" {
   next = shopkeeper.open_at(:morning(:summer, :first_year), dancers)
   expect next.texts(css(".gossip strong")) == ["At the Corn Exchange."]

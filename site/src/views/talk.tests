@@ -186,3 +186,13 @@ test "everyone speaks of keeping the old pair just when their first call ends in
     expect speech(tab) == part.partings[pairs.size - 1]
   }
 }
+
+test "Edith walks in looking polite, with a greeting for each call" {
+  (call, greeting) = each(
+    (Call.first, "Good morning. Stand up straight, dear. I need shoes for a very full retirement."),
+    (:second, "Good morning. I have brought them back for marking."),
+    (:last, "One last inspection, I think. You may be as strict as you like."),
+  )
+  tab = shopkeeper.open_at(:counter(:edith, call))
+  expect speech(tab) == greeting and tab.attribute(css(".portrait"), "data-mood") == "polite"
+}

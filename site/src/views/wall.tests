@@ -1,4 +1,4 @@
-import test_tabs { css }
+import test_tabs { css, wait }
 import ../shopkeeper { held }
 
 with test_tabs
@@ -38,4 +38,17 @@ test "each pair on the wall has its own ticket" {
     == ["+2 walking, +1 stairs", "−2 dancing, −1 kneeling"]
   expect tab.texts(css("#place-8 .feel span"))
     == ["+2 wading, +1 walking", "−2 waiting, −1 kneeling"]
+}
+
+test "the ladder stops at the first bay, however far past the end it's dragged" {
+  tab = shopkeeper.open_at(:fitting(:edith, :first))
+  shopkeeper.take_down(tab, :galoshes)
+  wait(1s)
+  first_bay = tab.bounding_box(css("#place-0"))
+  tab.finger_down(css(".rail:first-child"), 6.0, 100.0)
+  tab.finger_move(css("#place-0"), -2.0 * first_bay.width, 100.0)
+  expect (tab.bounding_box(css(".ladder")).x - first_bay.x).abs() < 1.0
+  tab.finger_up()
+  expect held(tab) == ["Garden boots"]
+  expect tab.texts(css(".in-reach strong")) == ["Fell boots", "Crepe soles", "Garden boots"]
 }
