@@ -209,6 +209,16 @@ pub fn Game.visits_by(self, regular: Regular) -> List<Visit> {
   @visits.filter(visit => visit.life.owner == regular)
 }
 
+pub fn Game.questions_put_to(self, regular: Regular) -> List<Motion> {
+  claim result == @visits.filter(past => past.life.owner == regular).filter_map(past => past.asked)
+  claim every motion: Motion {
+    result.has(motion)
+      == any past in @visits { past.life.owner == regular and past.asked == motion }
+  }
+
+  @visits_by(regular).filter_map(past => past.asked)
+}
+
 pub fn Game.letter_from(self, regular: Regular) -> read Letter? {
   claim (result is none) == (@season < season_due(regular))
   claim if result is some(sent) { @letters.has(sent) and sent.writer() == regular }
@@ -338,7 +348,7 @@ fn Game.welcome(edit self) {
 
   caller = @next_caller() else fail OutOfTurn {}
   call = visit.call_in(@season, caller) else fail OutOfTurn {}
-  asked_before = @visits_by(caller).filter_map(past => past.asked)
+  asked_before = @questions_put_to(caller)
   @visits.push(Visit { season: @season, call, life: @shop.life(caller), asked_before })
   @stage = :listening
 }

@@ -15,6 +15,11 @@ pub fn Habit.involves(self, motion: Motion) -> Bool {
   @doing.motion == motion or @missing.motion == motion
 }
 
+// A question about either errand confides the whole hour. The caller says which questions count.
+pub fn Habit.is_confided_by(self, questions: [Motion]) -> Bool {
+  questions.any(motion => @involves(motion))
+}
+
 // Whether no two hours have a motion in common, so that a mark belongs to just one of them.
 pub fn are_apart(habits: [Habit]) -> Bool {
   every later in 0..habits.size {

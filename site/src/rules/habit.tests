@@ -28,3 +28,8 @@ test "hours aren't apart if any want of one has the motion of any want of anothe
   is_shared = doing is :waiting | :dancing or missing is :waiting | :dancing
   expect are_apart([at_the_gate, other]) == not is_shared
 }
+
+test "a question about either errand confides the hour, and one about anything else doesn't" {
+  expect at_the_gate.is_confided_by([:waiting]) and at_the_gate.is_confided_by([:stairs, :dancing])
+  expect not at_the_gate.is_confided_by([:stairs]) and not at_the_gate.is_confided_by([])
+}

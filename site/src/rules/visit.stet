@@ -43,7 +43,7 @@ pub data Visit {
   call: Call,
   // The customer as they walked in, with the soles that they put on the counter.
   life: Life,
-  // What they had already confided, as the motions that they were asked about.
+  // The motions that they were asked about at earlier calls. Today's question is never among them.
   asked_before: List<Motion>,
   asked: Motion? = none,
   fitted: Pair? = none,
@@ -58,16 +58,9 @@ pub spec fn was_asked_about(visit: Visit, habit: Habit) -> Bool {
     or any earlier in visit.asked_before { wants(habit, earlier) }
 }
 
-pub fn Visit.all_asked(self) -> List<Motion> {
+// The questions from earlier calls, and then today's once it's been asked.
+pub fn Visit.asked_so_far(self) -> List<Motion> {
   if @asked is some(motion) { @asked_before + [motion] } else { @asked_before }
-}
-
-pub fn Visit.had_confided(self, habit: Habit) -> Bool {
-  @asked_before.any(motion => habit.involves(motion))
-}
-
-pub fn Visit.has_confided(self, habit: Habit) -> Bool {
-  @all_asked().any(motion => habit.involves(motion))
 }
 
 // An hour's errand, as the scales foretell it. A guess holds only if the pair doesn't tip the hour.
@@ -107,7 +100,7 @@ pub fn Visit.week_foretold(self, pair: Pair) -> List<Foretold> {
     result == @life.habits.map(habit => Foretold { motion: habit.doing.motion, is_guess: false })
   }
 
-  @life.habits.map(habit => if @has_confided(habit) {
+  @life.habits.map(habit => if habit.is_confided_by(@asked_so_far()) {
     Foretold { motion: habit.in_shoes(pair).doing.motion, is_guess: false }
   } else {
     Foretold { motion: habit.doing.motion, is_guess: pair != @life.pair }
@@ -128,5 +121,5 @@ pub fn Visit.would_answer(self, motion: Motion) -> Bool {
     wants(habit, motion) and every asked in @asked_before { not wants(habit, asked) }
   }
 
-  @life.habits.any(habit => habit.involves(motion) and not @had_confided(habit))
+  @life.habits.any(habit => habit.involves(motion) and not habit.is_confided_by(@asked_before))
 }

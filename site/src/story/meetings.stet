@@ -121,14 +121,14 @@ spec fn has_answered(game: Game, regular: Regular, motion: Motion) -> Bool {
   }
 }
 
-fn has_confided(game: Game, regular: Regular, motion: Motion) -> Bool {
+fn is_known_to_want(game: Game, regular: Regular, motion: Motion) -> Bool {
   claim result == has_answered(game, regular, motion)
 
   hour = cast.script_of(regular).hour_of(motion) else return false
-  game.visits.any(visit => {
-    visit.life.owner == regular
-      and (visit.asked == hour.told.motion or visit.asked == hour.untold.motion)
-  })
+  questions = game.questions_put_to(regular)
+  prove hour.first_habit().is_confided_by(questions)
+    == (questions.has(hour.told.motion) or questions.has(hour.untold.motion))
+  hour.first_habit().is_confided_by(questions)
 }
 
 // Who is known to want this errand too.
@@ -141,10 +141,10 @@ pub fn company_for(game: Game, regular: Regular, motion: Motion) -> List<Regular
         and has_answered(game, other, motion))
   }
 
-  if not has_confided(game, regular, motion) { return [] }
+  if not is_known_to_want(game, regular, motion) { return [] }
   Regular.all.filter(other => {
     all.any(meeting => meeting.motion == motion and meeting.partner_of(regular) == other)
-      and has_confided(game, other, motion)
+      and is_known_to_want(game, other, motion)
   })
 }
 

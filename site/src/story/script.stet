@@ -88,8 +88,14 @@ pub data Script {
   hours: List<Hour>,
 }
 
+// The hour that has this errand, on either side.
 pub fn Script.hour_of(self, motion: Motion) -> read Hour? {
   @hours.first_where(hour => hour.told.motion == motion or hour.untold.motion == motion)
+}
+
+// The hour that one of this regular's habits was made from.
+pub fn Script.hour_behind(self, habit: Habit) -> read Hour {
+  @hour_of(habit.doing.motion) else panic("every habit comes from an hour")
 }
 
 pub fn Script.errand(self, motion: Motion) -> Errand {

@@ -11,26 +11,20 @@ import ./script { Errand, Hour, Script }
 
 pub fn part_of(visit: Visit) -> read Script { cast.script_of(visit.life.owner) }
 
-pub fn hour_of(visit: Visit, habit: Habit) -> Hour {
-  part_of(visit).hour_of(habit.doing.motion) else panic("every habit comes from an hour")
-}
-
-// People stick to their story about an hour, until they've been asked about it.
+// People stick to their story about an hour, until the call after they've been asked about it.
 pub fn week_as_told(visit: Visit) -> List<Errand> {
-  visit.life.habits.map(habit => if visit.had_confided(habit) {
+  visit.life.habits.map(habit => if habit.is_confided_by(visit.asked_before) {
     part_of(visit).errand(habit.doing.motion)
   } else {
-    hour_of(visit, habit).told
+    part_of(visit).hour_behind(habit).told
   })
-}
-
-fn is_confided(visit: Visit, motion: Motion) -> Bool {
-  visit.life.habits.any(habit => habit.involves(motion) and visit.has_confided(habit))
 }
 
 // Whether they've just owned up that this part of their week wasn't true.
 pub fn is_retracted(visit: Visit, errand: Errand) -> Bool {
-  is_confided(visit, errand.motion) and not visit.life.is_doing(errand.motion)
+  visit.life.habits.any(habit => {
+    habit.missing.motion == errand.motion and habit.is_confided_by(visit.asked_so_far())
+  })
 }
 
 // What has changed since the `earlier` call, and then how the shoes have felt.
@@ -105,8 +99,10 @@ pub fn compare_finding(earlier: Visit, visit: Visit, motion: Motion) -> Text {
   "Last time: {marks}. Today: {describe_finding(visit, motion)}"
 }
 
+// Whether they've spoken of this errand, in telling their week or in an answer.
 fn is_known(visit: Visit, motion: Motion) -> Bool {
-  is_confided(visit, motion) or part_of(visit).hour_of(motion)?.told.motion == motion
+  hour = part_of(visit).hour_of(motion) else return false
+  hour.told.motion == motion or hour.first_habit().is_confided_by(visit.asked_so_far())
 }
 
 // A mark shows when it was made, and how. Only its owner can say where.

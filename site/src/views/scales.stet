@@ -14,12 +14,13 @@ const degrees_a_weight = 4.0
 pub view Hours(game: Game, visit: Visit, pair: Pair) {
   <ul class="hours">
     for i, habit in visit.life.habits key i {
+      hour = telling.part_of(visit).hour_behind(habit)
       <li>
-        <h3>{telling.hour_of(visit, habit).when}</h3>
-        if visit.has_confided(habit) {
+        <h3>{hour.when}</h3>
+        if habit.is_confided_by(visit.asked_so_far()) {
           <Weighed game={game} visit={visit} habit={habit} pair={pair}/>
         } else {
-          <Unasked claimed={telling.hour_of(visit, habit).told.label}/>
+          <Unasked claimed={hour.told.label}/>
         }
       </li>
     }
