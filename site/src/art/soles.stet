@@ -32,7 +32,7 @@ pub view Soles(marks: [Mark], lit: Motion? = none) {
       <g
         class="mark"
         class.dimmed={lit is not none and lit != mark.outing.motion}
-        class.sore={mark.outing.pair.ease(mark.outing.motion) < 0}
+        class.sore={mark.outing.pair.hurts_for(mark.outing.motion)}
         data-motion={mark.outing.motion.name}
         transform="translate({mark.x.to_fixed(1)} {mark.y.to_fixed(1)}) rotate({mark.turn.to_fixed(0)}) scale({mark.size.to_fixed(2)})"
       >

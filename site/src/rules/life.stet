@@ -99,7 +99,7 @@ pub fn Life.taken_up_since(self, earlier: Life) -> List<Motion> {
   @habits.map(habit => habit.doing.motion).filter(motion => not earlier.is_doing(motion))
 }
 
-pub fn Life.is_sore(self) -> Bool { @habits.any(habit => @pair.ease(habit.doing.motion) < 0) }
+pub fn Life.is_sore(self) -> Bool { @habits.any(habit => @pair.hurts_for(habit.doing.motion)) }
 
 // The outings that have marked the present soles, oldest first.
 pub fn Life.wear(self) -> List<Outing> {

@@ -37,6 +37,13 @@ pub fn Pair.ease(self, motion: Motion) -> Ease {
   0
 }
 
+pub fn Pair.hurts_for(self, motion: Motion) -> Bool {
+  // It hurts for just the two errands that its ticket calls painful.
+  claim result == (motion == @poor or motion == @worst)
+
+  @ease(motion) < 0
+}
+
 // No pair is good for everything, and each feels just as its ticket says.
 claim every pair: Pair {
   pair.ease(pair.best) == 2

@@ -60,7 +60,7 @@ pub fn outcomes(life: Life) -> List<Outcome> {
       when: hour.when,
       turn: turn_for(hour.began_as_a_fib(), was_ever_a_fib, is_as_told),
       ending: errand.ending,
-      is_sore: life.pair.ease(errand.motion) < 0,
+      is_sore: life.pair.hurts_for(errand.motion),
     }
   })
 }

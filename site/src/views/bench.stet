@@ -99,7 +99,7 @@ view Finding(visit: Visit, rubbing: Visit?, motion: Motion) {
       {telling.describe_finding(visit, motion)}
     }
   </p>
-  if telling.mark_count(visit, motion) > 0 and visit.life.pair.ease(motion) < 0 {
+  if telling.mark_count(visit, motion) > 0 and visit.life.pair.hurts_for(motion) {
     <p class="hint">"They’re ground in hard. These shoes hurt for that."</p>
   }
   if telling.question(visit, motion) is some(question) {

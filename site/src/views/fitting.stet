@@ -53,7 +53,7 @@ view Comfort(visit: Visit, pair: Pair) {
     if pair == visit.life.pair { "In the old pair, " } else { "In these, " }
     for hour, errand in @week key hour {
       ease = pair.ease(errand.motion)
-      <span class.eases={ease > 0} class.pains={ease < 0}>
+      <span class.eases={ease > 0} class.pains={pair.hurts_for(errand.motion)}>
         if errand.is_guess { "if still " }
         "{errand.motion.name}: {feeling(ease)}"
       </span>
