@@ -6,7 +6,7 @@ import ./rules/motion { Motion }
 import ./rules/pair { Pair }
 import ./shopkeeper { entry_of, epilogue_of }
 import ./story/cast
-import ./story/model { Notes, model_answer, model_letter, model_news, model_week }
+import ./story/model { Notes, model_answer, model_report, model_week }
 
 with test_tabs
 
@@ -75,7 +75,7 @@ fn expect_company(tab: BrowserTab, notes: Notes, caller: Regular) {
 fn expect_letter(tab: BrowserTab, notes: Notes, as_it_came: Life) {
   writer = as_it_came.owner
   tab.click(css("{entry_of(writer)} .envelope"))
-  expect tab.texts(css(".sheet .line")) == model_letter(writer, notes.worn[Int(writer)])
+  expect tab.texts(css(".sheet .line")) == model_report(:written, writer, notes.worn[Int(writer)])
   expect tab.texts(css(".postscript")).map(line => Text(line.cut(' ').1 else ""))
     == notes.postscripts(writer)
   expect_soles(tab, ".enclosure", as_it_came, weeks: if writer == :ivo { 13 } else { 26 })
@@ -94,7 +94,8 @@ test "the soles, the wall, the scales and the ledger keep in step with a whole s
     worn = copy notes.worn[Int(caller)]
     expect tab.texts(css("#speaker")) == [cast.script_of(caller).name]
     expect tab.texts(css(".ticket strong")) == [notes.wearing(caller).label]
-    expect tab.texts(css(".news p")) == if worn.size == 1 { [] } else { model_news(caller, worn) }
+    expect tab.texts(css(".news p"))
+      == if worn.size == 1 { [] } else { model_report(:spoken, caller, worn) }
 
     // The first call asks about the first hour, and so on.
     call = worn.size

@@ -1,4 +1,4 @@
-import ./script { Errand, Hour, Phrases, Script }
+import ./script { Errand, Hour, Remarks, Script, Stationery }
 
 pub const part = Script {
   name: "Bram Okafor",
@@ -17,15 +17,19 @@ pub const part = Script {
     "I’ve left your clock a minute slow. It suits the place.",
   ],
   first_parting_if_resoled: "Oh, I get to keep my old pair! Same case, new movement. Thank you. I’d only have apologized to new ones.",
-  when_unchanged: "No news, really. Everything’s ticking along.",
-  when_comfortable: "I forget I’ve got them on, which is the best you can say of any mechanism.",
-  when_sore: "They do rub a bit. It’s probably my feet’s fault.",
-  letter: Phrases {
-    letterhead: "B. Okafor · Clocks mended while you wait",
-    greeting: "Dear Shopkeeper (sorry, it’s only me),",
+  spoken: Remarks {
+    when_unchanged: "No news, really. Everything’s ticking along.",
+    when_comfortable: "I forget I’ve got them on, which is the best you can say of any mechanism.",
+    when_sore: "They do rub a bit. It’s probably my feet’s fault.",
+  },
+  written: Remarks {
     when_unchanged: "Nothing’s changed since I saw you. Same week, going round at the same rate. In my trade that’s the good result.",
     when_comfortable: "The shoes don’t hurt anywhere. I keep checking, in case I’ve missed it. Thank you. I know I said that.",
     when_sore: "I hate to mention it, but the shoes do hurt, some days. I’ve written this bit out three times, and that’s the politest.",
+  },
+  stationery: Stationery {
+    letterhead: "B. Okafor · Clocks mended while you wait",
+    greeting: "Dear Shopkeeper (sorry, it’s only me),",
     sign_off: "Yours, in good time,",
     signature: "Bram Okafor",
   },

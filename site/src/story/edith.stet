@@ -1,4 +1,4 @@
-import ./script { Errand, Hour, Phrases, Script }
+import ./script { Errand, Hour, Remarks, Script, Stationery }
 
 pub const part = Script {
   name: "Edith Marlow",
@@ -17,15 +17,19 @@ pub const part = Script {
     "A gold star, dear. I don’t give many.",
   ],
   first_parting_if_resoled: "I shall keep my old pair, then. There is no shame in repeating a year, dear.",
-  when_unchanged: "News? None. I am a creature of timetable.",
-  when_comfortable: "And not one blister. I looked.",
-  when_sore: "They pinch, at times. I shan’t say at which.",
-  letter: Phrases {
-    letterhead: "Best handwriting, and no blots",
-    greeting: "My dear Shopkeeper,",
+  spoken: Remarks {
+    when_unchanged: "News? None. I am a creature of timetable.",
+    when_comfortable: "And not one blister. I looked.",
+    when_sore: "They pinch, at times. I shan’t say at which.",
+  },
+  written: Remarks {
     when_unchanged: "My week is just as it was when I last sat in your shop. I have gone over it twice with the red pencil, and found nothing to alter.",
     when_comfortable: "As for the shoes, they have not given me a moment’s trouble, which I could never say of a child. Ten out of ten.",
     when_sore: "As for the shoes, there are days when they hurt, dear, and it would be no kindness to say otherwise. Could do better.",
+  },
+  stationery: Stationery {
+    letterhead: "Best handwriting, and no blots",
+    greeting: "My dear Shopkeeper,",
     sign_off: "Yours, in my best joined-up,",
     signature: "Edith Marlow",
   },

@@ -60,10 +60,10 @@ test "however a regular was shod, the news has just what has changed since the c
     for i in 1..3 {
       (earlier, later) = (history.calls[i - 1], history.calls[i])
       news = telling.news(earlier, later)
-      expect news == model.model_news(regular, history.worn[..i + 1])
+      expect news == model.model_report(:spoken, regular, history.worn[..i + 1])
 
       // Nobody says that nothing has changed, when the two rubbings show that something has.
-      expect news.has(cast.script_of(regular).when_unchanged)
+      expect news.has(cast.script_of(regular).spoken.when_unchanged)
         == (motions_marked(earlier) == motions_marked(later))
     }
   }
@@ -90,7 +90,7 @@ test "however a regular was shod, a last pair is foretold to hurt just when they
       expect not foretold.any(errand => errand.is_guess)
       expect week == model.model_week(regular, history.worn + [pair])
       expect week.any(motion => model.hurts(pair, motion))
-        == model.model_letter(regular, history.worn + [pair]).has(part.letter.when_sore)
+        == model.model_report(:written, regular, history.worn + [pair]).has(part.written.when_sore)
     }
   }
 }

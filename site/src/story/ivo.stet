@@ -1,4 +1,4 @@
-import ./script { Errand, Hour, Phrases, Script }
+import ./script { Errand, Hour, Remarks, Script, Stationery }
 
 pub const part = Script {
   name: "Captain Ivo Lind",
@@ -17,15 +17,19 @@ pub const part = Script {
     "Fair winds. Put the lamp out when you go; you’ve done a good two years’ work.",
   ],
   first_parting_if_resoled: "I’ll keep the old pair, then. Scraped, caulked and back in the water. I know which way these pull.",
-  when_unchanged: "Nothing for the log. Wind steady, same heading.",
-  when_comfortable: "And they ride easy in all weathers.",
-  when_sore: "They chafe like a new rope, on one tack.",
-  letter: Phrases {
-    letterhead: "Captain’s log, ashore",
-    greeting: "Shopkeeper, ahoy,",
+  spoken: Remarks {
+    when_unchanged: "Nothing for the log. Wind steady, same heading.",
+    when_comfortable: "And they ride easy in all weathers.",
+    when_sore: "They chafe like a new rope, on one tack.",
+  },
+  written: Remarks {
     when_unchanged: "One season out from your door, and no change of course to report. I’m keeping the same watches that I kept then.",
     when_comfortable: "One winter is a short sea trial for fresh soles, but they’ve not chafed me on any heading. I’d sign for them.",
     when_sore: "I’ve had but the one winter out of these soles, and already they hurt on some headings. I’ve put it in the log.",
+  },
+  stationery: Stationery {
+    letterhead: "Captain’s log, ashore",
+    greeting: "Shopkeeper, ahoy,",
     sign_off: "A safe harbor to you,",
     signature: "Ivo Lind, Master (retired)",
   },

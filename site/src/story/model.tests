@@ -6,6 +6,7 @@ import ../rules/pair { Pair }
 import ../rules/visit { Foretold }
 import ./cast
 import ./meetings
+import ./report { Voice }
 import ./script { Errand }
 import ./telling
 import ./writing
@@ -78,34 +79,21 @@ pub fn model_answer(regular: Regular, pairs: [Pair], motion: Motion) -> Text {
 // Whether a pair's ticket lists this motion as painful.
 pub fn hurts(pair: Pair, motion: Motion) -> Bool { motion == pair.poor or motion == pair.worst }
 
-// What someone reports on bringing back the last of these pairs.
-pub fn model_news(regular: Regular, pairs: [Pair]) -> List<Text> {
+// What someone says as their news, or writes in their letter, about the last of these pairs.
+pub fn model_report(voice: Voice, regular: Regular, pairs: [Pair]) -> List<Text> {
   part = cast.script_of(regular)
+  remarks = if voice == :written { part.written } else { part.spoken }
   (was, now) = (model_week(regular, pairs[..pairs.size - 1]), model_week(regular, pairs))
   var lines = List<Text>()
   for i, hour in part.hours {
     if now[i] == was[i] { continue }
-    lines.push(if now[i] == hour.told.motion { hour.told.news } else { hour.untold.news })
+    errand = if now[i] == hour.told.motion { hour.told } else { hour.untold }
+    lines.push(if voice == :written { errand.written } else { errand.news })
   }
 
-  if now == was { lines.push(part.when_unchanged) }
+  if now == was { lines.push(remarks.when_unchanged) }
   is_sore = now.any(motion => hurts(pairs[pairs.size - 1], motion))
-  lines + [if is_sore { part.when_sore } else { part.when_comfortable }]
-}
-
-// What someone writes, between the greeting and the signature, about the last of these pairs.
-pub fn model_letter(regular: Regular, pairs: [Pair]) -> List<Text> {
-  part = cast.script_of(regular)
-  (was, now) = (model_week(regular, pairs[..pairs.size - 1]), model_week(regular, pairs))
-  var lines = List<Text>()
-  for i, hour in part.hours {
-    if now[i] == was[i] { continue }
-    lines.push(if now[i] == hour.told.motion { hour.told.written } else { hour.untold.written })
-  }
-
-  if now == was { lines.push(part.letter.when_unchanged) }
-  is_sore = now.any(motion => hurts(pairs[pairs.size - 1], motion))
-  lines + [if is_sore { part.letter.when_sore } else { part.letter.when_comfortable }]
+  lines + [if is_sore { remarks.when_sore } else { remarks.when_comfortable }]
 }
 
 // The seven meetings, in the closing screen's order.
@@ -223,7 +211,7 @@ test "whatever is asked and fitted, the soles show the week that the model predi
 
   expect town.stage == :ended and town.shop.shelves.size == 15
   expect town.letters.map(writing.lines)
-    == Regular.all.map(regular => model_letter(regular, notes.worn[Int(regular)]))
+    == Regular.all.map(regular => model_report(:written, regular, notes.worn[Int(regular)]))
   expect town.letters.map(writing.postscripts)
     == Regular.all.map(writer => notes.postscripts(writer))
 }

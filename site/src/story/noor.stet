@@ -1,4 +1,4 @@
-import ./script { Errand, Hour, Phrases, Script }
+import ./script { Errand, Hour, Remarks, Script, Stationery }
 
 pub const part = Script {
   name: "Dr Noor Haddad",
@@ -17,15 +17,19 @@ pub const part = Script {
     "Nobody else ever asks me how I am, you know. Keep doing it.",
   ],
   first_parting_if_resoled: "So I keep the old pair, and come back in six months. Conservative treatment. It’s what I’d have prescribed.",
-  when_unchanged: "No change in the patient’s condition.",
-  when_comfortable: "No pain on weight-bearing. I’m impressed.",
-  when_sore: "There is some localized pain. I’m ignoring it, as I tell people not to.",
-  letter: Phrases {
-    letterhead: "The Surgery · To be read twice, after meals",
-    greeting: "Dear Colleague,",
+  spoken: Remarks {
+    when_unchanged: "No change in the patient’s condition.",
+    when_comfortable: "No pain on weight-bearing. I’m impressed.",
+    when_sore: "There is some localized pain. I’m ignoring it, as I tell people not to.",
+  },
+  written: Remarks {
     when_unchanged: "Six-month follow-up: my week is exactly as you last found it. Stable. It’s my favorite word in medicine.",
     when_comfortable: "Feet examined, both. No pain in anything that I do. I’m discharging the shoes from my care.",
     when_sore: "Presenting complaint: the shoes hurt. Intermittent, and brought on by living my life. I’m reporting it, as I tell people to.",
+  },
+  stationery: Stationery {
+    letterhead: "The Surgery · To be read twice, after meals",
+    greeting: "Dear Colleague,",
     sign_off: "Yours, legibly for once,",
     signature: "Noor Haddad",
   },

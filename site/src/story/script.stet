@@ -58,16 +58,11 @@ pub table Pronouns | they: Str | them: Str {
   he               | "he"      | "him"
 }
 
-// The parts of a letter that aren't about one errand. Each has to suit a resoled pair as well.
-pub data Phrases {
-  letterhead: Text,
-  greeting: Text,
-  when_unchanged: Text,
-  when_comfortable: Text,
-  when_sore: Text,
-  sign_off: Text,
-  signature: Text,
-}
+// The parts of a report that aren't about one errand. Each has to suit a resoled pair as well.
+pub data Remarks { when_unchanged: Text, when_comfortable: Text, when_sore: Text }
+
+// What goes around the report in a letter.
+pub data Stationery { letterhead: Text, greeting: Text, sign_off: Text, signature: Text }
 
 pub data Script {
   name: Text,
@@ -80,10 +75,11 @@ pub data Script {
   partings: List<Text>,
   // The first of those greets a new pair, so this takes its place if they keep the old one.
   first_parting_if_resoled: Text,
-  when_unchanged: Text,
-  when_comfortable: Text,
-  when_sore: Text,
-  letter: Phrases,
+  // These are said across the counter, as the news at a second or last call.
+  spoken: Remarks,
+  // These are in the letter that follows the last call.
+  written: Remarks,
+  stationery: Stationery,
   // No motion comes twice in these, so a motion picks out an errand.
   hours: List<Hour>,
 }

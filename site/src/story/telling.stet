@@ -7,6 +7,7 @@ import ../rules/life { Life, Outing }
 import ../rules/motion { Motion }
 import ../rules/visit { Visit }
 import ./cast
+import ./report { is_true_report, report }
 import ./script { Errand, Hour, Script }
 
 pub fn part_of(visit: Visit) -> read Script { cast.script_of(visit.life.owner) }
@@ -29,24 +30,9 @@ pub fn is_retracted(visit: Visit, errand: Errand) -> Bool {
 
 // What has changed since the `earlier` call, and then how the shoes have felt.
 pub fn news(earlier: Visit, visit: Visit) -> List<Text> {
-  // Every habit that differs from the call before is reported, even an old one, and no other is.
-  spec changed = visit.life.habits
-    .map(habit => habit.doing.motion)
-    .filter(motion => every was in earlier.life.habits { was.doing.motion != motion })
-  claim result.size == max(changed.size, 1) + 1
-  claim every i, motion in changed { result[i] == part_of(visit).errand(motion).news }
-  claim if changed.is_empty() { result[0] == part_of(visit).when_unchanged }
+  claim is_true_report(result, :spoken, earlier.life, visit.life)
 
-  // The last line complains just when the pair hurts for something that they now do.
-  spec hurts = any habit in visit.life.habits { visit.life.pair.ease(habit.doing.motion) < 0 }
-  claim result.last()
-    == if hurts { part_of(visit).when_sore } else { part_of(visit).when_comfortable }
-
-  part = part_of(visit)
-  var lines = visit.life.taken_up_since(earlier.life).map(motion => part.errand(motion).news)
-  if lines.is_empty() { lines.push(part.when_unchanged) }
-  lines.push(if visit.life.is_sore() { part.when_sore } else { part.when_comfortable })
-  lines
+  report(:spoken, earlier.life, visit.life)
 }
 
 pub fn parting(visit: Visit) -> Text {

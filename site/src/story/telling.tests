@@ -37,8 +37,8 @@ test "the news has each new habit, and says whether the shoes hurt" {
   (first, tipped) = edith_in(:marsh_boots)
   part = part_of(first)
   expect news(first, tipped)
-    == [part.errand(:walking).news, part.errand(:wading).news, part.when_comfortable]
-  expect news(first, edith_in(:sensibles).1) == [part.when_unchanged, part.when_sore]
+    == [part.errand(:walking).news, part.errand(:wading).news, part.spoken.when_comfortable]
+  expect news(first, edith_in(:sensibles).1) == [part.spoken.when_unchanged, part.spoken.when_sore]
 }
 
 test "shoes can give an honest hour something to hide" {

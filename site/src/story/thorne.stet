@@ -1,4 +1,4 @@
-import ./script { Errand, Hour, Phrases, Script }
+import ./script { Errand, Hour, Remarks, Script, Stationery }
 
 pub const part = Script {
   name: "Percival Thorne",
@@ -17,15 +17,19 @@ pub const part = Script {
     "I find that I am in your debt. It is a novel sensation. Good day.",
   ],
   first_parting_if_resoled: "I am to keep the old pair. Prudent. I trust that the former soles will be filed in confidence.",
-  when_unchanged: "I have no movements to report. The position is unchanged.",
-  when_comfortable: "The shoes have given a sound return.",
-  when_sore: "There has been a certain amount of pain. I have written it off.",
-  letter: Phrases {
-    letterhead: "The Estuary Bank · From the Manager",
-    greeting: "Dear Proprietor,",
+  spoken: Remarks {
+    when_unchanged: "I have no movements to report. The position is unchanged.",
+    when_comfortable: "The shoes have given a sound return.",
+    when_sore: "There has been a certain amount of pain. I have written it off.",
+  },
+  written: Remarks {
     when_unchanged: "I beg to advise that my engagements stand as at our last interview. The whole week has been carried forward.",
     when_comfortable: "The shoes were examined at the close of the half-year, and no pain was found. I pass them without qualification.",
     when_sore: "I regret that the shoes hurt in the course of certain business. I must enter this as a complaint, though I shall not be charging interest.",
+  },
+  stationery: Stationery {
+    letterhead: "The Estuary Bank · From the Manager",
+    greeting: "Dear Proprietor,",
     sign_off: "I remain, to my surprise, your friend,",
     signature: "Percival Thorne",
   },

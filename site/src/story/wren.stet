@@ -1,4 +1,4 @@
-import ./script { Errand, Hour, Phrases, Script }
+import ./script { Errand, Hour, Remarks, Script, Stationery }
 
 pub const part = Script {
   name: "Wren Tully",
@@ -17,15 +17,19 @@ pub const part = Script {
     "If you ever want a Saturday girl. I’m just saying. I notice stuff too.",
   ],
   first_parting_if_resoled: "So I keep my old pair? Mum’s going to go spare. …Good, though. I’d only just got them how I like them.",
-  when_unchanged: "Nothing’s happened. Nothing ever happens here.",
-  when_comfortable: "Shoes are comfy. Don’t make a thing of it.",
-  when_sore: "Also these kill my feet. Only sometimes. Never mind when.",
-  letter: Phrases {
-    letterhead: "Private!! Not for Mum",
-    greeting: "Hiya,",
+  spoken: Remarks {
+    when_unchanged: "Nothing’s happened. Nothing ever happens here.",
+    when_comfortable: "Shoes are comfy. Don’t make a thing of it.",
+    when_sore: "Also these kill my feet. Only sometimes. Never mind when.",
+  },
+  written: Remarks {
     when_unchanged: "Nothing’s different since I came in. Same week, same everything. I just thought you should get some post.",
     when_comfortable: "Shoes don’t hurt at all. That’s me saying thank you, so.",
     when_sore: "The shoes hurt, by the way. Not for everything. You’ll see where, you always do.",
+  },
+  stationery: Stationery {
+    letterhead: "Private!! Not for Mum",
+    greeting: "Hiya,",
     sign_off: "Anyway. Bye.",
     signature: "Wren",
   },

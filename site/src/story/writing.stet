@@ -8,33 +8,14 @@ import ../rules/pair { Pair }
 import ../rules/visit { Foretold, Visit }
 import ./cast
 import ./meetings { Meeting }
+import ./report { is_true_report, report }
 
 // All that comes between the greeting and the signature.
 pub fn lines(letter: Letter) -> List<Text> {
-  spec writer = cast.script_of(letter.last_call.life.owner)
-  spec now = letter.town.life(letter.last_call.life.owner)
+  spec as_it_came = letter.town.life(letter.last_call.life.owner)
+  claim is_true_report(result, :written, letter.last_call.life, as_it_came)
 
-  // There's a line for each habit that they didn't have as they came in to their last call.
-  spec changed = now.habits
-    .map(habit => habit.doing.motion)
-    .filter(motion => every was in letter.last_call.life.habits { was.doing.motion != motion })
-  claim result.size == max(changed.size, 1) + 1
-  claim every i, motion in changed { result[i] == writer.errand(motion).written }
-  claim if changed.is_empty() { result[0] == writer.letter.when_unchanged }
-
-  // The last line complains just when the pair hurts for something that they now do.
-  spec hurts = any habit in now.habits { now.pair.ease(habit.doing.motion) < 0 }
-  claim result.last()
-    == if hurts { writer.letter.when_sore } else { writer.letter.when_comfortable }
-
-  part = cast.script_of(letter.writer())
-  taken_up = letter.life().taken_up_since(letter.last_call.life)
-  var written = taken_up.map(motion => part.errand(motion).written)
-  if written.is_empty() { written.push(part.letter.when_unchanged) }
-  written.push(
-    if letter.life().is_sore() { part.letter.when_sore } else { part.letter.when_comfortable }
-  )
-  written
+  report(:written, letter.last_call.life, letter.life())
 }
 
 // The week that's foretold as a last pair is chosen has no guess in it. It's the one that its owner
@@ -47,7 +28,7 @@ pub proof fn a_letter_is_as_foretold(game: Game, letter: Letter, choosing: Visit
     == letter.life().habits.map(habit => Foretold { motion: habit.doing.motion, is_guess: false })
   claim if lines(letter) returns written {
     (any errand in choosing.week_foretold(pair) { pair.ease(errand.motion) < 0 })
-      == (written.last() == cast.script_of(letter.writer()).letter.when_sore)
+      == (written.last() == cast.script_of(letter.writer()).written.when_sore)
   }
 
   a_last_call_has_no_secrets(game, letter.last_call)

@@ -12,8 +12,8 @@ fn reads(written: [Text], words: [Str]) -> Bool {
 
 test "after nothing but resolings, every letter has its line for no change and its complaint" {
   for letter in playing.game_at(:closing_time).letters {
-    phrases = cast.script_of(letter.writer()).letter
-    expect lines(letter) == [phrases.when_unchanged, phrases.when_sore]
+    remarks = cast.script_of(letter.writer()).written
+    expect lines(letter) == [remarks.when_unchanged, remarks.when_sore]
     expect postscripts(letter).is_empty()
   }
 }
@@ -50,9 +50,9 @@ test "each errand's line names its day, is written afresh, and presumes no histo
 }
 
 test "Captain Lind writes of one season's wear, whether or not the pair hurts" {
-  phrases = cast.script_of(:ivo).letter
-  expect phrases.when_comfortable.contains("One winter")
-    and phrases.when_sore.contains("one winter")
+  remarks = cast.script_of(:ivo).written
+  expect remarks.when_comfortable.contains("One winter")
+    and remarks.when_sore.contains("one winter")
 }
 
 test "each of a meeting's two has a postscript of their own, which names the other" {

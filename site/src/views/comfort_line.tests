@@ -48,7 +48,7 @@ test "a pair that would only hurt for errands that it ends gets no warning, and 
   expect comfort(tab) == "In these, walking: easy · stairs: fine · wading: a joy"
   expect tab.texts(css(".comfort .eases")) == ["walking: easy", "wading: a joy"]
   expect tab.count(css(".comfort .pains")) == 0
-  expect what_edith_writes(tab) == cast.script_of(:edith).letter.when_comfortable
+  expect what_edith_writes(tab) == cast.script_of(:edith).written.when_comfortable
 }
 
 test "a pair that would hurt for an errand that it brings back gets a warning, and a complaint" {
@@ -59,7 +59,7 @@ test "a pair that would hurt for an errand that it brings back gets a warning, a
   )
   shopkeeper.take_down(tab, :fell_boots)
   expect comfort(tab) == "In these, walking: a joy · stairs: easy · kneeling: sore"
-  expect what_edith_writes(tab) == cast.script_of(:edith).letter.when_sore
+  expect what_edith_writes(tab) == cast.script_of(:edith).written.when_sore
 }
 
 test "the hour that's foretold to be sore is the one that hurts at closing time" {
@@ -79,7 +79,7 @@ test "the week that's foretold at a second call is the one that they come back w
 
   fittings: Fittings = [(:bram, :loafers), (:bram, :brogues)]
   later = shopkeeper.open_at(:counter(:bram, :last), fittings, questions)
-  expect later.texts(css(".news p")).last() == cast.script_of(:bram).when_comfortable
+  expect later.texts(css(".news p")).last() == cast.script_of(:bram).spoken.when_comfortable
   shopkeeper.ask_about(later, :cycling)
   expect comfort(later) == "In the old pair, dancing: a joy · cycling: fine · walking: easy"
 }

@@ -52,14 +52,14 @@ pub view Envelope(letter: Letter) {
 }
 
 view Sheet(letter: Letter) {
-  live phrases = cast.script_of(letter.writer()).letter
+  live stationery = cast.script_of(letter.writer()).stationery
 
   <div class="sheet" data-writer={letter.writer().name}>
-    <p class="letterhead"><Crest writer={letter.writer()}/>{@phrases.letterhead}</p>
-    <p class="greeting">{@phrases.greeting}</p>
+    <p class="letterhead"><Crest writer={letter.writer()}/>{@stationery.letterhead}</p>
+    <p class="greeting">{@stationery.greeting}</p>
     for line in writing.lines(letter) { <p class="line">{line}</p> }
-    <p class="sign-off">{@phrases.sign_off}</p>
-    <p class="signature">{@phrases.signature}</p>
+    <p class="sign-off">{@stationery.sign_off}</p>
+    <p class="signature">{@stationery.signature}</p>
     for i, postscript in writing.postscripts(letter) key i {
       <p class="postscript">"{"P.".repeat(i + 1)}S. {postscript}"</p>
     }

@@ -5,7 +5,7 @@ import ../rules/pair { Pair }
 import ../rules/visit { Call }
 import ../shopkeeper { entry_of }
 import ../story/cast
-import ../story/model { model_news, model_week }
+import ../story/model { model_report, model_week }
 import ../story/playing { Fittings }
 
 with test_tabs
@@ -154,7 +154,7 @@ test "each of the 18 hours can come and go, and the news, the answer and the led
     pairs.map(pair => (regular, pair)),
     questions: other_hours,
   )
-  expect tab.texts(css(".news p")) == model_news(regular, pairs)
+  expect tab.texts(css(".news p")) == model_report(:spoken, regular, pairs)
   shopkeeper.ask_about(tab, hour.told.motion)
   expect speech(tab) == hour.answer_after_a_spell
   expect answers_in_ledger(tab, regular)[2] == hour.answer_after_a_spell
