@@ -3,7 +3,7 @@ import ../rules/calendar
 import ../rules/game { Game }
 import ../rules/life { Life, Regular }
 import ../rules/shop { Shop }
-import ../rules/visit
+import ../rules/visit { Visit }
 import ./bram
 import ./edith
 import ./ivo
@@ -15,6 +15,8 @@ import ./wren
 const scripts: List<Script> = [edith.part, bram.part, thorne.part, wren.part, noor.part, ivo.part]
 
 pub fn script_of(regular: Regular) -> read Script { scripts[Int(regular)] }
+
+pub fn part_of(visit: Visit) -> read Script { script_of(visit.life.owner) }
 
 // Nobody's first pair tips a habit, or the closing labels would credit the player with the change.
 claim every regular: Regular {

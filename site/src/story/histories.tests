@@ -3,6 +3,7 @@ import ../rules/life { Regular }
 import ../rules/motion { Motion }
 import ../rules/pair { Pair }
 import ../rules/visit { Call, Visit }
+import ./card
 import ./cast
 import ./model
 import ./outcome
@@ -51,7 +52,7 @@ test "however a regular was shod, each answer tells of just the spells that they
 }
 
 fn motions_marked(call: Visit) -> List<Motion> {
-  Motion.all.filter(motion => telling.mark_count(call, motion) > 0)
+  Motion.all.filter(motion => card.mark_count(call, motion) > 0)
 }
 
 test "however a regular was shod, the news has just what has changed since the call before" {

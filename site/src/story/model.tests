@@ -4,6 +4,7 @@ import ../rules/life { Regular }
 import ../rules/motion { Motion }
 import ../rules/pair { Pair }
 import ../rules/visit { Foretold }
+import ./card
 import ./cast
 import ./meetings
 import ./report { Voice }
@@ -160,14 +161,14 @@ fn serve(edit town: Game, edit notes: Notes, caller: Regular, choice: u8) {
   expect visit.life.owner == caller and visit.life.pair == notes.wearing(caller)
   week = model_week(caller, notes.worn[Int(caller)])
   for motion in Motion.all {
-    count = telling.mark_count(visit, motion)
+    count = card.mark_count(visit, motion)
     expect if week.has(motion) { 18 <= count <= 26 } else { count == 0 }
   }
 
   // They keep to their story about an hour until they're asked, and then they tell the truth.
   hours = cast.script_of(caller).hours
   asked = copy notes.asked[Int(caller)]
-  questions = Motion.all.filter(motion => telling.question(visit, motion) is not none)
+  questions = Motion.all.filter(motion => card.question(visit, motion) is not none)
   var on_the_card = List<Motion>()
   for i, hour in hours {
     is_confided = asked.has(hour.told.motion) or asked.has(hour.untold.motion)

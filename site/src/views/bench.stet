@@ -2,7 +2,7 @@
 import ../art/soles { MarkShape }
 import ../rules/motion { Motion }
 import ../rules/visit { Visit }
-import ../story/telling
+import ../story/card
 import ./glass { UnderGlass }
 import ./move_button { MoveButton }
 
@@ -81,28 +81,28 @@ view Sample(motion: Motion) {
 
 view Tally(visit: Visit, earlier: Visit?, motion: Motion) {
   <span class="tally">
-    "{telling.mark_count(visit, motion)}"
+    "{card.mark_count(visit, motion)}"
     if earlier is some(last_time) {
-      <small>" was {telling.mark_count(last_time, motion)}"</small>
+      <small>" was {card.mark_count(last_time, motion)}"</small>
     }
   </span>
 }
 
 // `rubbing` is the earlier call, while its soles are the ones under the glass.
 view Finding(visit: Visit, rubbing: Visit?, motion: Motion) {
-  live finding = telling.finding(visit, motion)
+  live finding = card.finding(visit, motion)
 
   <p class="finding" class.odd={@finding is :unmentioned | :not_there}>
     if rubbing is some(earlier) {
-      {telling.compare_finding(earlier, visit, motion)}
+      {card.compare_finding(earlier, visit, motion)}
     } else {
-      {telling.describe_finding(visit, motion)}
+      {card.describe_finding(visit, motion)}
     }
   </p>
-  if telling.mark_count(visit, motion) > 0 and visit.life.pair.hurts_for(motion) {
+  if card.mark_count(visit, motion) > 0 and visit.life.pair.hurts_for(motion) {
     <p class="hint">"They’re ground in hard. These shoes hurt for that."</p>
   }
-  if telling.question(visit, motion) is some(question) {
+  if card.question(visit, motion) is some(question) {
     <MoveButton move={:ask(motion)}>"Ask: “{question}”"</MoveButton>
   } else if @finding == :nothing {
     <p class="hint">"There’s nothing here to ask about."</p>

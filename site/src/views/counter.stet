@@ -3,7 +3,7 @@ import ../art/shoes { Shoes }
 import ../rules/pair { Pair }
 import ../rules/visit { Visit }
 import ../state
-import ../story/telling
+import ../story/cast
 import ./move_button { MoveButton }
 
 pub view OldShoes(visit: Visit) {
@@ -18,12 +18,12 @@ pub view OldShoes(visit: Visit) {
 }
 
 pub view Wrapped(visit: Visit, fitted: Pair) {
-  live name = telling.part_of(visit).short_name
+  live name = cast.part_of(visit).short_name
 
   <section class="mat display" aria-label="The counter">
     <p class="chalk">
       if visit.call == :last {
-        "These are {@name}’s to keep, and {telling.part_of(visit).pronouns.they}’ll write."
+        "These are {@name}’s to keep, and {cast.part_of(visit).pronouns.they}’ll write."
       } else if fitted == visit.life.pair {
         "{@name} walks out on fresh soles, and will be back in two seasons."
       } else {

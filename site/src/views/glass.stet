@@ -6,7 +6,7 @@ import ../rules/letter { Letter }
 import ../rules/life { Life }
 import ../rules/motion { Motion }
 import ../rules/visit { Visit }
-import ../story/telling
+import ../story/captions
 
 const box_width = 400.0
 const box_left = -200.0
@@ -120,7 +120,7 @@ view Tracing(
     <button class="step" aria-label="Earlier mark" on.click={step(-1)}>"‹"</button>
     <p class="chalk" aria-live="polite">
       if @magnified is some(mark) {
-        {telling.describe_outing(visit, mark.outing)}
+        {captions.describe_outing(visit, mark.outing)}
       } else {
         "{@wear.size} marks, and each one an outing."
       }

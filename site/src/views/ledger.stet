@@ -11,6 +11,7 @@ import ../rules/pair { Pair }
 import ../rules/shop { Shop }
 import ../rules/visit { Visit }
 import ../state
+import ../story/card
 import ../story/cast
 import ../story/telling
 import ./post { Envelope }
@@ -95,7 +96,7 @@ view Entry(regular: Regular, visits: [Visit], wearing: Pair, letter: Letter?) {
       <dl>
         for visit in visits key visit.season {
           motion = visit.asked else continue
-          <dt>{telling.wording(visit, motion)}</dt>
+          <dt>{card.wording(visit, motion)}</dt>
           <dd><q>{telling.answer(visit, motion)}</q></dd>
         }
       </dl>

@@ -5,7 +5,6 @@ import ../rules/pair { Pair }
 import ../rules/visit { Visit }
 import ../story/cast
 import ../story/meetings
-import ../story/telling
 
 const arm_length = 58.0
 const degrees_a_weight = 4.0
@@ -14,7 +13,7 @@ const degrees_a_weight = 4.0
 pub view Hours(game: Game, visit: Visit, pair: Pair) {
   <ul class="hours">
     for i, habit in visit.life.habits key i {
-      hour = telling.part_of(visit).hour_behind(habit)
+      hour = cast.part_of(visit).hour_behind(habit)
       <li>
         <h3>{hour.when}</h3>
         if habit.is_confided_by(visit.asked_so_far()) {
@@ -57,7 +56,7 @@ view Weighed(game: Game, visit: Visit, habit: Habit, pair: Pair) {
   <div class="sides">
     for want in [habit.doing, habit.missing] key want.motion {
       <p>
-        {telling.part_of(visit).errand(want.motion).label}
+        {cast.part_of(visit).errand(want.motion).label}
         <small>{sum_for(want, pair)}</small>
         for other in meetings.company_for(game, visit.life.owner, want.motion) {
           <span class="company">"{cast.script_of(other).short_name} wants this too"</span>

@@ -2,10 +2,12 @@
 import ../art/interior { Interior }
 import ../art/portraits { Mood }
 import ../rules/visit { Visit }
+import ../story/card
+import ../story/cast
 import ../story/telling
 
 pub view Talk(visit: Visit, earlier: Visit?) {
-  live part = telling.part_of(visit)
+  live part = cast.part_of(visit)
 
   <section id="story" tabindex="-1" class="talk" aria-labelledby="speaker">
     <Interior customer={visit.life.owner} mood={mood_of(visit)}/>
@@ -17,7 +19,7 @@ pub view Talk(visit: Visit, earlier: Visit?) {
       if visit.fitted is not none {
         <p class="speech"><q>{telling.parting(visit)}</q></p>
       } else if visit.asked is some(motion) {
-        <p class="asked">"You ask: " <q>{telling.wording(visit, motion)}</q></p>
+        <p class="asked">"You ask: " <q>{card.wording(visit, motion)}</q></p>
         <p class="speech"><q>{telling.answer(visit, motion)}</q></p>
         <Week visit={visit}/>
       } else {
@@ -32,7 +34,7 @@ pub view Talk(visit: Visit, earlier: Visit?) {
 fn mood_of(visit: Visit) -> Mood {
   if visit.fitted is not none { return :glad }
   motion = visit.asked else return :polite
-  if telling.finding(visit, motion) is :unmentioned | :not_there { :caught_out } else { :glad }
+  if card.finding(visit, motion) is :unmentioned | :not_there { :caught_out } else { :glad }
 }
 
 view News(lines: [Text]) {
@@ -43,7 +45,7 @@ view News(lines: [Text]) {
 }
 
 view Week(visit: Visit) {
-  <h3>"The week, as {telling.part_of(visit).pronouns.they} tells it"</h3>
+  <h3>"The week, as {cast.part_of(visit).pronouns.they} tells it"</h3>
   <ul class="week">
     for errand in telling.week_as_told(visit) key errand.motion {
       <li class.retracted={telling.is_retracted(visit, errand)}>
