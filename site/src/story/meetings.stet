@@ -1,9 +1,6 @@
-// When two regulars take to the same place at the same hour, the town hears about it.
-import ../rules/calendar
-import ../rules/game { Game }
-import ../rules/life { Life, Regular }
+// The seven ways that two regulars can take to the same place at the same hour, and their words.
+import ../rules/life { Regular }
 import ../rules/motion { Motion }
-import ./cast
 
 pub data Meeting {
   key title: Text,
@@ -102,122 +99,4 @@ pub fn Meeting.partner_of(self, regular: Regular) -> Regular? {
   if @between.0 == regular { return @between.1 }
   if @between.1 == regular { return @between.0 }
   none
-}
-
-spec fn could_meet(one: Regular, other: Regular, motion: Motion) -> Bool {
-  any meeting in all {
-    meeting.motion == motion
-      and (meeting.between == (one, other) or meeting.between == (other, one))
-  }
-}
-
-// Whether someone has answered a question about the hour that has this errand, from either side.
-spec fn has_answered(game: Game, regular: Regular, motion: Motion) -> Bool {
-  any visit in game.visits {
-    visit.life.owner == regular and any hour in cast.script_of(regular).hours {
-      (motion == hour.told.motion or motion == hour.untold.motion)
-        and (visit.asked == hour.told.motion or visit.asked == hour.untold.motion)
-    }
-  }
-}
-
-fn is_known_to_want(game: Game, regular: Regular, motion: Motion) -> Bool {
-  claim result == has_answered(game, regular, motion)
-
-  hour = cast.script_of(regular).hour_of(motion) else return false
-  questions = game.questions_put_to(regular)
-  prove hour.first_habit().is_confided_by(questions)
-    == (questions.has(hour.told.motion) or questions.has(hour.untold.motion))
-  hour.first_habit().is_confided_by(questions)
-}
-
-// Who is known to want this errand too.
-pub fn company_for(game: Game, regular: Regular, motion: Motion) -> List<Regular> {
-  // Only the questions come into this, so it can't give away whether the other one goes.
-  claim every other: Regular {
-    result.has(other)
-      == (could_meet(regular, other, motion)
-        and has_answered(game, regular, motion)
-        and has_answered(game, other, motion))
-  }
-
-  if not is_known_to_want(game, regular, motion) { return [] }
-  Regular.all.filter(other => {
-    all.any(meeting => meeting.motion == motion and meeting.partner_of(regular) == other)
-      and is_known_to_want(game, other, motion)
-  })
-}
-
-fn went_out(life: Life, week: Int, motion: Motion) -> Bool {
-  life.diary.any(outing => outing.week == week and outing.motion == motion)
-}
-
-pub spec fn both_went(meeting: Meeting, game: Game, week: Int) -> Bool {
-  every regular in [meeting.between.0, meeting.between.1] {
-    any outing in game.shop.life(regular).diary {
-      outing.week == week and outing.motion == meeting.motion
-    }
-  }
-}
-
-// The first week in which both of them really went.
-pub fn Meeting.week(self, game: Game) -> Int? {
-  claim if result is some(first) { both_went(self, game, first) }
-  claim every week: Int {
-    if both_went(self, game, week) { result is some(first) and first <= week }
-  }
-
-  (one, other) = (game.shop.life(@between.0), game.shop.life(@between.1))
-  one.diary.first_where(
-    outing => outing.motion == @motion and went_out(other, outing.week, @motion)
-  )?.week
-}
-
-// How a meeting that has happened is told, as things now stand.
-pub fn Meeting.story_now(self, game: Game) -> Text {
-  spec gone =
-    [@between.0, @between.1].filter(regular => not game.shop.life(regular).is_doing(@motion))
-  claim if gone.size == 0 { result == @story }
-  claim if gone.size == 1 {
-    result == "{@past_story} {cast.script_of(gone[0]).short_name} no longer goes."
-  }
-
-  claim if gone.size == 2 { result == "{@past_story} Neither of them goes now." }
-
-  (one, other) = @between
-  match (game.shop.life(one).is_doing(@motion), game.shop.life(other).is_doing(@motion)) {
-    (true, true) => @story
-    (false, true) => "{@past_story} {cast.script_of(one).short_name} no longer goes."
-    (true, false) => "{@past_story} {cast.script_of(other).short_name} no longer goes."
-    (false, false) => "{@past_story} Neither of them goes now."
-  }
-}
-
-// No meeting is ever told in the words for one that goes on, once either of them has given it up.
-pub proof fn a_lapsed_meeting_is_told_as_past(game: Game, meeting: Meeting, regular: Regular) {
-  require regular == meeting.between.0 or regular == meeting.between.1
-  require not game.shop.life(regular).is_doing(meeting.motion)
-  claim meeting.story_now(game).starts_with(meeting.past_story)
-  claim meeting.story_now(game) != meeting.story
-}
-
-pub fn so_far(game: Game) -> List<Meeting> {
-  claim every meeting in result { all.has(meeting) }
-  claim every meeting in all {
-    result.has(meeting) == any week: Int { both_went(meeting, game, week) }
-  }
-
-  all.filter(meeting => meeting.week(game) is not none)
-}
-
-// The meetings that first happened in the 13 weeks before this season.
-pub fn last_season(game: Game) -> List<Meeting> {
-  spec now = 26 + 13 * game.season
-  claim every meeting in result { all.has(meeting) }
-  claim every meeting in all {
-    result.has(meeting) == (meeting.week(game) is some(week) and now - 13 <= week < now)
-  }
-
-  since = calendar.first_week_of(game.season - 1)
-  all.filter(meeting => meeting.week(game) is some(week) and week >= since)
 }

@@ -6,6 +6,7 @@ import ../rules/pair { Pair }
 import ../rules/visit { Foretold }
 import ./card
 import ./cast
+import ./company { company_for }
 import ./meetings
 import ./report { Voice }
 import ./script { Errand }
@@ -184,7 +185,7 @@ fn serve(edit town: Game, edit notes: Notes, caller: Regular, choice: u8) {
   town.play(:ask(question))
   notes.asked[Int(caller)].push(question)
   for motion in Motion.all {
-    expect meetings.company_for(town, caller, motion) == notes.company(caller, motion)
+    expect company_for(town, caller, motion) == notes.company(caller, motion)
   }
 
   on_offer = [notes.wearing(caller)] + notes.shelves

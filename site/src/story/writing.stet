@@ -7,6 +7,7 @@ import ../rules/motion { Motion }
 import ../rules/pair { Pair }
 import ../rules/visit { Foretold, Visit }
 import ./cast
+import ./crossed_paths
 import ./meetings { Meeting }
 import ./report { is_true_report, report }
 
@@ -97,7 +98,7 @@ pub proof fn a_postscript_tells_of_a_real_meeting(game: Game, letter: Letter, me
   require is_kept_by(letter.writer(), meeting, letter)
 
   spec came = 26 + 13 * letter.season()
-  claim any week in came - 13..came { meetings.both_went(meeting, game, week) }
+  claim any week in came - 13..came { crossed_paths.both_went(meeting, game, week) }
 
   (one, other) = (letter.town.life(meeting.between.0), letter.town.life(meeting.between.1))
   paths_cross(one, other, meeting.motion)

@@ -74,7 +74,7 @@ test "a postscript stays after the other one has stopped going, and she writes n
   doctor: Fittings = [(:noor, :garden_boots), (:noor, :garden_boots), (:noor, :clogs)]
   fittings = doctor + at_last_call([(:edith, :marsh_boots)])
   expect reads(postscripts(letter_after(fittings, :edith)), ["Dr Haddad on the cliff path"])
-  expect meetings.all[1].story_now(playing.game_at(:closing_time, fittings))
+  expect crossed_paths.story_now(meetings.all[1], playing.game_at(:closing_time, fittings))
     .ends_with("Dr Haddad no longer goes.")
 
   hers = letter_after(fittings, :noor)

@@ -5,6 +5,7 @@ import ../rules/game { Game }
 import ../rules/life { Life }
 import ../state
 import ../story/cast
+import ../story/crossed_paths
 import ../story/meetings
 import ../story/outcome
 import ./gossip { Gossip }
@@ -12,7 +13,7 @@ import ./post { Post }
 import ./rubbings { Rubbings }
 
 pub view Ending(game: Game) {
-  live met = meetings.so_far(game)
+  live met = crossed_paths.so_far(game)
   live mark_count = game.visits.sum(visit => visit.life.wear().size)
     + game.letters.sum(letter => letter.life().wear().size)
 

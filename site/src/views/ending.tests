@@ -203,7 +203,8 @@ const present_tense: List<Text> = [
   "now", "still", "is", "are", "has", "have", "can’t", "take", "share", "waits", "pretend",
 ]
 
-fn expect_meetings_to_match_rubbings(tab: BrowserTab, met: [meetings.Meeting]) {
+fn expect_meetings_to_match_rubbings(tab: BrowserTab, fittings: Fittings) {
+  met = crossed_paths.so_far(playing.game_at(:closing_time, fittings))
   expect tab.is_visible("Paths that crossed: {met.size} of 7") and gossip(tab).size == met.size
   for i, shown in gossip(tab) {
     meeting = met[i]
@@ -256,7 +257,7 @@ test "whatever is fitted, the meetings, endings and labels say what the rubbings
   set_time_limit(120s)
   fittings = playing.random_fittings(seed)
   tab = shopkeeper.open_at(:closing_time, fittings)
-  expect_meetings_to_match_rubbings(tab, meetings.so_far(playing.game_at(:closing_time, fittings)))
+  expect_meetings_to_match_rubbings(tab, fittings)
   for regular in Regular.all {
     expect_endings_to_match_rubbings(tab, regular)
     expect_labels_to_match_rubbings(tab, regular)
@@ -279,7 +280,7 @@ test "each of the seven meetings can stop, and is then told as past" {
   meeting = meetings.all[i]
   expect gossip(tab).any(shown => shown.starts_with(meeting.title))
   expect not gossip(tab).any(shown => shown.ends_with(meeting.story))
-  expect_meetings_to_match_rubbings(tab, meetings.so_far(playing.game_at(:closing_time, ways[i])))
+  expect_meetings_to_match_rubbings(tab, ways[i])
 }
 
 test "beginning again asks first" {

@@ -1,5 +1,6 @@
 import ../art/portraits { Cameo }
 import ../rules/game { Game }
+import ../story/crossed_paths
 import ../story/meetings { Meeting }
 
 pub view Gossip(game: Game, heard: [Meeting]) {
@@ -9,7 +10,7 @@ pub view Gossip(game: Game, heard: [Meeting]) {
         <span class="couple">
           <Cameo regular={meeting.between.0}/><Cameo regular={meeting.between.1}/>
         </span>
-        <p><strong>"{meeting.title}. "</strong>{meeting.story_now(game)}</p>
+        <p><strong>"{meeting.title}. "</strong>{crossed_paths.story_now(meeting, game)}</p>
       </li>
     }
   </ul>

@@ -4,7 +4,7 @@ import ../rules/habit { Habit, Want }
 import ../rules/pair { Pair }
 import ../rules/visit { Visit }
 import ../story/cast
-import ../story/meetings
+import ../story/company { company_for }
 
 const arm_length = 58.0
 const degrees_a_weight = 4.0
@@ -58,7 +58,7 @@ view Weighed(game: Game, visit: Visit, habit: Habit, pair: Pair) {
       <p>
         {cast.part_of(visit).errand(want.motion).label}
         <small>{sum_for(want, pair)}</small>
-        for other in meetings.company_for(game, visit.life.owner, want.motion) {
+        for other in company_for(game, visit.life.owner, want.motion) {
           <span class="company">"{cast.script_of(other).short_name} wants this too"</span>
         }
       </p>

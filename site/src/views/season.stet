@@ -7,7 +7,7 @@ import ../rules/life { Regular }
 import ../rules/visit
 import ../state
 import ../story/cast
-import ../story/meetings
+import ../story/crossed_paths
 import ./gossip { Gossip }
 import ./move_button { MoveButton }
 import ./post { Post }
@@ -24,7 +24,7 @@ const almanac: List<Text> = [
 ]
 
 pub view NewSeason(game: Game) {
-  live heard = meetings.last_season(game)
+  live heard = crossed_paths.last_season(game)
 
   <section id="story" tabindex="-1" class="paper season">
     <h2>{calendar.describe_season(game.season)}</h2>
