@@ -258,12 +258,6 @@ pub fn Game.next_caller(self) -> Regular? {
 pub fn Game.play(edit self, move: Move) {
   claim if fails { identical(self, old self) }
 
-  // Neither talk nor time changes a habit. Only a fitting does, and only for the one who's fitted.
-  claim every regular: Regular {
-    @shop.life(regular).habits == old @shop.life(regular).habits
-      or (move is :fit(_) and old @visits.last()?.life.owner == regular)
-  }
-
   claim every regular: Regular {
     are_fair_changes(old @shop.life(regular), @shop.life(regular))
   }
@@ -307,7 +301,7 @@ pub fn Game.play(edit self, move: Move) {
         and (pair == last.life.pair or old @shop.shelves.has(pair)))
   }
 
-  // They get the pair that was chosen, and no other move touches anyone's shoes.
+  // They get the pair that was chosen, and no other move touches anyone's shoes or habits.
   claim if succeeds and move is :fit(pair) {
     is_a_fitting(old self, self) and @visits.last()?.fitted == pair
   } else {

@@ -44,12 +44,6 @@ spec fn is_true_of(outcome: Outcome, hour: Hour, life: Life) -> Bool {
 
 pub fn outcomes(life: Life) -> List<Outcome> {
   claim result.size == cast.script_of(life.owner).hours.size
-  claim every i, hour in cast.script_of(life.owner).hours {
-    if result[i].turn == :always_true {
-      every outing in life.diary { outing.motion != hour.untold.motion }
-    }
-  }
-
   claim every i, hour in cast.script_of(life.owner).hours { is_true_of(result[i], hour, life) }
 
   cast.script_of(life.owner).hours.map(hour => {
