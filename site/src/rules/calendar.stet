@@ -16,10 +16,16 @@ pub table Season | label: Str {
 // The story's own seasons are numbered from 0, which is the first spring.
 pub const season_count = 8
 
+// Other claims use these names, and would follow a change to one. So this pins the numbers.
+claim weeks_a_season == 13 and weeks_worn == 26 and season_count == 8
+
 pub fn season_numbered(number: Int) -> Season { Season.all[number.floor_mod(4)] }
 
+// Claims use this in place of first_week_of, so that they needn't assume that its sum fits an Int.
+pub spec fn weeks_before(season: Int) -> Int { weeks_worn + weeks_a_season * season }
+
 pub fn first_week_of(number: Int) -> Int {
-  claim result == 26 + 13 * number
+  claim result == weeks_before(number)
 
   weeks_worn + number * weeks_a_season
 }

@@ -1,6 +1,6 @@
 // The course of the story, as the moves that a shopkeeper can make.
 import json { Json }
-import ./calendar
+import ./calendar { season_count, weeks_a_season, weeks_before, weeks_worn }
 import ./letter { Letter, season_due }
 import ./life { Life, Regular, are_fair_changes, carries_on, is_fitted, is_undisturbed }
 import ./motion { Motion }
@@ -29,8 +29,8 @@ pub type Game {
     every outing in past.life.diary { @shop.life(past.life.owner).diary.has(outing) }
   }
   // There are eight seasons of 13 weeks. Everyone has lived those that are over, and two before.
-  claim 0 <= @season <= 8 and (@stage == :ended) == (@season == 8)
-  claim every regular: Regular { @shop.life(regular).week == 26 + 13 * @season }
+  claim 0 <= @season <= season_count and (@stage == :ended) == (@season == season_count)
+  claim every regular: Regular { @shop.life(regular).week == weeks_before(@season) }
   // Once someone has called, their soles date from a week that has come.
   claim every regular: Regular {
     @season <= visit.first_season(regular)
@@ -44,7 +44,7 @@ pub type Game {
   claim every past in @visits {
     0 <= past.season <= @season
       and (@stage != :new_season or past.season < @season)
-      and past.life.week == 26 + 13 * past.season
+      and past.life.week == weeks_before(past.season)
       and visit.call_in(past.season, past.life.owner) == past.call
   }
   claim every later in 0..@visits.size {
@@ -111,8 +111,8 @@ pub type Game {
   // season.
   claim every sent in @letters {
     every regular: Regular {
-      sent.town.life(regular).week == 26 + 13 * sent.season()
-        and sent.town.life(regular).soled_in <= sent.town.life(regular).week - 13
+      sent.town.life(regular).week == weeks_before(sent.season())
+        and sent.town.life(regular).soled_in <= sent.town.life(regular).week - weeks_a_season
         and is_the_past_of(sent.town.life(regular), @shop.life(regular))
     }
   }
@@ -191,7 +191,7 @@ pub fn Game.new(shop: Shop) -> Game {
   }
 
   var opening = copy shop
-  opening.pass_weeks(calendar.weeks_worn)
+  opening.pass_weeks(weeks_worn)
   Game { shop: opening }
 }
 
@@ -369,7 +369,7 @@ fn Game.lock_up(edit self) {
   proved require @stage == :parting
 
   if @next_caller() is not none { fail OutOfTurn {} }
-  @shop.pass_weeks(calendar.weeks_a_season)
+  @shop.pass_weeks(weeks_a_season)
   @season += 1
   prove every regular: Regular {
     if season_due(regular) == @season {
@@ -388,7 +388,7 @@ fn Game.lock_up(edit self) {
     any sent in @letters { sent.writer() == past.life.owner }
   }
 
-  @stage = if @season < calendar.season_count { :new_season } else { :ended }
+  @stage = if @season < season_count { :new_season } else { :ended }
 }
 
 // However the story goes on, a pair that left at a last call is on that owner's feet, and no shelf.

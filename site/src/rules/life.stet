@@ -1,4 +1,5 @@
 // One regular's hidden routine: their habits, what's on their feet, and everywhere they've been.
+import ./calendar { weeks_a_season }
 import ./habit { Habit, are_apart, is_fair_change }
 import ./motion { Motion }
 import ./pair { Pair }
@@ -143,9 +144,10 @@ pub proof fn soles_show_every_habit(life: Life, motion: Motion) {
 
 // Two people who have had the same habit for a season have both kept it in some week of it.
 pub proof fn paths_cross(one: Life, other: Life, motion: Motion) {
-  require one.week == other.week and one.week >= max(max(one.soled_in, other.soled_in), 0) + 13
+  require one.week == other.week
+    and one.week >= max(max(one.soled_in, other.soled_in), 0) + weeks_a_season
   require one.is_doing(motion) and other.is_doing(motion)
-  claim any week in one.week - 13..one.week {
+  claim any week in one.week - weeks_a_season..one.week {
     one.diary.has(Outing { owner: one.owner, week, motion, pair: one.pair })
       and other.diary.has(Outing { owner: other.owner, week, motion, pair: other.pair })
   }

@@ -1,4 +1,5 @@
 // Who calls when, and what the shop remembers of each call.
+import ./calendar { season_count }
 import ./habit { Habit }
 import ./life { Life, Regular }
 import ./motion { Motion }
@@ -15,7 +16,9 @@ pub table first_season(regular: Regular) -> Int {
 }
 
 // All three of everyone's calls fall within the story's eight seasons.
-claim every regular: Regular { 0 <= first_season(regular) and first_season(regular) + 4 < 8 }
+claim every regular: Regular {
+  0 <= first_season(regular) and first_season(regular) + 4 < season_count
+}
 
 pub fn call_in(season: Int, regular: Regular) -> Call? {
   claim (result == :first) == (season == first_season(regular))

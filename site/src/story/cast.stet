@@ -39,7 +39,7 @@ pub fn new_game() -> Game {
     part = script_of(regular)
     life.pair == part.first_pair
       and life.habits == part.hours.map(hour => hour.first_habit().in_shoes(part.first_pair))
-      and life.soled_in == 13 * visit.first_season(regular)
+      and life.soled_in == calendar.weeks_a_season * visit.first_season(regular)
   }
 
   Game(Shop.stocked_for(Regular.all.map(first_life)) else panic("two regulars share a pair"))

@@ -1,5 +1,5 @@
 // Which meetings have really happened, and how the town tells of them.
-import ../rules/calendar
+import ../rules/calendar { weeks_a_season, weeks_before }
 import ../rules/game { Game }
 import ../rules/life { Life, Regular }
 import ../rules/motion { Motion }
@@ -72,10 +72,11 @@ pub fn so_far(game: Game) -> List<Meeting> {
 
 // The meetings that first happened in the 13 weeks before this season.
 pub fn last_season(game: Game) -> List<Meeting> {
-  spec now = 26 + 13 * game.season
+  spec now = weeks_before(game.season)
   claim every meeting in result { meetings.all.has(meeting) }
   claim every meeting in meetings.all {
-    result.has(meeting) == (first_week(meeting, game) is some(week) and now - 13 <= week < now)
+    result.has(meeting)
+      == (first_week(meeting, game) is some(week) and now - weeks_a_season <= week < now)
   }
 
   since = calendar.first_week_of(game.season - 1)

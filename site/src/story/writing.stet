@@ -1,5 +1,6 @@
 // What a regular's letter says.
 import ../art/marks { marks_on }
+import ../rules/calendar { weeks_a_season, weeks_before }
 import ../rules/game { Game, a_last_call_has_no_secrets }
 import ../rules/letter { Letter }
 import ../rules/life { Regular, paths_cross, soles_show_every_habit }
@@ -77,12 +78,12 @@ pub proof fn a_letter_fits_its_rubbing(game: Game, letter: Letter, motion: Motio
 
   claim every outing in game.shop.life(letter.writer()).diary {
     (any mark in marks_on(letter.life()) { mark.outing == outing })
-      == (letter.last_call.life.week <= outing.week < 26 + 13 * letter.season())
+      == (letter.last_call.life.week <= outing.week < weeks_before(letter.season()))
   }
 
   soles_show_every_habit(letter.life(), motion)
   prove letter.life().soled_in == letter.last_call.life.week
-    and letter.life().week == 26 + 13 * letter.season()
+    and letter.life().week == weeks_before(letter.season())
   prove every outing in game.shop.life(letter.writer()).diary {
     outing.week >= letter.life().week or letter.life().diary.has(outing)
   }
@@ -97,8 +98,8 @@ pub proof fn a_postscript_tells_of_a_real_meeting(game: Game, letter: Letter, me
   require game.letters.has(letter) and meetings.all.has(meeting)
   require is_kept_by(letter.writer(), meeting, letter)
 
-  spec came = 26 + 13 * letter.season()
-  claim any week in came - 13..came { crossed_paths.both_went(meeting, game, week) }
+  spec came = weeks_before(letter.season())
+  claim any week in came - weeks_a_season..came { crossed_paths.both_went(meeting, game, week) }
 
   (one, other) = (letter.town.life(meeting.between.0), letter.town.life(meeting.between.1))
   paths_cross(one, other, meeting.motion)
