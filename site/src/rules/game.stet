@@ -1,12 +1,17 @@
 // The course of the story, as the moves that a shopkeeper can make.
 import json { Json }
-import ./calendar { season_count, weeks_a_season, weeks_before, weeks_worn }
+import ./calendar { season_count, weeks_a_season, weeks_worn }
+import ./claims/calls { has_called }
+import ./claims/letters
+import ./claims/pairs { has_worn_since, is_a_fitting, leaves_shoes_alone }
+import ./claims/questions { repeats_an_hour }
+import ./claims/weeks
 import ./letter { Letter, season_due }
-import ./life { Life, Regular, are_fair_changes, carries_on, is_fitted, is_undisturbed }
+import ./life { Regular, are_fair_changes, is_undisturbed }
 import ./motion { Motion }
 import ./pair { Pair }
-import ./shop { Shop, is_exchanged }
-import ./visit { Visit, wants, was_asked_about }
+import ./shop { Shop }
+import ./visit { Visit, was_asked_about }
 
 pub type Stage = new_season | listening | examining | choosing | parting | ended
 
@@ -15,6 +20,7 @@ pub Move is Json
 
 pub data OutOfTurn {}
 
+// Each file in claims/ spells out what's claimed here about its subject.
 pub type Game {
   pub readonly shop: Shop,
   pub readonly season: Int = 0,
@@ -22,165 +28,34 @@ pub type Game {
   pub readonly visits: List<Visit> = [],
   pub readonly letters: List<Letter> = [],
 }
-  claim @stage == :new_season or @stage == :ended or not @visits.is_empty()
-  claim if @stage is :listening | :examining { @visits[@visits.size - 1].asked is none }
-  // Nothing that a customer had done by the time of a visit ever drops out of their diary.
-  claim every past in @visits {
-    every outing in past.life.diary { @shop.life(past.life.owner).diary.has(outing) }
-  }
-  // There are eight seasons of 13 weeks. Everyone has lived those that are over, and two before.
-  claim 0 <= @season <= season_count and (@stage == :ended) == (@season == season_count)
-  claim every regular: Regular { @shop.life(regular).week == weeks_before(@season) }
-  // Once someone has called, their soles date from a week that has come.
-  claim every regular: Regular {
-    @season <= visit.first_season(regular)
-      or @shop.life(regular).soled_in <= @shop.life(regular).week
-  }
-  // Until they're fitted, the customer at the counter is just as they walked in.
-  claim if @stage is :listening | :examining | :choosing {
-    @visits.last() is some(last) and identical(last.life, @shop.life(last.life.owner))
-  }
-  // Each visit is one that was due, and nobody calls twice in a season or is passed over.
-  claim every past in @visits {
-    0 <= past.season <= @season
-      and (@stage != :new_season or past.season < @season)
-      and past.life.week == weeks_before(past.season)
-      and visit.call_in(past.season, past.life.owner) == past.call
-  }
-  claim every later in 0..@visits.size {
-    every earlier in 0..later { comes_before(@visits[earlier], @visits[later]) }
-  }
-  claim every season in 0..@season {
-    every regular: Regular {
-      visit.call_in(season, regular) is none or has_called(@visits, regular, season)
-    }
-  }
-  // Only the visit that's going on can lack its question or its fitting.
-  claim every i, past in @visits {
-    if i < @visits.size - 1 or @stage is :new_season | :parting | :ended {
-      past.asked is not none and past.fitted is not none
-    } else {
-      past.season == @season
-        and past.fitted is none
-        and (past.asked is not none) == (@stage == :choosing)
-    }
-  }
-  // A customer remembers just what they were asked before, and no hour is asked about twice.
-  claim every i, past in @visits {
-    past.asked_before
-      == @visits[..i]
-        .filter(other => other.life.owner == past.life.owner)
-        .filter_map(other => other.asked)
-  }
-  claim every later in 0..@visits.size {
-    every earlier in 0..later { not repeats_an_hour(@visits[earlier], @visits[later]) }
-  }
-  // Each question was about one of the customer's hours.
-  claim every past in @visits {
-    if past.asked is some(motion) {
-      any habit in past.life.habits { wants(habit, motion) }
-    }
-  }
-  // A pair stays on its owner's feet, gathering marks, until they bring it back two seasons later.
-  claim every past in @visits {
-    if past.fitted is not none and not has_called(@visits, past.life.owner, past.season + 2) {
-      has_worn_since(past, @shop.life(past.life.owner))
-    }
-  }
-  claim every earlier in @visits {
-    every later in @visits {
-      if later.life.owner == earlier.life.owner and later.season == earlier.season + 2 {
-        has_worn_since(earlier, later.life)
-      }
-    }
-  }
-  // Everyone writes once, and there's no letter until it's due.
-  claim every regular: Regular {
-    (any sent in @letters { sent.writer() == regular }) == (season_due(regular) <= @season)
-  }
-  claim every later in 0..@letters.size {
-    every earlier in 0..later { @letters[earlier].writer() != @letters[later].writer() }
-  }
-  // A letter follows its writer's last call, and is about the pair that they left it in.
-  claim every sent in @letters {
-    @visits.has(sent.last_call)
-      and sent.last_call.call == :last
-      and has_worn_since(sent.last_call, sent.life())
-  }
-  // It knows everyone's diary up to the week when it came, and the habits that they'd had all
-  // season.
-  claim every sent in @letters {
-    every regular: Regular {
-      sent.town.life(regular).week == weeks_before(sent.season())
-        and sent.town.life(regular).soled_in <= sent.town.life(regular).week - weeks_a_season
-        and is_the_past_of(sent.town.life(regular), @shop.life(regular))
-    }
-  }
-  // Whatever happens, a letter that has come stays as it was.
-  claim every method {
-    @letters.size >= old @letters.size
-      and every i, was in old @letters { identical(@letters[i], was) }
-  }
-  // Whatever happens, diaries only grow, and only a fitting resoles a pair, moves a pair or changes
-  // a habit. That's only for the customer at the counter.
-  claim every method {
-    every regular: Regular { carries_on(old @shop.life(regular), @shop.life(regular)) }
-  }
+  claim weeks.end_with_the_last_season(@season, @stage)
+  claim weeks.pass_alike_for_everyone(@shop, @season)
+  claim weeks.have_reached_every_soling(@shop, @season)
+  claim weeks.stay_in_the_diaries(@visits, @shop)
+  claim calls.include_the_one_going_on(@visits, @stage)
+  claim calls.show_the_customer_as_they_are(@visits, @stage, @shop)
+  claim calls.were_all_due(@visits, @season, @stage)
+  claim calls.are_in_order(@visits)
+  claim calls.pass_nobody_over(@visits, @season)
+  claim calls.have_a_question_and_a_fitting(@visits, @season, @stage)
+  claim questions.wait_for_their_turn(@visits, @stage)
+  claim questions.are_remembered(@visits)
+  claim questions.never_repeat_an_hour(@visits)
+  claim questions.are_about_the_customers_hours(@visits)
+  claim pairs.are_worn_until_the_next_call(@visits, @shop)
+  claim pairs.come_back_at_the_next_call(@visits)
+  claim letters.come_when_due(@letters, @season)
+  claim letters.come_only_once(@letters)
+  claim letters.follow_a_last_call(@letters, @visits)
+  claim letters.know_the_town_as_it_was(@letters, @shop)
+  // These compare the game before and after, whatever happens.
+  claim every method { weeks.only_add_to_the_diaries(old @shop, @shop) }
+  claim every method { calls.keep_their_soles(old @visits, @visits) }
+  claim every method { letters.stay_as_they_came(old @letters, @letters) }
+  // Only a fitting resoles a pair, moves a pair or changes a habit.
   claim every method {
     is_a_fitting(old self, self) or leaves_shoes_alone(old self, self)
   }
-  // Whatever happens, the soles that were put on the counter stay as they were.
-  claim every method {
-    @visits.size >= old @visits.size
-      and every i, was in old @visits { identical(@visits[i].life, was.life) }
-  }
-
-spec fn comes_before(one: Visit, other: Visit) -> Bool {
-  one.season < other.season or (one.season == other.season and one.life.owner != other.life.owner)
-}
-
-spec fn has_called(visits: [Visit], regular: Regular, season: Int) -> Bool {
-  any past in visits { past.life.owner == regular and past.season == season }
-}
-
-spec fn repeats_an_hour(earlier: Visit, later: Visit) -> Bool {
-  first = earlier.asked else return false
-  second = later.asked else return false
-  earlier.life.owner == later.life.owner
-    and any habit in later.life.habits { wants(habit, first) and wants(habit, second) }
-}
-
-// Whether `life` has the pair that was fitted at a visit, and the soles and habits that it left.
-spec fn has_worn_since(past: Visit, life: Life) -> Bool {
-  past.fitted == life.pair
-    and life.soled_in == past.life.week
-    and life.habits == past.life.habits.map(habit => habit.in_shoes(life.pair))
-}
-
-// Whether `then` has just those of the outings in `now` that had been made by its week.
-spec fn is_the_past_of(then: Life, now: Life) -> Bool {
-  (every outing in then.diary { now.diary.has(outing) })
-    and every outing in now.diary { outing.week >= then.week or then.diary.has(outing) }
-}
-
-spec fn leaves_shoes_alone(was: Game, now: Game) -> Bool {
-  now.shop.shelves == was.shop.shelves and every regular: Regular {
-    is_undisturbed(was.shop.life(regular), now.shop.life(regular))
-  }
-}
-
-// Whether the customer who was waiting for a pair now has the one that their visit records.
-spec fn is_a_fitting(was: Game, now: Game) -> Bool {
-  customer = was.visits.last()?.life else return false
-  pair = now.visits.last()?.fitted else return false
-  was.stage == :choosing
-    and now.stage == :parting
-    and is_fitted(was.shop.life(customer.owner), now.shop.life(customer.owner), pair)
-    and is_exchanged(was.shop.shelves, now.shop.shelves, pair, customer.pair)
-    and every other: Regular {
-      other == customer.owner or identical(now.shop.life(other), was.shop.life(other))
-    }
-}
 
 pub fn Game.new(shop: Shop) -> Game {
   require shop.lives.all(life => life.week == 0)
@@ -389,22 +264,6 @@ fn Game.lock_up(edit self) {
   }
 
   @stage = if @season < season_count { :new_season } else { :ended }
-}
-
-// However the story goes on, a pair that left at a last call is on that owner's feet, and no shelf.
-pub proof fn a_last_pair_is_for_good(game: Game, past: Visit, pair: Pair) {
-  require game.visits.has(past) and past.call == :last and past.fitted == pair
-  claim every regular: Regular {
-    (game.shop.life(regular).pair == pair) == (regular == past.life.owner)
-  }
-
-  claim not game.shop.shelves.has(pair)
-
-  // There's no fourth call, so the pair is never brought back.
-  prove not has_called(game.visits, past.life.owner, past.season + 2)
-  prove game.shop.life(past.life.owner).pair == pair
-
-  game.shop.has_one_owner(past.life.owner)
 }
 
 // An errand that isn't marked as a guess is what the customer does with that hour from the fitting
