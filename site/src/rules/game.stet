@@ -3,15 +3,15 @@ import json { Json }
 import ./calendar { season_count, weeks_a_season, weeks_worn }
 import ./claims/calls { has_called }
 import ./claims/letters
-import ./claims/pairs { has_worn_since, is_a_fitting, leaves_shoes_alone }
-import ./claims/questions { repeats_an_hour }
+import ./claims/pairs { is_a_fitting, leaves_shoes_alone }
+import ./claims/questions
 import ./claims/weeks
 import ./letter { Letter, season_due }
 import ./life { Regular, are_fair_changes, is_undisturbed }
 import ./motion { Motion }
 import ./pair { Pair }
 import ./shop { Shop }
-import ./visit { Visit, was_asked_about }
+import ./visit { Visit }
 
 pub type Stage = new_season | listening | examining | choosing | parting | ended
 
@@ -264,36 +264,4 @@ fn Game.lock_up(edit self) {
   }
 
   @stage = if @season < season_count { :new_season } else { :ended }
-}
-
-// An errand that isn't marked as a guess is what the customer does with that hour from the fitting
-// until their next call, or for good, and it's the habit that they then walk in with.
-pub proof fn a_promise_is_kept(game: Game, choosing: Visit, pair: Pair, hour: Int) {
-  require game.visits.has(Visit { ..choosing, fitted: pair })
-  require 0 <= hour < choosing.life.habits.size and not choosing.week_foretold(pair)[hour].is_guess
-
-  spec (owner, promised) = (choosing.life.owner, choosing.week_foretold(pair)[hour].motion)
-  claim has_called(game.visits, owner, choosing.season + 2)
-    or game.shop.life(owner).habits[hour].doing.motion == promised
-  claim every next in game.visits {
-    if next.life.owner == owner and next.season == choosing.season + 2 {
-      next.life.habits[hour].doing.motion == promised
-    }
-  }
-}
-
-// Three questions, no two about the same hour, leave none of three hours unasked.
-pub proof fn a_last_call_has_no_secrets(game: Game, last: Visit) {
-  require game.visits.has(last) and last.call == :last and last.asked is not none
-  require last.life.habits.size == 3
-  claim every habit in last.life.habits { was_asked_about(last, habit) }
-
-  second = game.call_before(last) else return
-  first = game.call_before(second) else return
-  prove first.asked is some(motion) and last.asked_before.has(motion)
-  prove second.asked is some(motion) and last.asked_before.has(motion)
-  prove not repeats_an_hour(first, second)
-  prove not repeats_an_hour(first, last)
-  prove not repeats_an_hour(second, last)
-  prove has_worn_since(first, second.life) and has_worn_since(second, last.life)
 }

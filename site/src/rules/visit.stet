@@ -110,14 +110,6 @@ pub fn Visit.week_foretold(self, pair: Pair) -> List<Foretold> {
   })
 }
 
-// Any two pairs from the wall read alike for an hour that hasn't been asked about, so taking them
-// down in turn can't show which of them would tip it.
-pub proof fn a_guess_keeps_its_secret(visit: Visit, hour: Int, one: Pair, other: Pair) {
-  require 0 <= hour < visit.life.habits.size and not was_asked_about(visit, visit.life.habits[hour])
-  require one != visit.life.pair and other != visit.life.pair
-  claim visit.week_foretold(one)[hour] == visit.week_foretold(other)[hour]
-}
-
 // A question has to touch one of the customer's hours, and one that they haven't yet confided.
 pub fn Visit.would_answer(self, motion: Motion) -> Bool {
   claim result == any habit in @life.habits {

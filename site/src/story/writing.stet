@@ -1,7 +1,8 @@
 // What a regular's letter says.
 import ../art/marks { marks_on }
 import ../rules/calendar { weeks_a_season, weeks_before }
-import ../rules/game { Game, a_last_call_has_no_secrets }
+import ../rules/foretelling { a_last_call_has_no_secrets }
+import ../rules/game { Game }
 import ../rules/letter { Letter }
 import ../rules/life { Regular, paths_cross, soles_show_every_habit }
 import ../rules/motion { Motion }
