@@ -1,4 +1,5 @@
 @import "stet/look";
+@import "./windows.css";
 
 @palette { color: #8c3a2e; gray: warm }
 
@@ -180,19 +181,6 @@ button.brass:focus-visible { outline: 3px solid #fff; box-shadow: 0 0 0 7px var(
 
 /* A talkative customer can be taller than the window, and the counter stays in view beside them. */
 .mat.display, .bench { position: sticky; top: 1rem; }
-
-@media (width < 52rem) {
-  :root { --bench-height: 30rem; }
-  .fascia { gap: 0.1rem 0.8rem; padding-inline: 0.75rem; }
-  .fascia h1 { flex: 1; }
-  .shop { grid-template-columns: minmax(0, 1fr); gap: 0.75rem; padding: 0.75rem; }
-  .mat.display, .bench { position: static; }
-}
-
-/* A query that shrinks text is in pixels, so that larger text doesn't set it off. */
-@media (width < 832px) {
-  .fascia h1 { font-size: 1.25rem; }
-}
 
 /* In high contrast, whatever is chosen has the theme's ink and paper swapped, since a theme's
    Highlight can be dim. The browser doesn't recolor it, so no view's own colors may win here. */

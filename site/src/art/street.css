@@ -42,7 +42,3 @@
 .tail, .hanging-sign { animation: sway 2.4s ease-in-out infinite alternate; }
 
 @keyframes sway { from { rotate: -5deg; } to { rotate: 5deg; } }
-
-@media (width < 52rem) {
-  .street { order: -1; height: auto; aspect-ratio: 820 / 640; }
-}

@@ -50,17 +50,3 @@ li { margin: 0; }
 .note :global(.brass) { margin-top: 0.3rem; }
 .finding { font-weight: 600; }
 .finding.odd { color: var(--oxblood); }
-
-@media (width < 70rem) {
-  .bench { grid-template-columns: minmax(0, 1fr); }
-  ul { display: grid; grid-template-columns: repeat(auto-fill, minmax(min(100%, 15rem), 1fr)); }
-
-  /* The card is below the soles, so what was found goes first. */
-  .note {
-    order: -1;
-    min-height: 8.5rem;
-    border-top: 0;
-    border-bottom: 1px solid var(--paper-edge);
-    padding-bottom: 0.8rem;
-  }
-}

@@ -26,8 +26,3 @@
 }
 
 .feel { display: grid; font-size: 0.82em; line-height: 1.25; }
-
-@media (width < 52rem) {
-  .display { min-height: 0; }
-  .on-show { width: min(18rem, 90%); }
-}

@@ -35,15 +35,3 @@ dt { margin-top: 0.5rem; color: var(--oxblood); font-style: italic; }
 dd { margin: 0; }
 .keepsakes { display: grid; gap: 0.7rem; align-content: start; }
 .keepsakes :global(.envelope) { justify-self: end; width: min(12rem, 100%); }
-
-/* The stock table turns into cards with small print at 48rem. If it's only large text that has
-   made the window that narrow, the cards keep the table's sizes. */
-@media (768px < width <= 48rem) {
-  .ledger :global(td) { font-size: var(--font-size); }
-  .ledger :global(td::before) { font-size: 0.93em; }
-}
-
-/* On a phone with large text, "Sort by" would leave too little room for its choice. */
-@media (width < 20rem) {
-  .ledger :global(.table-order) { display: grid; grid-template-columns: 100%; }
-}

@@ -140,14 +140,3 @@ h2 small { display: block; color: var(--faded); font-size: 0.88rem; font-weight:
 [data-writer="ivo"] { --stock: #efdfb9; --pen: #1d2c48; }
 .sheet[data-writer="ivo"] { --rule: #cdb686; outline: 3px double #8d6a2f; outline-offset: -8px; }
 [data-writer="ivo"] .letterhead { letter-spacing: 0.1em; text-transform: uppercase; }
-
-@media (width < 52rem) {
-  .letter { padding: 0.6rem; }
-  .contents { grid-template-columns: minmax(0, 1fr); }
-  .sheet { padding-inline: 1rem; }
-}
-
-/* On a phone with large text, two envelopes abreast would have no room for their stamps. */
-@media (width < 20rem) {
-  .post { grid-template-columns: minmax(0, 1fr); }
-}

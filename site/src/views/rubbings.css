@@ -13,8 +13,3 @@ figcaption {
 }
 
 strong { color: var(--sepia); }
-
-/* On a phone with large text, more than two captions would run together. */
-@media (width < 20rem) {
-  .rubbings { grid-template-columns: repeat(2, minmax(0, 1fr)); }
-}

@@ -56,15 +56,3 @@ p { margin: 0; font-size: 0.82rem; line-height: 1.2; }
 .verdict { margin-top: auto; padding-top: 0.25rem; }
 .verdict:not(.hint) { font-weight: 600; }
 .tipped { color: var(--oxblood); }
-
-@media (width >= 70rem) and (height < 52rem) {
-  li { padding-block: 0.2rem; }
-  .scales { width: 10rem; margin-bottom: 0.1rem; }
-  .verdict { padding-top: 0.1rem; }
-}
-
-/* A phone with large text. */
-@media (width < 20rem) {
-  .scales { max-width: 100%; }
-  .company { white-space: normal; }
-}

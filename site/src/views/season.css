@@ -28,11 +28,3 @@
   .tacks .past, .tacks .now { background: CanvasText; }
   .tacks .now { outline: 2px solid CanvasText; outline-offset: 1px; }
 }
-
-@media (width < 52rem) {
-  .progress { order: 1; width: 100%; }
-}
-
-@media (width < 832px) {
-  .progress { font-size: 0.85rem; }
-}

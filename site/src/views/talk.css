@@ -28,9 +28,3 @@ hgroup p { color: var(--faded); font-size: 0.9rem; font-style: italic; }
 }
 
 .retracted > * { color: var(--faded); text-decoration: line-through var(--oxblood); }
-
-/* On a phone with large text, a long word wouldn't fit beside its tag. */
-@media (width < 20rem) {
-  .week li { grid-template-columns: minmax(0, 1fr); gap: 0.2rem; }
-  .tag { width: 4.6rem; }
-}

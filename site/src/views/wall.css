@@ -117,13 +117,3 @@ header .chalk { font-size: 1rem; text-align: center; }
       linear-gradient(#0000 calc(100% - 9px), Canvas 0 calc(100% - 7px), LinkText 0);
   }
 }
-
-/* When the wall is short of height, the shoes are drawn smaller and the tickets are left alone. */
-@media (width >= 70rem) and (height < 52rem) {
-  .stock { display: grid; grid-template-rows: auto minmax(0, 1fr); }
-  header { padding-block: 0.15rem; }
-  header .step { width: 1.8rem; height: 1.8rem; min-height: 0; }
-  .wall { grid-auto-rows: minmax(0, 1fr); height: 100%; }
-  .place { grid-template-rows: minmax(0, 1fr) auto; }
-  .stand :global(.shoes) { height: 100%; }
-}
