@@ -1,6 +1,7 @@
 @import "stet/look";
 @import "./windows.css";
 
+/* This is --oxblood, which is written out because the build works out Stet's colors from it. */
 @palette { color: #8c3a2e; gray: warm }
 
 :root {
@@ -10,16 +11,30 @@
   --font-size: 1.0625rem;
   --radius: 6px;
 
+  /* Papers, from the lightest, and what's written on them. */
   --paper: #f8efdc;
+  --parchment: #f1e4c7;
+  --buff: #efe1c2;
+  --manila: #e9dab8;
+  --mist: #d3dbe6;
   --paper-edge: #dcc9a3;
+  --buff-edge: #b79d6e;
   --sepia: #35271c;
   --faded: #6e5a44;
-  --bottle: #1f3d35;
-  --baize: #2f5547;
-  --brass: #e0bb68;
   --oxblood: #8c3a2e;
   --moss: #2f6138;
+
+  /* The shop's fittings. */
+  --pale-brass: #f3d98f;
+  --brass: #e0bb68;
+  --dull-brass: #b8892f;
+  --dark-brass: #8d6a2f;
+  --bottle: #1f3d35;
+  --baize: #2f5547;
   --walnut: #3a2518;
+  --pine: #e0ab66;
+  --tan: #e2bf90;
+  --lamplight: #f7dc9a;
 
   --bench-height: clamp(32rem, 100dvh - 5.6rem, 48rem);
 }
@@ -125,7 +140,7 @@ h3 {
 .mat {
   background: radial-gradient(ellipse at 50% 40%, #3d6a59, var(--baize) 60%, #244438);
   border-radius: 10px;
-  outline: 1px dashed #e0bb6866;
+  outline: 1px dashed color-mix(in srgb, var(--brass) 40%, #0000);
   outline-offset: -9px;
   box-shadow: 0 2px 10px #0006;
 }
@@ -140,8 +155,8 @@ h3 {
 .hint { color: var(--faded); font-size: 0.92rem; font-style: italic; }
 
 button.quiet {
-  background: #efe1c2;
-  border: 1px solid #b79d6e;
+  background: var(--buff);
+  border: 1px solid var(--buff-edge);
   color: var(--sepia);
 }
 
@@ -154,7 +169,7 @@ button.step {
   height: 2.4rem;
   padding: 0 0 0.2rem;
   background: #0003;
-  border: 1px solid #e0bb6899;
+  border: 1px solid color-mix(in srgb, var(--brass) 60%, #0000);
   border-radius: 50%;
   color: var(--brass);
   font-size: 1.4rem;
@@ -167,7 +182,7 @@ button.brass {
   height: auto;
   padding: 0.6rem 1.4rem;
   background: linear-gradient(#efd08a, #d5a94e);
-  border: 1px solid #8d6a2f;
+  border: 1px solid var(--dark-brass);
   box-shadow: 0 2px 0 #6b4d1d;
   color: #2b1c0e;
   font-size: 1.05rem;

@@ -7,8 +7,8 @@
 @keyframes walk-in { from { translate: 70px 6px; opacity: 0; } }
 
 .pendulum {
-  fill: #b8892f;
-  stroke: #b8892f;
+  fill: var(--dull-brass);
+  stroke: var(--dull-brass);
   stroke-width: 2;
   animation: swing 1s ease-in-out infinite alternate;
 }

@@ -1,7 +1,7 @@
 .line { fill: none; stroke: #33201a; stroke-width: 2.4; stroke-linecap: round; }
 .faint { opacity: 0.35; }
 .shade { fill: #000; opacity: 0.14; }
-.spectacles { fill: none; stroke: #8d6a2f; stroke-width: 2; }
+.spectacles { fill: none; stroke: var(--dark-brass); stroke-width: 2; }
 .freckles { stroke: #b9713f; stroke-width: 2.4; stroke-linecap: round; }
 
 .cheeks { fill: #e0564f; opacity: 0.16; transition: opacity 0.8s; }

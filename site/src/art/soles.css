@@ -1,5 +1,5 @@
 .welt { fill: var(--upper, #4a3222); stroke: var(--upper, #4a3222); stroke-width: 13; }
-.leather { fill: var(--leather, #e2bf90); stroke: #5a3b20; stroke-width: 2; }
+.leather { fill: var(--leather, var(--tan)); stroke: #5a3b20; stroke-width: 2; }
 .grime { fill: url(#grime); opacity: var(--grime, 1); }
 .smudge { fill: url(#smudge); }
 .paints { position: absolute; width: 0; height: 0; }
@@ -8,7 +8,7 @@
 
 .nails {
   fill: none;
-  stroke: #8d6a2f;
+  stroke: var(--dark-brass);
   stroke-width: 3;
   stroke-linecap: round;
   stroke-dasharray: 0 17.4;

@@ -23,7 +23,7 @@
 
 .pane { fill: #a9c3cc; }
 .frame { fill: none; stroke: #f6eedd; stroke-width: 5; }
-.lamplight, .evening .pane { fill: #f7dc9a; }
+.lamplight, .evening .pane { fill: var(--lamplight); }
 .dusk { fill: #141c48; opacity: 0; }
 .evening .dusk { opacity: 0.55; }
 

@@ -22,10 +22,10 @@ li { margin: 0; }
   text-align: start;
 }
 
-.clue:hover { background: #efe1c2; }
+.clue:hover { background: var(--buff); }
 .clue[aria-pressed="true"] { background: #ecd9a9; box-shadow: inset 3px 0 var(--oxblood); }
 .clue small { display: block; color: var(--faded); font-size: 0.78rem; }
-.sample { --strength: 1; flex: none; width: 2.7rem; background: #e2bf90; border-radius: 4px; }
+.sample { --strength: 1; flex: none; width: 2.7rem; background: var(--tan); border-radius: 4px; }
 
 .tally {
   flex: none;

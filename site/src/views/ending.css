@@ -28,7 +28,7 @@ li { margin: 0; font-size: 0.95rem; line-height: 1.4; }
 
 .turn {
   padding: 0.1rem 0.4rem;
-  background: #e9dab8;
+  background: var(--manila);
   border-radius: 3px;
   font-size: 0.78rem;
   font-weight: 600;
@@ -37,4 +37,4 @@ li { margin: 0; font-size: 0.95rem; line-height: 1.4; }
 
 .turn[data-turn="made_true"] { background: #cfe0c0; }
 .turn[data-turn="wish_granted"] { background: #f2cdd2; }
-.turn[data-turn="secret_kept"] { background: #d3dbe6; }
+.turn[data-turn="secret_kept"] { background: var(--mist); }

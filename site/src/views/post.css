@@ -12,7 +12,7 @@
   background:
     linear-gradient(to top right, #0000 50%, #0000000f 51%) 0 0 / 50% 55% no-repeat,
     linear-gradient(to top left, #0000 50%, #0000000f 51%) 100% 0 / 50% 55% no-repeat var(--stock);
-  border: 1px solid #b79d6e;
+  border: 1px solid var(--buff-edge);
   border-radius: 3px;
   box-shadow: 0 2px 4px #0004;
   color: var(--pen);
@@ -93,7 +93,7 @@ h2 small { display: block; color: var(--faded); font-size: 0.88rem; font-weight:
   font-style: italic;
 }
 
-[data-writer="edith"] .letterhead :global(svg) { fill: var(--brass); stroke: #8d6a2f; }
+[data-writer="edith"] .letterhead :global(svg) { fill: var(--brass); stroke: var(--dark-brass); }
 
 /* A repair docket, on squared paper. */
 [data-writer="bram"] { --stock: #f3f0d8; --pen: #33402c; }
@@ -138,5 +138,11 @@ h2 small { display: block; color: var(--faded); font-size: 0.88rem; font-weight:
 
 /* A page of a ship's log. */
 [data-writer="ivo"] { --stock: #efdfb9; --pen: #1d2c48; }
-.sheet[data-writer="ivo"] { --rule: #cdb686; outline: 3px double #8d6a2f; outline-offset: -8px; }
+.sheet[data-writer="ivo"] {
+  --rule: #cdb686;
+
+  outline: 3px double var(--dark-brass);
+  outline-offset: -8px;
+}
+
 [data-writer="ivo"] .letterhead { letter-spacing: 0.1em; text-transform: uppercase; }

@@ -12,7 +12,7 @@ li {
   flex-direction: column;
   margin: 0;
   padding: 0.35rem 0.5rem;
-  background: #f1e4c7;
+  background: var(--parchment);
   border-radius: 5px;
   text-align: center;
 }
@@ -21,9 +21,16 @@ li h3 { margin: 0; padding: 0; border: 0; }
 p { margin: 0; font-size: 0.82rem; line-height: 1.2; }
 
 .scales { width: 13rem; margin: -0.15rem auto 0.25rem; }
-.post, .beam, .dish { fill: none; stroke: #8d6a2f; stroke-width: 3.5; stroke-linecap: round; }
+
+.post, .beam, .dish {
+  fill: none;
+  stroke: var(--dark-brass);
+  stroke-width: 3.5;
+  stroke-linecap: round;
+}
+
 .dish { stroke-width: 2.5; }
-.pivot { fill: var(--brass); stroke: #8d6a2f; }
+.pivot { fill: var(--brass); stroke: var(--dark-brass); }
 
 .beam, .pan {
   transition: rotate 0.6s, translate 0.6s;
@@ -46,7 +53,7 @@ p { margin: 0; font-size: 0.82rem; line-height: 1.2; }
   min-width: 100%;
   margin-top: 0.1rem;
   padding-inline: 0.3rem;
-  background: #d3dbe6;
+  background: var(--mist);
   border-radius: 3px;
   font-style: italic;
   white-space: nowrap;

@@ -21,7 +21,11 @@
 .tacks { display: flex; gap: 5px; }
 .tacks span { width: 9px; height: 9px; border: 1px solid var(--brass); border-radius: 50%; }
 .tacks .past { background: var(--brass); }
-.tacks .now { background: var(--paper); box-shadow: 0 0 0 2px #f8efdc55; }
+
+.tacks .now {
+  background: var(--paper);
+  box-shadow: 0 0 0 2px color-mix(in srgb, var(--paper) 33.3%, #0000);
+}
 
 /* High contrast would take away both the fill and the glow. */
 @media (forced-colors: active) {

@@ -20,7 +20,7 @@ hgroup p { color: var(--faded); font-size: 0.9rem; font-style: italic; }
 
 .tag {
   padding: 0.1rem 0;
-  background: #e9dab8;
+  background: var(--manila);
   border-radius: 3px;
   font-size: 0.8rem;
   font-weight: 600;

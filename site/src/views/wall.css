@@ -18,7 +18,7 @@ header .chalk { font-size: 1rem; text-align: center; }
   grid-auto-rows: 1fr;
   min-width: 45rem;
   padding: 0.7rem 0 1.1rem;
-  background: linear-gradient(#f3d98f, #a87c2c) 0 2px / 100% 5px no-repeat;
+  background: linear-gradient(var(--pale-brass), #a87c2c) 0 2px / 100% 5px no-repeat;
 }
 
 .place {
@@ -38,7 +38,7 @@ header .chalk { font-size: 1rem; text-align: center; }
 .place:focus-visible { z-index: 1; outline: 3px solid #fff; outline-offset: -3px; }
 
 .place[aria-pressed="true"] {
-  background: radial-gradient(circle at 50% 35%, #f7dc9a, #b98548 70%);
+  background: radial-gradient(circle at 50% 35%, var(--lamplight), #b98548 70%);
 }
 
 .stand { width: 6.2rem; margin: 0.2rem auto -0.15rem; transition: translate 0.3s, rotate 0.3s; }
@@ -79,7 +79,7 @@ header .chalk { font-size: 1rem; text-align: center; }
   position: relative;
   width: 12px;
   margin-inline: -4px;
-  background: linear-gradient(90deg, #e0ab66, #a8702f);
+  background: linear-gradient(90deg, var(--pine), #a8702f);
   border-radius: 5px;
   cursor: grab;
   pointer-events: auto;
@@ -92,7 +92,8 @@ header .chalk { font-size: 1rem; text-align: center; }
   left: -4px;
   width: 20px;
   height: 20px;
-  background: radial-gradient(#3a2518 18%, #f3d98f 22%, #b8892f 62%, #5b4115 68%);
+  background:
+    radial-gradient(var(--walnut) 18%, var(--pale-brass) 22%, var(--dull-brass) 62%, #5b4115 68%);
   border-radius: 50%;
   content: "";
 }
@@ -103,7 +104,9 @@ header .chalk { font-size: 1rem; text-align: center; }
 .rungs {
   flex: 1;
   margin: 0.7rem 0 0.25rem;
-  background: linear-gradient(#0000 calc(100% - 9px), #e0ab66 calc(100% - 9px), #9a6428) 0 0 / 100% 33.333%;
+  background:
+    linear-gradient(#0000 calc(100% - 9px), var(--pine) calc(100% - 9px), #9a6428)
+    0 0 / 100% 33.333%;
 }
 
 /* High contrast would take these backgrounds away. The ladder gets the color of a link, so that it
