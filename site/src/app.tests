@@ -19,6 +19,27 @@ test "the first customer's soles contradict her week" {
   expect tab.count(css(".mark[data-motion=walking], .mark[data-motion=wading]")) == 0
 }
 
+test "README.md's example runs as it's shown" {
+  tab = open_tab("/")
+  for (target, words) in [
+    (Text("Open the shop"), "On Mondays I walk the cliff path, right out to the light."),
+    ("Turn them over", "The cobbler’s card"),
+    (css(".clue strong", text: "Walking"), "Not one grit chip, whatever she says about walking."),
+    (css(".clue strong", text: "Waiting"), "21 rust bars, and she never mentioned waiting."),
+    ("Ask: “Whose gate do you wait at?”", "I stand at the school gate at going-home time."),
+  ] {
+    tab.click(target)
+    expect tab.has_text(css("main"), words)
+  }
+
+  shopkeeper.take_down(tab, :marsh_boots)
+  expect tab.has_text(css(".hours li:first-child"), "These would tip it to walking.")
+  expect shopkeeper.comfort(tab)
+    == "In these, walking: easy · if still stairs: fine · if still kneeling: sore"
+  tab.click("Fit them")
+  expect tab.has_text(css("main"), "Edith will bring these back in two seasons.")
+}
+
 test "the old shoes stand on the counter with their ticket, and turn over when they're pressed" {
   tab = open_tab("/")
   tab.click("Open the shop")
