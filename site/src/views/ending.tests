@@ -186,17 +186,19 @@ test "a meeting that stopped and began again is told as going on" {
   ]
 }
 
+fn rubbing_shows(tab: BrowserTab, regular: Regular, place: Int, motion: Motion) -> Bool {
+  rubbing = "{epilogue_of(regular)} figure:nth-child({place})"
+  tab.count(css("{rubbing} .mark[data-motion={motion.name}]")) > 0
+}
+
 // Whether each of a regular's four rubbings has marks of this motion, oldest first.
 fn rubbings_show(tab: BrowserTab, regular: Regular, motion: Motion) -> List<Bool> {
-  [1, 2, 3, 4].map(place => {
-    rubbing = "{epilogue_of(regular)} figure:nth-child({place})"
-    tab.count(css("{rubbing} .mark[data-motion={motion.name}]")) > 0
-  })
+  [1, 2, 3, 4].map(place => rubbing_shows(tab, regular, place, motion))
 }
 
 // The rubbing that came by post shows the week as it ends.
 fn still_goes(tab: BrowserTab, regular: Regular, motion: Motion) -> Bool {
-  rubbings_show(tab, regular, motion)[3]
+  rubbing_shows(tab, regular, 4, motion)
 }
 
 const present_tense: List<Text> = [
